@@ -1,0 +1,58 @@
+// The plan of a merge, which the caller declares in its first line.
+import json { Json }
+
+pub const max_feeds = 4096
+pub const max_allowance = 1024
+pub const max_record_limit = 1 << 20
+
+// The most bytes of records that one merge's feeds may be allowed to send ahead, all together.
+pub const max_window_bytes = 32 << 20
+
+pub type FeedCount = Int where 1 <= it <= max_feeds
+pub type Allowance = Int where 1 <= it <= max_allowance
+pub type RecordLimit = Int where 2 <= it <= max_record_limit
+
+pub type Ordering = number | text
+pub type Direction = ascending | descending
+
+// Where records that lack a value go. The direction doesn't change it.
+pub type MissingPlace = first | last
+
+pub data KeyPart {
+  field: Text,
+  ordering: Ordering,
+  direction: Direction = :ascending,
+  missing: MissingPlace = :last,
+}
+
+pub type KeyParts = List<KeyPart> where 1 <= it.size <= 32, "must have 1 to 32 parts"
+
+pub data Plan is Json {
+  feeds: FeedCount,
+  key: KeyParts,
+  allowance: Allowance = 64,
+  max_record_bytes: RecordLimit = 64 << 10,
+}
+
+pub data BadPlan { message: Text }
+
+// Reads a declaration. The allowance is lowered if that many of the largest records wouldn't fit.
+pub fn parse(declaration: [u8]) -> Plan {
+  claim if succeeds {
+    result.feeds * result.allowance * result.max_record_bytes <= max_window_bytes
+  }
+
+  plan = json.decode_strict<Plan>(declaration) catch e {
+    fail BadPlan { message: e.public_message() }
+  }
+
+  if Set.of(plan.key.map(part => part.field)).size < plan.key.size {
+    fail BadPlan { message: "the key names a field twice" }
+  }
+
+  room = max_window_bytes / (plan.feeds * plan.max_record_bytes)
+  allowance = Allowance.of(min(plan.allowance, room))
+    else fail BadPlan { message: "feeds times max_record_bytes can't be over {max_window_bytes}" }
+
+  Plan { ..plan, allowance }
+}

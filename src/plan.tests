@@ -1,0 +1,37 @@
+const id_key = `"key":[{"field":"id","ordering":"number"}]`
+
+// Declares two feeds that are sorted by id, with more settings such as `,"allowance":1`.
+fn declare(settings: Str) -> Plan { parse("\{\"feeds\":2,{id_key}{settings}}") }
+
+test "a declaration has defaults" {
+  plan = declare("")
+  expect plan.key
+    == [KeyPart { field: "id", ordering: :number, direction: :ascending, missing: :last }]
+  expect plan.allowance == 64 and plan.max_record_bytes == 65_536
+}
+
+test "the allowance is lowered until every feed's fits in memory" {
+  expect declare(`,"allowance":1024,"max_record_bytes":100`).allowance == 1024
+  expect declare(`,"allowance":1024,"max_record_bytes":1048576`).allowance == 16
+  expect parse("\{\"feeds\":512,{id_key}}").allowance == 1
+  expect parse("\{\"feeds\":513,{id_key}}") fails BadPlan { .. }
+  expect parse("\{\"feeds\":4096,{id_key},\"max_record_bytes\":8192}").allowance == 1
+}
+
+test "a mistake in a declaration is refused" {
+  declaration = each(
+    "",
+    "[]",
+    "\{{id_key}}",
+    "\{\"feeds\":0,{id_key}}",
+    "\{\"feeds\":4097,{id_key},\"max_record_bytes\":2}",
+    "\{\"feeds\":2,{id_key},\"allowance\":0}",
+    "\{\"feeds\":2,{id_key},\"alowance\":1}",
+    `{"feeds":2,"key":[]}`,
+    `{"feeds":2,"key":[{"field":"id"}]}`,
+    `{"feeds":2,"key":[{"field":"id","ordering":"text","direction":"up"}]}`,
+    `{"feeds":2,"key":[{"field":"id","ordering":"text"},{"field":"id","ordering":"number"}]}`,
+  )
+
+  expect parse(declaration) fails BadPlan { .. }
+}
