@@ -1,0 +1,75 @@
+// Turns a record's key into bytes that compare, with a plain `<`, in the declared order. So the
+// declaration is consulted once for each record, and never while merging.
+//
+// No value's bytes are a prefix of another's. That's why parts can simply be joined, and why
+// inverting a value's bytes reverses its order.
+import json
+import ./number { Number }
+import ./plan { KeyPart, Ordering }
+
+pub type SortKey = List<u8>
+
+// A field's value can't be used as declared.
+pub data BadValue { message: Text }
+
+// The first byte of a value. These stay between the marks of a missing value when they're inverted.
+const negative_mark: u8 = 1
+const zero_mark: u8 = 2
+const positive_mark: u8 = 3
+const text_mark: u8 = 4
+
+const missing_first_mark: u8 = 0
+const missing_last_mark: u8 = 255
+
+pub fn of(record: json.Node, parts: [KeyPart]) -> SortKey {
+  var key = List<u8>()
+  for part in parts {
+    value = record.at(part.field)
+    if not value.has_value() {
+      key.push(if part.missing is :first { missing_first_mark } else { missing_last_mark })
+      continue
+    }
+
+    start = key.size
+    add_value(edit key, part.field, value, part.ordering)
+    if part.direction is :descending { invert(edit key[start..]) }
+  }
+
+  key
+}
+
+fn add_value(edit key: SortKey, field: Str, value: json.Node, ordering: Ordering) {
+  match (ordering, value.value()) {
+    (:text, :text(text)) => add_text(edit key, text)
+    (:number, :number(written)) => {
+      parsed = number.parse(written)
+        else fail BadValue { message: "the exponent of {field} is too large" }
+
+      add_number(edit key, parsed)
+    }
+    (:text, _) => fail BadValue { message: "{field} has to be text" }
+    (:number, _) => fail BadValue { message: "{field} has to be a number" }
+  }
+}
+
+// UTF-8 never has the byte 255, so adding one to each byte frees 0 to mark the end.
+fn add_text(edit key: SortKey, text: Str) {
+  key.push(text_mark)
+  for byte in text.bytes { key.push(byte + 1) }
+  key.push(0)
+}
+
+fn add_number(edit key: SortKey, value: Number) {
+  if value.digits.is_empty() { return key.push(zero_mark) }
+  key.push(if value.is_negative { negative_mark } else { positive_mark })
+
+  start = key.size
+  key.put_be32(u32(value.point + (1 << 31)))
+  key.extend(value.digits)
+  key.push(0)
+  if value.is_negative { invert(edit key[start..]) }
+}
+
+fn invert(edit bytes: [u8]) {
+  for edit byte in bytes { byte = ~byte }
+}
