@@ -1,0 +1,98 @@
+// The merge itself: which record goes out next, and which feeds may send.
+//
+// A record can only go out while every open feed has one held here, since a feed with none might
+// yet send something earlier. The merge is then "waiting on" that feed. A feed gets a new allowance
+// at just one moment: when the merge starts to wait on it, and it has used up the last one.
+import ./plan { Allowance, FeedCount }
+import ./record { Record }
+import ./sort_key { SortKey }
+
+// An accepted record, with its feed and its place in that feed, counting from 1.
+pub data Entry { feed: Int, number: Int, record: Record }
+
+// The order of the output.
+pub fn comes_before(a: Entry, b: Entry) -> Bool {
+  if a.record.key != b.record.key { return a.record.key < b.record.key }
+  if a.feed != b.feed { return a.feed < b.feed }
+  a.number < b.number
+}
+
+pub type FeedState = open | ended | stopped
+
+pub data Feed {
+  state: FeedState = :open,
+  allowance: Int,       // how many more records it may send
+  held_count: Int = 0,  // how many of its records haven't gone out yet
+  accepted_count: Int = 0,
+  last_key: SortKey = [],  // No key is less than the empty one.
+}
+
+pub fn Feed.is_awaited(self) -> Bool { @state is :open and @held_count == 0 }
+
+pub fn Feed.may_send(self) -> Bool { @state is :open and @allowance > 0 }
+
+pub type Merge {
+  pub readonly full_allowance: Allowance,
+  pub readonly feeds: List<Feed>,
+  held: Heap<Entry> = Heap(),
+  awaited_count: Int,
+}
+
+// The merge begins by waiting on every feed, so each has a full allowance.
+pub fn Merge.new(feed_count: FeedCount, allowance: Allowance) -> Merge {
+  Merge {
+    full_allowance: allowance,
+    feeds: List.filled(feed_count, Feed { allowance }),
+    awaited_count: feed_count,
+  }
+}
+
+pub type Verdict = accepted | stepped_backward
+
+// Takes a feed's next record, or stops the feed if the record is out of order.
+pub fn Merge.offer(edit self, feed: Int, take record: Record) -> Verdict {
+  require 0 <= feed < @feeds.size and @feeds[feed].may_send()
+
+  if record.key < @feeds[feed].last_key {
+    @close(feed, :stopped)
+    return :stepped_backward
+  }
+
+  edit source = @feeds[feed]
+  if source.is_awaited() { @awaited_count -= 1 }
+  source.allowance -= 1
+  source.held_count += 1
+  source.accepted_count += 1
+  source.last_key = record.key
+  @held.push(Entry { feed, number: source.accepted_count, record }, comes_before)
+  :accepted
+}
+
+// Ends or stops a feed. Its held records still go out. A feed that's already closed stays as it is.
+pub fn Merge.close(edit self, feed: Int, state: FeedState) {
+  require 0 <= feed < @feeds.size and state is not :open
+
+  edit source = @feeds[feed]
+  if source.state is not :open { return }
+  if source.is_awaited() { @awaited_count -= 1 }
+  source.state = state
+}
+
+// If `has_granted` is set, the entry's feed has been given a full allowance, and has to be told.
+pub data Step { entry: Entry, has_granted: Bool }
+
+// Returns the next record of the output, or none if the merge is waiting or finished.
+pub fn Merge.next(edit self) -> Step? {
+  if @awaited_count > 0 { return none }
+  entry = try @held.pop(comes_before)
+
+  edit source = @feeds[entry.feed]
+  source.held_count -= 1
+  if source.is_awaited() { @awaited_count += 1 }
+
+  has_granted = source.is_awaited() and source.allowance == 0
+  if has_granted { source.allowance = @full_allowance }
+  Step { entry, has_granted }
+}
+
+pub fn Merge.is_finished(self) -> Bool { @awaited_count == 0 and @held.is_empty() }
