@@ -1,5 +1,46 @@
-// A record, as the merge sees it.
+// A record, as the merge sees it, and the checks that it has to pass on the way in.
+import json
+import ./plan { Plan }
 import ./sort_key { SortKey }
 
 // `text` is the record's JSON, exactly as it was sent.
 pub data Record { key: SortKey, text: Text }
+
+pub type StopReason = out_of_order | too_large | bad_record | bad_value
+
+// What's wrong with a record. It stops the record's feed.
+pub data Fault { reason: StopReason, message: Text }
+
+// `from_request` refuses a byte-order mark, which would otherwise be passed on in the output.
+const json_options: json.Options = json.Options { from_request: true, keep_deeper_raw: true }
+
+pub fn parse(bytes: [u8], agreed: Plan) -> Record {
+  if bytes.size > agreed.max_record_bytes {
+    fail Fault { reason: :too_large, message: "it's over {agreed.max_record_bytes} bytes" }
+  }
+
+  text = bytes.utf8() else fail Fault { reason: :bad_record, message: "it isn't UTF-8" }
+  document = parse_object(text)
+  key = sort_key.of(document.root(), agreed.key) catch e {
+    fail Fault { reason: :bad_value, message: e.message }
+  }
+
+  Record { key, text }
+}
+
+fn parse_object(text: Str) -> json.Doc {
+  document = json.parse_with(text, json_options) catch e {
+    fail Fault { reason: :bad_record, message: e.public_message() }
+  }
+
+  if document.root().value() is not :object(_) {
+    fail Fault { reason: :bad_record, message: "it isn't a JSON object" }
+  }
+
+  // Every such half is read as U+FFFD, so different keys would be taken for duplicates.
+  if json.has_lone_surrogate(text) {
+    fail Fault { reason: :bad_record, message: "it has half of a surrogate pair" }
+  }
+
+  document
+}

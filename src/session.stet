@@ -1,0 +1,71 @@
+// One merge's side of the conversation: the caller's lines go in, and the server's come out.
+import ./merge { Merge }
+import ./plan { Plan }
+import ./record { Fault }
+import ./wire { MergeError }
+
+pub type Session { pub readonly plan: Plan, merge: Merge, sent_count: Int = 0 }
+
+// Starts a merge, and asks for every feed.
+pub fn start(take agreed: Plan, edit output: Text) -> Session {
+  output.add(wire.ready_line(agreed))
+  for feed in 0..agreed.feeds { output.add(wire.need_line(feed, agreed.allowance)) }
+  Session { merge: Merge(agreed.feeds, agreed.allowance), plan: agreed }
+}
+
+pub fn Session.receive(edit self, line: [u8], edit output: Text) {
+  match wire.parse_command(line, @merge.feeds.size) {
+    :record(feed, bytes) => @receive_record(feed, bytes, edit output)
+    :end(feed) => @merge.close(feed, :ended)
+    :keep_alive => {}
+  }
+}
+
+fn Session.receive_record(edit self, feed: Int, bytes: [u8], edit output: Text) {
+  match @merge.feeds[feed].state {
+    :stopped => return  // The caller may have sent this before it heard of the stop.
+    :ended => fail MergeError { reason: :not_allowed, message: "feed {feed} has already ended" }
+    :open => if not @merge.feeds[feed].may_send() {
+      fail MergeError { reason: :not_allowed, message: "feed {feed} has used up its allowance" }
+    }
+  }
+
+  number = @merge.feeds[feed].accepted_count + 1
+  parsed = record.parse(bytes, @plan) catch fault {
+    @merge.close(feed, :stopped)
+    return output.add(wire.stopped_line(feed, number, bytes, fault))
+  }
+
+  if @merge.offer(feed, parsed) is :stepped_backward {
+    fault = Fault { reason: :out_of_order, message: "it sorts before record {number - 1}" }
+    output.add(wire.stopped_line(feed, number, bytes, fault))
+  }
+}
+
+pub type Progress = moved | waiting | finished
+
+// Moves the merge on by one record. Call it until it's waiting, before each line is received.
+pub fn Session.advance(edit self, edit output: Text) -> Progress {
+  step = @merge.next() else {
+    if not @merge.is_finished() { return :waiting }
+    output.add(@summary_line())
+    return :finished
+  }
+
+  output.add(wire.record_line(step.entry.feed, step.entry.record.text))
+  @sent_count += 1
+  if step.has_granted {
+    output.add(wire.need_line(step.entry.feed, @merge.full_allowance))
+  }
+
+  :moved
+}
+
+fn Session.summary_line(self) -> Text {
+  var stopped_feeds = List<Int>()
+  for number, feed in @merge.feeds {
+    if feed.state is :stopped { stopped_feeds.push(number) }
+  }
+
+  wire.summary_line(@merge.feeds.sum(feed => feed.accepted_count), @sent_count, stopped_feeds)
+}

@@ -1,0 +1,78 @@
+// Declares two feeds that are sorted by id, with more settings such as `,"allowance":1`. Returns
+// the server's lines that follow the first requests.
+fn converse(settings: Str, lines: [Str]) -> List<Text> {
+  declaration = `{"feeds":2,"key":[{"field":"id","ordering":"number"}]` + settings + "}"
+  var output = ""
+  var session = start(plan.parse(declaration), edit output)
+  output.clear()
+  for line in lines {
+    session.receive(line, edit output)
+    while session.advance(edit output) is :moved {}
+  }
+
+  output.lines().map(line => "{line}")
+}
+
+test "records go out as they were written, and a feed is asked again when it runs dry" {
+  lines = [`record 1 { "id": 1.0 }`, `record 0 {"id":2}`, "", "end 1", "end 1", "end 0"]
+  expect converse(`,"allowance":1`, lines) == [
+    `record 1 { "id": 1.0 }`,
+    "need 1 1",
+    `record 0 {"id":2}`,
+    "need 0 1",
+    `done {"accepted":2,"sent":2}`,
+  ]
+}
+
+test "feeds may be empty" {
+  expect converse("", ["end 0", "end 1"]) == [`done {"accepted":0,"sent":0}`]
+}
+
+test "a feed that steps backward is stopped, and the others carry on" {
+  lines = [
+    `record 0 {"id":5}`,
+    `record 0 {"id":4}`,
+    `record 0 {"id":6}`,
+    "end 0",
+    `record 1 {"id":7}`,
+    "end 1",
+  ]
+  expect converse("", lines) == [
+    `stopped 0 {"record":2,"reason":"out_of_order","message":"it sorts before record 1","text":"{\"id\":4}"}`,
+    `record 0 {"id":5}`,
+    `record 1 {"id":7}`,
+    `incomplete {"accepted":2,"sent":2,"stopped":[0]}`,
+  ]
+}
+
+test "a record that can't be sorted stops its feed" {
+  (text, reason) = each(
+    ("", "bad_record"),
+    ("[1]", "bad_record"),
+    (`{"id":1`, "bad_record"),
+    (`{"id":1,"id":2}`, "bad_record"),
+    (`{"id":1,"a":"\ud83d"}`, "bad_record"),
+    ("\u{feff}\{}", "bad_record"),
+    (`{"id":"1"}`, "bad_value"),
+    (`{"id":1,"a":"0123456789"}`, "too_large"),
+  )
+
+  [stopped, summary] =
+    converse(`,"max_record_bytes":24`, ["record 1 {text}", "end 0"]) else panic("not two lines")
+  expect stopped.starts_with("stopped 1 \{\"record\":1,\"reason\":\"{reason}\"")
+  expect summary == `incomplete {"accepted":0,"sent":0,"stopped":[1]}`
+}
+
+test "a feed can't send without permission" {
+  first = each("end 0", "record 0 \{}")
+  expect converse(`,"allowance":1`, [first, "record 0 \{}"]) fails MergeError {
+    reason: :not_allowed,
+    ..,
+  }
+}
+
+test "a line that isn't a command ends the merge" {
+  line =
+    each("end", "end 2", "end -1", "end 0 ", "end 00000", "record 0", "record x \{}", "merge \{}")
+  expect converse("", [line]) fails MergeError { reason: :bad_line, .. }
+}
