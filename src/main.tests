@@ -1,6 +1,7 @@
 // These tests run the real main on a simulated network and clock, so a wait takes no time and a
 // race can be repeated.
-import server/scenarios { checkpoint, send_sigterm, write_bytes }
+import tasks
+import server/scenarios { checkpoint, send_sigterm, wait, write_bytes }
 
 fn with_server(scenario: fn()) {
   scenarios.run(main, settings: ["--listen", "127.0.0.1:8090"], scenario)
@@ -16,9 +17,85 @@ fn send(connection: Str, lines: [Str]) -> List<Text> {
 
 const two_feeds = `merge {"feeds":2,"key":[{"field":"id","ordering":"number"}],"allowance":2}`
 
-test "a declaration is answered with the allowance" with scenarios {
+const opening: List<Text> = [`ready {"allowance":2}`, "need 0 2", "need 1 2"]
+
+test "the result streams back while the feeds are still arriving" with scenarios {
   with_server(() => {
-    expect send("a", [two_feeds]) == [`ready {"allowance":2}`, "(closed)"]
+    expect send("a", [two_feeds]) == opening
+    expect send("a", [`record 0 {"id":1}`, `record 0 {"id":3}`]) == []
+    expect send("a", [`record 1 {"id":2}`]) == [`record 0 {"id":1}`, `record 1 {"id":2}`]
+    expect send("a", [`record 1 {"id":4}`]) == [`record 0 {"id":3}`, "need 0 2"]
+    expect send("a", ["end 0", "end 1"])
+      == [`record 1 {"id":4}`, "need 1 2", `done {"accepted":4,"sent":4}`, "(closed)"]
+  })
+}
+
+test "a request goes out even if half of a line has arrived" with scenarios {
+  with_server(() => {
+    reply = write_bytes("a", "{two_feeds}\r\nrecord 0 \{", 1s)
+    expect reply.bytes() == opening.join("\n") + "\n"
+    expect send("a", ["}\r", "end 1\r"]) == ["record 0 \{}"]
+  })
+}
+
+test "callers who merge at the same time each get their own records" with scenarios {
+  with_server(() => {
+    replies = simulate(only: [], () => tasks.map_index(3, i => {
+      send("caller-{i}", [two_feeds, "record 1 \{\"id\":{i}}"])
+        + send("caller-{i}", ["end 1", "end 0"])
+    }))
+
+    for i, reply in replies {
+      expect reply
+        == opening + ["record 1 \{\"id\":{i}}", `done {"accepted":1,"sent":1}`, "(closed)"]
+    }
+  })
+}
+
+test "a record that's too large stops only its feed" with scenarios {
+  with_server(() => {
+    largest = `{"id":1}`.pad_end(65_536)
+    too_large = largest + " ".repeat(each(1, 3, 4, 200_000))
+    reply = send("a", [two_feeds, "record 0 {too_large}", "record 0001 {largest}", "end 1"])
+    expect reply[3].starts_with(`stopped 0 {"record":1,"reason":"too_large"`)
+    expect reply[4..]
+      == ["record 1 {largest}", `incomplete {"accepted":1,"sent":1,"stopped":[0]}`, "(closed)"]
+  })
+}
+
+test "an error comes after the output so far" with scenarios {
+  with_server(() => {
+    expect send("a", [two_feeds, "end 1", "record 0 \{}", "record 1 \{}", "end 0"])
+      == opening + [
+        "record 0 \{}",
+        `error {"reason":"not_allowed","message":"feed 1 has already ended"}`,
+        "(closed)",
+      ]
+  })
+}
+
+test "a silent caller is dropped, but empty lines keep a merge open" with scenarios {
+  with_server(() => {
+    expect send("a", [two_feeds]) == opening
+    for _ in 0..3 {
+      wait(45s)
+      expect send("a", [""]) == []
+    }
+
+    wait(61s)
+    expect send("a", [])
+      == [`error {"reason":"idle","message":"nothing arrived for too long"}`, "(closed)"]
+  })
+}
+
+test "a shutdown tells a caller that its merge is unfinished" with scenarios {
+  with_server(() => {
+    expect send("a", [two_feeds, `record 0 {"id":1}`]) == opening
+    since = checkpoint()
+    send_sigterm()
+    expect since.exit_codes() == [0]
+    expect send("a", [])
+      == [`error {"reason":"shutting_down","message":"the server is shutting down"}`, "(closed)"]
   })
 }
 

@@ -5,7 +5,8 @@ pub const max_feeds = 4096
 pub const max_allowance = 1024
 pub const max_record_limit = 1 << 20
 
-// The most bytes of records that one merge's feeds may be allowed to send ahead, all together.
+// The most that one merge's feeds may be allowed to send ahead, all together.
+pub const max_window_records = 1 << 16
 pub const max_window_bytes = 32 << 20
 
 pub type FeedCount = Int where 1 <= it <= max_feeds
@@ -38,6 +39,7 @@ pub data BadPlan { message: Text }
 
 // Reads a declaration. The allowance is lowered if that many of the largest records wouldn't fit.
 pub fn parse(declaration: [u8]) -> Plan {
+  claim if succeeds { result.feeds * result.allowance <= max_window_records }
   claim if succeeds {
     result.feeds * result.allowance * result.max_record_bytes <= max_window_bytes
   }
@@ -50,7 +52,7 @@ pub fn parse(declaration: [u8]) -> Plan {
     fail BadPlan { message: "the key names a field twice" }
   }
 
-  room = max_window_bytes / (plan.feeds * plan.max_record_bytes)
+  room = min(max_window_bytes / plan.max_record_bytes, max_window_records) / plan.feeds
   allowance = Allowance.of(min(plan.allowance, room))
     else fail BadPlan { message: "feeds times max_record_bytes can't be over {max_window_bytes}" }
 

@@ -16,6 +16,7 @@ test "the allowance is lowered until every feed's fits in memory" {
   expect parse("\{\"feeds\":512,{id_key}}").allowance == 1
   expect parse("\{\"feeds\":513,{id_key}}") fails BadPlan { .. }
   expect parse("\{\"feeds\":4096,{id_key},\"max_record_bytes\":8192}").allowance == 1
+  expect parse("\{\"feeds\":4096,{id_key},\"max_record_bytes\":2}").allowance == 16
 }
 
 test "a mistake in a declaration is refused" {

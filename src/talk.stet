@@ -1,23 +1,71 @@
 // Handles one connection, which carries one merge.
 import net
+import tasks
 import server/listener
-import ./wire
+import ./plan
+import ./session
+import ./wire { MergeError }
 
 const max_declaration_bytes = 64 << 10
+const output_batch_bytes = 64 << 10
+
+// A caller may send all that it has been asked for before it reads anything. So the server keeps
+// reading this much while it writes, or each would wait for the other.
+const max_unread_bytes = plan.max_window_bytes
+  + (plan.max_window_records + plan.max_feeds) * (wire.max_prefix_bytes + "\r\n".size)
 
 pub const options: listener.Options = listener.Options {
   shutdown_timeout: 4s,
   files_per_connection: 0,
+  memory_per_connection: 4 * plan.max_window_bytes,
+  limits: tasks.Limits { cpu: :per_slice(10s), memory: 16 * plan.max_window_bytes },
 }
 
 pub fn handle_connection(edit connection: listener.Connection) {
-  connection.mark_idle()
-  line = connection.read_line(max_declaration_bytes)
-  plan = wire.parse_declaration(line) catch e {
-    return connection.send(wire.error_line(e.reason, e.message))
+  var output = ""
+  run_merge(edit connection, edit output) catch MergeError(e) {
+    output.add(wire.error_line(e.reason, e.message))
   }
 
-  connection.send(wire.ready_line(plan))
+  send(edit connection, edit output)
+}
+
+// Leaves the last of its lines in `output`.
+fn run_merge(edit connection: listener.Connection, edit output: Text) {
+  connection.mark_idle()
+  agreed = wire.parse_declaration(connection.read_line(max_declaration_bytes))
+  var conversation = session.start(agreed, edit output)
+  loop {
+    match conversation.advance(edit output) {
+      :moved => {}
+      :finished => return
+      :waiting => {
+        // The caller has to hear what's needed before the server waits for it.
+        if not connection.buffered().has('\n') { send(edit connection, edit output) }
+        line = read_line(edit connection, conversation.plan.max_record_bytes)
+        conversation.receive(line, edit output)
+      }
+    }
+
+    if output.size >= output_batch_bytes { send(edit connection, edit output) }
+  }
+}
+
+// Of a line that's too long, returns enough to show its feed and that its record is too large.
+fn read_line(edit connection: listener.Connection, max_record_bytes: Int) -> List<u8> {
+  connection.mark_idle()  // A merge may take hours, so a shutdown doesn't wait for it.
+  max_bytes = wire.max_prefix_bytes + max_record_bytes
+  connection.read_line(max_bytes) catch :too_long {
+    start = connection.read_exact(max_bytes + 1)
+    connection.skip_line()
+    start
+  }
+}
+
+fn send(edit connection: listener.Connection, edit output: Text) {
+  if output.is_empty() { return }
+  connection.send_while_reading(output, max_unread_bytes)
+  output.clear()
 }
 
 // The listener calls this whenever a connection ends, unless handle_connection returned normally.

@@ -6,6 +6,9 @@ import ./record { Fault }
 const max_feed_digits = 4
 const max_excerpt_bytes = 1024
 
+// The most that a line has before its record.
+pub const max_prefix_bytes = "record ".size + max_feed_digits + " ".size
+
 // Why a merge can't go on.
 pub type ErrorReason =
   | bad_declaration
