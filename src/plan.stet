@@ -28,9 +28,17 @@ pub data KeyPart {
 
 pub type KeyParts = List<KeyPart> where 1 <= it.size <= 32, "must have 1 to 32 parts"
 
+// What becomes of records with equal keys.
+pub type Policy = keep | newest
+
+// The field whose greatest value marks the newest record.
+pub data Version { field: Text, ordering: Ordering }
+
 pub data Plan is Json {
   feeds: FeedCount,
   key: KeyParts,
+  duplicates: Policy = :keep,
+  version: Version? = none,
   allowance: Allowance = 64,
   max_record_bytes: RecordLimit = 64 << 10,
 }
@@ -50,6 +58,10 @@ pub fn parse(declaration: [u8]) -> Plan {
 
   if Set.of(plan.key.map(part => part.field)).size < plan.key.size {
     fail BadPlan { message: "the key names a field twice" }
+  }
+
+  if plan.duplicates is :keep and plan.version is not none {
+    fail BadPlan { message: "a version has no use when duplicates are kept" }
   }
 
   room = min(max_window_bytes / plan.max_record_bytes, max_window_records) / plan.feeds

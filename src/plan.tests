@@ -28,6 +28,8 @@ test "a mistake in a declaration is refused" {
     "\{\"feeds\":4097,{id_key},\"max_record_bytes\":2}",
     "\{\"feeds\":2,{id_key},\"allowance\":0}",
     "\{\"feeds\":2,{id_key},\"alowance\":1}",
+    "\{\"feeds\":2,{id_key},\"duplicates\":\"drop\"}",
+    "\{\"feeds\":2,{id_key},\"version\":\{\"field\":\"v\",\"ordering\":\"text\"}}",
     `{"feeds":2,"key":[]}`,
     `{"feeds":2,"key":[{"field":"id"}]}`,
     `{"feeds":2,"key":[{"field":"id","ordering":"text","direction":"up"}]}`,

@@ -4,7 +4,7 @@ import ./plan { Plan }
 import ./sort_key { SortKey }
 
 // `text` is the record's JSON, exactly as it was sent.
-pub data Record { key: SortKey, text: Text }
+pub data Record { key: SortKey, version: SortKey = [], text: Text }
 
 pub type StopReason = out_of_order | too_large | bad_record | bad_value
 
@@ -21,11 +21,15 @@ pub fn parse(bytes: [u8], agreed: Plan) -> Record {
 
   text = bytes.utf8() else fail Fault { reason: :bad_record, message: "it isn't UTF-8" }
   document = parse_object(text)
-  key = sort_key.of(document.root(), agreed.key) catch e {
+  read_values(document.root(), text, agreed) catch e {
     fail Fault { reason: :bad_value, message: e.message }
   }
+}
 
-  Record { key, text }
+fn read_values(fields: json.Node, text: Str, agreed: Plan) -> Record {
+  key = sort_key.of(fields, agreed.key)
+  version = sort_key.version_of(fields, agreed.version)
+  Record { key, version, text }
 }
 
 fn parse_object(text: Str) -> json.Doc {

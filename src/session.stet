@@ -1,10 +1,16 @@
 // One merge's side of the conversation: the caller's lines go in, and the server's come out.
-import ./merge { Merge }
+import ./duplicates { Resolver }
+import ./merge { Entry, Merge }
 import ./plan { Plan }
 import ./record { Fault }
 import ./wire { MergeError }
 
-pub type Session { pub readonly plan: Plan, merge: Merge, sent_count: Int = 0 }
+pub type Session {
+  pub readonly plan: Plan,
+  merge: Merge,
+  resolver: Resolver = Resolver.new(),
+  sent_count: Int = 0,
+}
 
 // Starts a merge, and asks for every feed.
 pub fn start(take agreed: Plan, edit output: Text) -> Session {
@@ -48,17 +54,20 @@ pub type Progress = moved | waiting | finished
 pub fn Session.advance(edit self, edit output: Text) -> Progress {
   step = @merge.next() else {
     if not @merge.is_finished() { return :waiting }
+    if @resolver.finish_group() is some(entry) { @send(entry, edit output) }
     output.add(@summary_line())
     return :finished
   }
 
-  output.add(wire.record_line(step.entry.feed, step.entry.record.text))
-  @sent_count += 1
-  if step.has_granted {
-    output.add(wire.need_line(step.entry.feed, @merge.full_allowance))
-  }
-
+  feed = step.entry.feed
+  if @resolver.add(take step.entry, @plan) is some(entry) { @send(entry, edit output) }
+  if step.has_granted { output.add(wire.need_line(feed, @merge.full_allowance)) }
   :moved
+}
+
+fn Session.send(edit self, entry: Entry, edit output: Text) {
+  output.add(wire.record_line(entry.feed, entry.record.text))
+  @sent_count += 1
 }
 
 fn Session.summary_line(self) -> Text {

@@ -76,3 +76,44 @@ test "a line that isn't a command ends the merge" {
     each("end", "end 2", "end -1", "end 0 ", "end 00000", "record 0", "record x \{}", "merge \{}")
   expect converse("", [line]) fails MergeError { reason: :bad_line, .. }
 }
+
+test "without a version, the newest is the last record of the highest feed" {
+  lines = [
+    `record 1 {"id":1,"n":1}`,
+    `record 1 {"id":1.0,"n":2}`,
+    `record 0 {"id":1,"n":3}`,
+    `record 0 {"id":2}`,
+    "end 0",
+    "end 1",
+  ]
+  expect converse(`,"duplicates":"newest"`, lines)
+    == [`record 1 {"id":1.0,"n":2}`, `record 0 {"id":2}`, `done {"accepted":4,"sent":2}`]
+}
+
+const version_v = `,"version":{"field":"v","ordering":"number"}`
+
+test "the greatest version is the newest, and a missing one is the oldest" {
+  lines = [
+    `record 0 {"id":1,"v":10}`,
+    `record 1 {"id":1,"v":9}`,
+    `record 0 {"id":2,"v":-5}`,
+    `record 1 {"id":2}`,
+    `record 0 {"id":3,"v":7}`,
+    `record 1 {"id":3,"v":7}`,
+    "end 0",
+    "end 1",
+  ]
+  expect converse(`,"duplicates":"newest"` + version_v, lines) == [
+    `record 0 {"id":1,"v":10}`,
+    `record 0 {"id":2,"v":-5}`,
+    `record 1 {"id":3,"v":7}`,
+    `done {"accepted":6,"sent":3}`,
+  ]
+}
+
+test "a version of the wrong type stops its feed" {
+  reply = converse(`,"duplicates":"newest"` + version_v, [`record 0 {"id":1,"v":"new"}`])
+  expect reply[0].starts_with(
+    `stopped 0 {"record":1,"reason":"bad_value","message":"v has to be a number"`
+  )
+}

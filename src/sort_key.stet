@@ -5,7 +5,7 @@
 // inverting a value's bytes reverses its order.
 import json
 import ./number { Number }
-import ./plan { KeyPart, Ordering }
+import ./plan { KeyPart, Ordering, Version }
 
 pub type SortKey = List<u8>
 
@@ -33,6 +33,16 @@ pub fn of(record: json.Node, parts: [KeyPart]) -> SortKey {
     start = key.size
     add_value(edit key, part.field, value, part.ordering)
     if part.direction is :descending { invert(edit key[start..]) }
+  }
+
+  key
+}
+
+// A record that has no version gets the empty key, so it's older than any that has one.
+pub fn version_of(record: json.Node, declared: Version?) -> SortKey {
+  var key = List<u8>()
+  if declared is some(version) and record.at(version.field).has_value() {
+    add_value(edit key, version.field, record.at(version.field), version.ordering)
   }
 
   key
