@@ -1,13 +1,34 @@
 // Applies the policy for duplicates to the merged records, in which equal keys are side by side.
+import ./combine { Combined }
 import ./merge { Entry }
 import ./plan { Plan }
+import ./wire { MergeError }
 
-// The records so far that have the latest key.
-type Group { newest: Entry }
+// The records so far that have the latest key. They're only combined once there are two, so a
+// record that has no duplicate goes out as it was written.
+type Group { newest: Entry, combined: Combined? = none }
 
 // Entries come in the merged order, so between equal versions the later one is newer.
-fn Group.add(edit self, take entry: Entry) {
+fn Group.add(edit self, take entry: Entry, agreed: Plan) {
+  if agreed.duplicates is :combine {
+    @combine_with(entry, agreed) catch _ {
+      fail MergeError {
+        reason: :combined_too_large,
+        message: "record {entry.number} of feed {entry.feed} takes its combined record over {agreed.max_record_bytes} bytes",
+      }
+    }
+  }
+
   if entry.record.version >= @newest.record.version { @newest = entry }
+}
+
+fn Group.combine_with(edit self, entry: Entry, agreed: Plan) {
+  if edit @combined is some(combined) { return combined.add(entry.record, agreed) }
+
+  var combined = Combined()
+  combined.add(@newest.record, agreed)
+  combined.add(entry.record, agreed)
+  @combined = combined
 }
 
 pub type Resolver { group: Group? = none }
@@ -18,7 +39,7 @@ pub fn Resolver.new() -> Resolver { Resolver {} }
 pub fn Resolver.add(edit self, take entry: Entry, agreed: Plan) -> Entry? {
   if agreed.duplicates is :keep { return entry }
   if edit @group is some(group) and group.newest.record.key == entry.record.key {
-    group.add(entry)
+    group.add(entry, agreed)
     return none
   }
 
@@ -29,6 +50,7 @@ pub fn Resolver.add(edit self, take entry: Entry, agreed: Plan) -> Entry? {
 
 // Returns the record that stands for the latest key. Call it once more after the last record.
 pub fn Resolver.finish_group(edit self) -> Entry? {
-  group = try @group.take()
+  var group = try @group.take()
+  if group.combined is some(combined) { group.newest.record.text = combined.text() }
   take group.newest
 }

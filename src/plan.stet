@@ -29,7 +29,10 @@ pub data KeyPart {
 pub type KeyParts = List<KeyPart> where 1 <= it.size <= 32, "must have 1 to 32 parts"
 
 // What becomes of records with equal keys.
-pub type Policy = keep | newest
+pub type Policy = keep | newest | combine
+
+// How one field of duplicates is combined.
+pub type Rule = newest | oldest | min | max
 
 // The field whose greatest value marks the newest record.
 pub data Version { field: Text, ordering: Ordering }
@@ -39,9 +42,12 @@ pub data Plan is Json {
   key: KeyParts,
   duplicates: Policy = :keep,
   version: Version? = none,
+  rules: Map<Text, Rule> = Map(),
   allowance: Allowance = 64,
   max_record_bytes: RecordLimit = 64 << 10,
 }
+
+pub fn Plan.rule_for(self, field: Str) -> Rule { @rules.get(field) else :newest }
 
 pub data BadPlan { message: Text }
 
@@ -62,6 +68,15 @@ pub fn parse(declaration: [u8]) -> Plan {
 
   if plan.duplicates is :keep and plan.version is not none {
     fail BadPlan { message: "a version has no use when duplicates are kept" }
+  }
+
+  if plan.duplicates is not :combine and not plan.rules.is_empty() {
+    fail BadPlan { message: "rules have no use unless duplicates are combined" }
+  }
+
+  // A rule could change the key, and so put the output out of order.
+  if plan.key.any(part => plan.rules.has(part.field)) {
+    fail BadPlan { message: "a field of the key can't have a rule" }
   }
 
   room = min(max_window_bytes / plan.max_record_bytes, max_window_records) / plan.feeds

@@ -30,6 +30,8 @@ test "a mistake in a declaration is refused" {
     "\{\"feeds\":2,{id_key},\"alowance\":1}",
     "\{\"feeds\":2,{id_key},\"duplicates\":\"drop\"}",
     "\{\"feeds\":2,{id_key},\"version\":\{\"field\":\"v\",\"ordering\":\"text\"}}",
+    "\{\"feeds\":2,{id_key},\"rules\":\{\"n\":\"max\"}}",
+    "\{\"feeds\":2,{id_key},\"duplicates\":\"combine\",\"rules\":\{\"id\":\"max\"}}",
     `{"feeds":2,"key":[]}`,
     `{"feeds":2,"key":[{"field":"id"}]}`,
     `{"feeds":2,"key":[{"field":"id","ordering":"text","direction":"up"}]}`,

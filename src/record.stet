@@ -29,7 +29,24 @@ pub fn parse(bytes: [u8], agreed: Plan) -> Record {
 fn read_values(fields: json.Node, text: Str, agreed: Plan) -> Record {
   key = sort_key.of(fields, agreed.key)
   version = sort_key.version_of(fields, agreed.version)
+  if not agreed.rules.is_empty() { check_rules(fields, agreed) }
   Record { key, version, text }
+}
+
+// This is checked on the way in, while the record can still be named and its feed stopped.
+fn check_rules(fields: json.Node, agreed: Plan) {
+  members = fields.as_object() else panic("the record was found to be an object")
+  for member in members {
+    match agreed.rule_for(member.name) {
+      :newest | :oldest => {}
+      :min | :max => _ = sort_key.of_value(member.name, member.value)
+    }
+  }
+}
+
+// Parses the record again. Few records need that, and a document is much larger than its text.
+pub fn Record.document(self) -> json.Doc {
+  json.parse_with(@text, json_options) catch _ { panic("an accepted record is valid JSON") }
 }
 
 fn parse_object(text: Str) -> json.Doc {

@@ -117,3 +117,32 @@ test "a version of the wrong type stops its feed" {
     `stopped 0 {"record":1,"reason":"bad_value","message":"v has to be a number"`
   )
 }
+
+test "a version that's too long stops its feed" {
+  settings = `,"duplicates":"newest"` + version_v
+  expect converse(settings, [`record 0 {"v":` + "1".repeat(250) + "}"]) == []
+  expect converse(settings, [`record 0 {"v":` + "1".repeat(251) + "}"])[0].contains("v is too long")
+}
+
+test "duplicates are combined under the newest one's feed, and other records are left as written" {
+  lines = [
+    `record 0 {"id":1, "v":2, "a":0}`,
+    `record 1 {"id":1, "v":1, "b":1}`,
+    `record 1 {"id":2, "v":1}`,
+    "end 0",
+    "end 1",
+  ]
+  expect converse(`,"duplicates":"combine"` + version_v, lines) == [
+    `record 0 {"id":1,"v":2,"a":0,"b":1}`,
+    `record 1 {"id":2, "v":1}`,
+    `done {"accepted":3,"sent":2}`,
+  ]
+}
+
+test "a combined record that's too large ends the merge" {
+  lines = [`record 0 {"id":1,"a":0}`, `record 1 {"id":1,"b":1}`, "end 0"]
+  expect converse(`,"duplicates":"combine","max_record_bytes":16`, lines) fails MergeError {
+    reason: :combined_too_large,
+    message: "record 1 of feed 1 takes its combined record over 16 bytes",
+  }
+}

@@ -9,6 +9,9 @@ import ./plan { KeyPart, Ordering, Version }
 
 pub type SortKey = List<u8>
 
+// Each field of a combined record keeps a version, so they have to be small.
+const max_version_bytes = 256
+
 // A field's value can't be used as declared.
 pub data BadValue { message: Text }
 
@@ -43,6 +46,20 @@ pub fn version_of(record: json.Node, declared: Version?) -> SortKey {
   var key = List<u8>()
   if declared is some(version) and record.at(version.field).has_value() {
     add_value(edit key, version.field, record.at(version.field), version.ordering)
+    if key.size > max_version_bytes { fail BadValue { message: "{version.field} is too long" } }
+  }
+
+  key
+}
+
+// The key of a value whose ordering wasn't declared. Null comes first, then numbers, then text.
+pub fn of_value(field: Str, value: json.Node) -> SortKey {
+  var key = List<u8>()
+  match value.value() {
+    :missing | :null => {}
+    :number(_) => add_value(edit key, field, value, :number)
+    :text(_) => add_value(edit key, field, value, :text)
+    else => fail BadValue { message: "{field} has to be a number or text" }
   }
 
   key

@@ -14,6 +14,7 @@ pub type ErrorReason =
   | bad_declaration
   | bad_line
   | not_allowed
+  | combined_too_large
   | busy
   | idle
   | shutting_down

@@ -1,0 +1,66 @@
+// Combines records field by field.
+import json
+import ./plan { Plan, Rule }
+import ./record { Record }
+import ./sort_key { SortKey }
+
+// A field's value so far, as JSON. `rank` is what its rule compares: the version of the record that
+// it came from, or the value itself.
+data Field { value: Text, rank: SortKey }
+
+// `size` is that of `text()`, once there's a field.
+pub type Combined { fields: Map<Text, Field> = Map(), size: Int = "\{".size }
+
+// The combined record has outgrown the limit on a record's size.
+pub data TooLarge {}
+
+pub fn Combined.new() -> Combined { Combined {} }
+
+// Records have to be added in the merged order, which settles ties between versions.
+pub fn Combined.add(edit self, added: Record, agreed: Plan) {
+  document = added.document()
+  members = document.root().as_object() else panic("an accepted record is an object")
+  for member in members {
+    rule = agreed.rule_for(member.name)
+    offered = Field { value: member.value.json(), rank: rank(rule, member, added.version) }
+    if edit @fields.get(member.name) is some(field) {
+      @size -= field.value.size
+      field.update(rule, offered)
+      @size += field.value.size
+    } else {
+      @size += json.quote(member.name).size + ":,".size + offered.value.size
+      @fields.put(member.name, offered)
+    }
+  }
+
+  if @size > agreed.max_record_bytes { fail TooLarge {} }
+}
+
+fn rank(rule: Rule, member: json.Member, version: SortKey) -> SortKey {
+  match rule {
+    :newest | :oldest => version
+    :min | :max => sort_key.of_value(member.name, member.value) catch _ {
+      panic("an accepted record's values suit their rules")
+    }
+  }
+}
+
+// A null counts as no value, under every rule.
+fn Field.update(edit self, rule: Rule, take offered: Field) {
+  if offered.value == "null" { return }
+  if @value == "null" {
+    self = offered
+    return
+  }
+
+  match rule {
+    :newest | :max => if offered.rank >= @rank { self = offered }
+    :oldest | :min => if offered.rank < @rank { self = offered }
+  }
+}
+
+// The fields are in the order in which they first appeared.
+pub fn Combined.text(self) -> Text {
+  members = @fields.map((name, field) => "{json.quote(name)}:{field.value}")
+  "\{{members.join(",")}}"
+}

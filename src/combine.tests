@@ -1,0 +1,54 @@
+fn declare(rules: Str) -> Plan {
+  plan.parse(
+    `{"feeds":1,"key":[{"field":"id","ordering":"number"}],"duplicates":"combine",`
+      + `"version":{"field":"v","ordering":"number"},"max_record_bytes":60,"rules":`
+      + rules
+      + "}"
+  )
+}
+
+fn combine_all(rules: Str, records: [Str]) -> Text {
+  agreed = declare(rules)
+  var combined = Combined()
+  for text in records { combined.add(record.parse(text, agreed), agreed) }
+  combined.text()
+}
+
+test "each field comes from the newest record that has a value for it" {
+  records = [
+    `{"v":1,"a":"old","b":null,"c":null}`,
+    `{"v":3,"a":null,"d":[3]}`,
+    `{"v":2,"a":"mid","b":2,"d":2}`,
+  ]
+  expect combine_all("\{}", records) == `{"v":3,"a":"mid","b":2,"c":null,"d":[3]}`
+}
+
+test "between equal versions, the earlier record is the older" {
+  records = [`{"v":1,"a":1,"b":1}`, `{"v":1,"a":2,"b":2}`]
+  expect combine_all(`{"a":"oldest","b":"newest"}`, records) == `{"v":1,"a":1,"b":2}`
+}
+
+test "min and max compare values, with numbers before text" {
+  rules = `{"a":"min","b":"max"}`
+  expect combine_all(rules, [`{"a":10,"b":10}`, `{"a":9,"b":9}`, `{"a":null}`]) == `{"a":9,"b":10}`
+  expect combine_all(rules, [`{"a":"10","b":"10"}`, `{"a":"9","b":"9"}`]) == `{"a":"10","b":"9"}`
+  expect combine_all(rules, [`{"a":"1","b":"1"}`, `{"a":2,"b":2}`]) == `{"a":2,"b":"1"}`
+}
+
+test "a value that doesn't suit its rule is refused on the way in" {
+  expect record.parse(`{"a":true}`, declare(`{"a":"min"}`)) fails record.Fault {
+    reason: :bad_value,
+    ..,
+  }
+}
+
+test "odd names and values survive" {
+  records = [`{"a\"\n":"null"}`, `{"a\"\u000a":null,"":{"x": [1.50]}}`]
+  expect combine_all("\{}", records) == `{"a\"\n":"null","":{"x":[1.50]}}`
+}
+
+test "a combined record may be as large as any other, and no larger" {
+  first = `{"a":"01234567890123456789","b":1}`
+  expect combine_all("\{}", [first, `{"b":"0123456789012345678901234"}`]).size == 60
+  expect combine_all("\{}", [first, `{"b":"01234567890123456789012345"}`]) fails TooLarge {}
+}
