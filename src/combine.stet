@@ -1,5 +1,6 @@
 // Combines records field by field.
 import json
+import ./number { Number }
 import ./plan { Plan, Rule }
 import ./record { Record }
 import ./sort_key { SortKey }
@@ -39,6 +40,7 @@ pub fn Combined.add(edit self, added: Record, agreed: Plan) {
 fn rank(rule: Rule, member: json.Member, version: SortKey) -> SortKey {
   match rule {
     :newest | :oldest => version
+    :sum => []
     :min | :max => sort_key.of_value(member.name, member.value) catch _ {
       panic("an accepted record's values suit their rules")
     }
@@ -56,7 +58,12 @@ fn Field.update(edit self, rule: Rule, take offered: Field) {
   match rule {
     :newest | :max => if offered.rank >= @rank { self = offered }
     :oldest | :min => if offered.rank < @rank { self = offered }
+    :sum => @value = number.sum_text(@addend(), offered.addend())
   }
+}
+
+fn Field.addend(self) -> Number {
+  number.parse(@value) else panic("an accepted record's values suit their rules")
 }
 
 // The fields are in the order in which they first appeared.

@@ -35,8 +35,14 @@ test "min and max compare values, with numbers before text" {
   expect combine_all(rules, [`{"a":"1","b":"1"}`, `{"a":2,"b":2}`]) == `{"a":2,"b":"1"}`
 }
 
+test "a sum adds every value, whatever its version" {
+  records = [`{"v":2,"a":null}`, `{"v":1,"a":0.1}`, `{"v":3}`, `{"v":3,"a":2e-1}`, `{"a":null}`]
+  expect combine_all(`{"a":"sum"}`, records) == `{"v":3,"a":0.3}`
+}
+
 test "a value that doesn't suit its rule is refused on the way in" {
-  expect record.parse(`{"a":true}`, declare(`{"a":"min"}`)) fails record.Fault {
+  text = each(`{"a":true}`, `{"b":"1"}`, `{"b":1e400}`, `{"b":1e9999999999}`)
+  expect record.parse(text, declare(`{"a":"min","b":"sum"}`)) fails record.Fault {
     reason: :bad_value,
     ..,
   }

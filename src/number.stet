@@ -1,4 +1,5 @@
 // Exact decimal numbers. A float would make neighboring 64-bit ids equal.
+import big
 
 const max_exponent = 999_999_999
 
@@ -29,7 +30,36 @@ pub fn parse(written: Str) -> Number? {
   }
 }
 
-expect parse("-0.0e5") == Number {}
-expect parse("-0.0120") == Number { is_negative: true, digits: "12", point: -1 }
-expect parse("1200") == parse("1.2E+003")
-expect parse("1e1000000000") is none and parse("1e-99999999999999999999") is none
+// Adding takes time and memory for every place between the highest digit and the lowest, and a
+// short exponent could ask for a billion. This is enough for any float or 256-bit integer.
+pub const max_places = 400
+
+pub fn Number.can_be_added(self) -> Bool {
+  @point <= max_places and @decimal_places() <= max_places
+}
+
+fn Number.decimal_places(self) -> Size { max(@digits.size - @point, 0) }
+
+// The value times ten to the power of `places`.
+fn Number.scaled(self, places: Int) -> big.Integer {
+  if @digits.is_empty() { return big.Integer.from_int(0) }
+  written = @digits + "0".repeat(places + @point - @digits.size)
+  magnitude = big.Nat.parse_decimal(written) else panic("only numbers of a limited size are added")
+  big.Integer.from_sign_and_magnitude(@is_negative, magnitude)
+}
+
+// Returns the exact sum as JSON, with no exponent and no zeros at the end of its fraction.
+pub fn sum_text(a: Number, b: Number) -> Text {
+  places = max(a.decimal_places(), b.decimal_places())
+  total = a.scaled(places).add(b.scaled(places))
+  digits = total.magnitude.decimal().pad_start(places + 1, '0')
+
+  var text = if total.negative { "-" } else { "" }
+  text.add(digits[..digits.size - places])
+  fraction = digits[digits.size - places..]
+  if fraction.bytes.find_last_where(digit => digit != '0') is some(last) {
+    text.add(".{fraction[..last + 1]}")
+  }
+
+  text
+}

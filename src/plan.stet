@@ -32,7 +32,7 @@ pub type KeyParts = List<KeyPart> where 1 <= it.size <= 32, "must have 1 to 32 p
 pub type Policy = keep | newest | combine
 
 // How one field of duplicates is combined.
-pub type Rule = newest | oldest | min | max
+pub type Rule = newest | oldest | min | max | sum
 
 // The field whose greatest value marks the newest record.
 pub data Version { field: Text, ordering: Ordering }

@@ -1,7 +1,8 @@
 // A record, as the merge sees it, and the checks that it has to pass on the way in.
 import json
+import ./number
 import ./plan { Plan }
-import ./sort_key { SortKey }
+import ./sort_key { BadValue, SortKey }
 
 // `text` is the record's JSON, exactly as it was sent.
 pub data Record { key: SortKey, version: SortKey = [], text: Text }
@@ -40,7 +41,20 @@ fn check_rules(fields: json.Node, agreed: Plan) {
     match agreed.rule_for(member.name) {
       :newest | :oldest => {}
       :min | :max => _ = sort_key.of_value(member.name, member.value)
+      :sum => if not is_addend(member.value) {
+        fail BadValue {
+          message: "{member.name} has to be a number with at most {number.max_places} digits on each side of its point",
+        }
+      }
     }
+  }
+}
+
+fn is_addend(value: json.Node) -> Bool {
+  match value.value() {
+    :null => true
+    :number(written) => number.parse(written) is some(addend) and addend.can_be_added()
+    else => false
   }
 }
 
