@@ -1,0 +1,93 @@
+// Runs the built server over real sockets, at the largest sizes that it allows.
+//
+// This runs in an empty folder, with the program's path in PROGRAM and a free port in PORT.
+import exec
+import net
+import settings
+import tasks
+import server/listener
+
+// Feed F has the ids F, F + feeds, F + 2 * feeds and so on, so the output's ids count up from 0.
+data Load { feeds: Int, records_per_feed: Int, record_bytes: Int, allowance: Int }
+
+fn Load.record(self, id: Int) -> Text {
+  start = "\{\"id\":{id},\"padding\":\""
+  "{start}{"x".repeat(@record_bytes - start.size - 2)}\"}"
+}
+
+// This caller answers each request in full before it reads another line, as the simplest one would.
+fn check_merge(port: net.Port, load: Load) {
+  socket = net.connect("127.0.0.1", port)
+  var server = listener.wrap_outgoing(socket.id(), 30s)
+  server.send(
+    "merge \{\"feeds\":{load.feeds},\"key\":[\{\"field\":\"id\",\"ordering\":\"number\"}],"
+      + "\"allowance\":{load.allowance},\"max_record_bytes\":{load.record_bytes}}\n"
+  )
+
+  started = Clock.monotonic()
+  var sent_counts = List.filled(load.feeds, 0), next_id = 0
+  loop {
+    line = server.read_line(2 << 20).utf8_lossy()
+    (word, rest) = line.cut(' ')
+    match word {
+      "ready" => if rest != "\{\"allowance\":{load.allowance}}" { panic("the wrong allowance") }
+      "need" => {
+        feed = line.words().get(1)?.to_int() else panic("no feed")
+        server.send(next_batch(load, feed, edit sent_counts[feed]))
+      }
+      "record" => {
+        if line != "record {next_id % load.feeds} {load.record(next_id)}" {
+          panic("the wrong record")
+        }
+
+        next_id += 1
+      }
+      else => {
+        total = load.feeds * load.records_per_feed
+        if next_id != total or line != "done \{\"accepted\":{total},\"sent\":{total}}" {
+          panic("the merge ended badly")
+        }
+
+        return Console.print("{load}: {Clock.monotonic() - started}")
+      }
+    }
+  }
+}
+
+fn next_batch(load: Load, feed: Int, edit sent_count: Int) -> Text {
+  var batch = ""
+  for _ in 0..load.allowance {
+    if sent_count == load.records_per_feed { return batch + "end {feed}\n" }
+    batch.add("record {feed} {load.record(sent_count * load.feeds + feed)}\n")
+    sent_count += 1
+  }
+
+  batch
+}
+
+fn main() {
+  program = Env.get("PROGRAM") else panic("PROGRAM isn't set")
+  port = settings.port("PORT") else panic("PORT isn't set")
+  command = exec.any_program(program, ["--listen", "127.0.0.1:{port}"])
+  :started(server) = exec.start(command, exec.Start { output: :pipe, error: :inherit })
+    else panic("the server didn't start")
+  if Exec.stream(server, :output)?.next() is none { panic("the server didn't start") }
+
+  // A dozen shards, and then the most feeds, with the most records and bytes that may be held.
+  check_merge(port, Load { feeds: 12, records_per_feed: 100_000, record_bytes: 100, allowance: 64 })
+  check_merge(port, Load { feeds: 4096, records_per_feed: 50, record_bytes: 512, allowance: 16 })
+
+  // The largest records. The output fills the socket while the caller is still writing.
+  check_merge(port, Load { feeds: 1, records_per_feed: 100, record_bytes: 1 << 20, allowance: 32 })
+
+  _ = tasks.map_index(8, i => {
+    check_merge(port, Load {
+      feeds: 2 + i,
+      records_per_feed: 2000,
+      record_bytes: 40,
+      allowance: 1 + i,
+    })
+  })
+
+  if exec.stop(server, :term, 10s) is not :exited(0) { panic("the server didn't stop cleanly") }
+}
