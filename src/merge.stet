@@ -37,9 +37,27 @@ pub type Merge {
   held: Heap<Entry> = Heap(),
   awaited_count: Int,
 }
+  claim @awaited_count == @feeds.count(feed => feed.is_awaited())
+  claim every entry in @held.items() { 0 <= entry.feed < @feeds.size }
+  claim every i in 0..@feeds.size {
+    @feeds[i].held_count == @held.items().count(entry => entry.feed == i)
+  }
+
+  // Whenever the merge is waiting on a feed, that feed has permission to send.
+  claim every feed in @feeds {
+    if feed.is_awaited() { feed.may_send() }
+  }
+
+  // What a feed has here, and what it may still send, never add up to more than one allowance.
+  claim every feed in @feeds {
+    feed.allowance >= 0 and feed.held_count + feed.allowance <= @full_allowance
+  }
 
 // The merge begins by waiting on every feed, so each has a full allowance.
 pub fn Merge.new(feed_count: FeedCount, allowance: Allowance) -> Merge {
+  claim result.feeds.size == feed_count and result.full_allowance == allowance
+  claim every feed in result.feeds { feed.is_awaited() and feed.allowance == allowance }
+
   Merge {
     full_allowance: allowance,
     feeds: List.filled(feed_count, Feed { allowance }),
@@ -83,6 +101,24 @@ pub data Step { entry: Entry, has_granted: Bool }
 
 // Returns the next record of the output, or none if the merge is waiting or finished.
 pub fn Merge.next(edit self) -> Step? {
+  // The merge only stands still if it's finished, or some feed that it needs may send.
+  claim (result is none)
+    == ((old self).is_finished() or (old @feeds).any(feed => feed.is_awaited()))
+  claim if result is none { identical(self, old self) }
+
+  // Only the feed that has just run dry is given an allowance, and the caller is told of it.
+  claim if result is some(step) {
+    @feeds.size == old @feeds.size and every i in 0..@feeds.size {
+      if i == step.entry.feed and step.has_granted {
+        @feeds[i].is_awaited()
+          and @feeds[i].allowance == @full_allowance
+          and (old @feeds)[i].allowance == 0
+      } else {
+        @feeds[i].allowance == (old @feeds)[i].allowance
+      }
+    }
+  }
+
   if @awaited_count > 0 { return none }
   entry = try @held.pop(comes_before)
 
