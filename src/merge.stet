@@ -17,6 +17,14 @@ pub fn comes_before(a: Entry, b: Entry) -> Bool {
   a.number < b.number
 }
 
+// The same order, as the spec gives it: by key, with ties settled by feed number. Within a feed,
+// records stay as they came.
+pub spec fn may_precede(a: Entry, b: Entry) -> Bool {
+  a.record.key <= b.record.key
+    and (if a.record.key == b.record.key { a.feed <= b.feed })
+    and (if a.record.key == b.record.key and a.feed == b.feed { a.number <= b.number })
+}
+
 pub type FeedState = open | ended | stopped
 
 pub data Feed {
@@ -31,14 +39,53 @@ pub fn Feed.is_awaited(self) -> Bool { @state is :open and @held_count == 0 }
 
 pub fn Feed.may_send(self) -> Bool { @state is :open and @allowance > 0 }
 
+// Whether the feed's latest record is `entry`, or belongs after it.
+spec fn has_reached(feed: Feed, feed_number: Int, entry: Entry) -> Bool {
+  latest = Record { key: feed.last_key, text: "" }
+  may_precede(entry, Entry { feed: feed_number, number: feed.accepted_count, record: latest })
+}
+
 pub type Merge {
   pub readonly full_allowance: Allowance,
   pub readonly feeds: List<Feed>,
   held: Heap<Entry> = Heap(),
   awaited_count: Int,
+  pub readonly accepted: ProofOnly<List<Entry>> = proof_only([]),  // all that `offer` has accepted
+  pub readonly sent: ProofOnly<List<Entry>> = proof_only([]),      // all that `next` has returned
 }
+  // The output is in order.
+  claim every i in 1..@sent.size { may_precede(@sent[i - 1], @sent[i]) }
+
+  // No record is lost, repeated or made up.
+  claim is_permutation(@sent + @held.items(), @accepted)
+
+  // Nothing that's held, or that an open feed could still get accepted, belongs before the last
+  // record that went out.
+  claim if @sent.last() is some(last) {
+    every entry in @held.items() { may_precede(last, entry) }
+  }
+  claim if @sent.last() is some(last) {
+    every i in 0..@feeds.size {
+      if @feeds[i].state is :open { has_reached(@feeds[i], i, last) }
+    }
+  }
+
+  claim is_heap(@held.items(), comes_before)
+
+  // A feed that has been stopped stays stopped, and nothing more of it is accepted.
+  claim every method {
+    @feeds.size == old @feeds.size and every i, before in old @feeds {
+      if before.state is :stopped {
+        @feeds[i].state is :stopped and @feeds[i].accepted_count == before.accepted_count
+      }
+    }
+  }
+
+  // The counts are right, and no held record is ahead of its feed.
   claim @awaited_count == @feeds.count(feed => feed.is_awaited())
-  claim every entry in @held.items() { 0 <= entry.feed < @feeds.size }
+  claim every entry in @held.items() {
+    0 <= entry.feed < @feeds.size and has_reached(@feeds[entry.feed], entry.feed, entry)
+  }
   claim every i in 0..@feeds.size {
     @feeds[i].held_count == @held.items().count(entry => entry.feed == i)
   }
@@ -55,6 +102,7 @@ pub type Merge {
 
 // The merge begins by waiting on every feed, so each has a full allowance.
 pub fn Merge.new(feed_count: FeedCount, allowance: Allowance) -> Merge {
+  claim result.sent == [] and result.accepted == []
   claim result.feeds.size == feed_count and result.full_allowance == allowance
   claim every feed in result.feeds { feed.is_awaited() and feed.allowance == allowance }
 
@@ -71,6 +119,23 @@ pub type Verdict = accepted | stepped_backward
 pub fn Merge.offer(edit self, feed: Int, take record: Record) -> Verdict {
   require 0 <= feed < @feeds.size and @feeds[feed].may_send()
 
+  // A record is refused just when it sorts before its feed's last one, and that stops the feed.
+  claim (result is :stepped_backward) == (record.key < (old @feeds)[feed].last_key)
+  claim @sent == old @sent
+  claim every i, before in old @feeds {
+    if i != feed { @feeds[i] == before }
+  }
+
+  claim if result is :accepted {
+    @accepted == old @accepted + [Entry { feed, number: @feeds[feed].accepted_count, record }]
+      and @feeds[feed].accepted_count == (old @feeds)[feed].accepted_count + 1
+      and @feeds[feed].last_key == record.key
+      and @feeds[feed].state is :open
+      and @feeds[feed].allowance == (old @feeds)[feed].allowance - 1
+  } else {
+    @accepted == old @accepted and @feeds[feed].state is :stopped
+  }
+
   if record.key < @feeds[feed].last_key {
     @close(feed, :stopped)
     return :stepped_backward
@@ -82,13 +147,20 @@ pub fn Merge.offer(edit self, feed: Int, take record: Record) -> Verdict {
   source.held_count += 1
   source.accepted_count += 1
   source.last_key = record.key
-  @held.push(Entry { feed, number: source.accepted_count, record }, comes_before)
+  entry = Entry { feed, number: source.accepted_count, record }
+  @accepted = proof_only(@accepted + [entry])
+  @held.push(entry, comes_before)
   :accepted
 }
 
 // Ends or stops a feed. Its held records still go out. A feed that's already closed stays as it is.
 pub fn Merge.close(edit self, feed: Int, state: FeedState) {
   require 0 <= feed < @feeds.size and state is not :open
+
+  claim @sent == old @sent and @accepted == old @accepted
+  claim every i, before in old @feeds {
+    @feeds[i] == if i == feed and before.state is :open { Feed { ..before, state } } else { before }
+  }
 
   edit source = @feeds[feed]
   if source.state is not :open { return }
@@ -105,10 +177,17 @@ pub fn Merge.next(edit self) -> Step? {
   claim (result is none)
     == ((old self).is_finished() or (old @feeds).any(feed => feed.is_awaited()))
   claim if result is none { identical(self, old self) }
+  claim if result is some(step) {
+    @sent == old @sent + [step.entry] and @accepted == old @accepted
+  }
+
+  claim every i, before in old @feeds {
+    @feeds[i].state == before.state and @feeds[i].last_key == before.last_key
+  }
 
   // Only the feed that has just run dry is given an allowance, and the caller is told of it.
   claim if result is some(step) {
-    @feeds.size == old @feeds.size and every i in 0..@feeds.size {
+    every i in 0..@feeds.size {
       if i == step.entry.feed and step.has_granted {
         @feeds[i].is_awaited()
           and @feeds[i].allowance == @full_allowance
@@ -121,6 +200,7 @@ pub fn Merge.next(edit self) -> Step? {
 
   if @awaited_count > 0 { return none }
   entry = try @held.pop(comes_before)
+  @sent = proof_only(@sent + [entry])
 
   edit source = @feeds[entry.feed]
   source.held_count -= 1
@@ -131,4 +211,9 @@ pub fn Merge.next(edit self) -> Step? {
   Step { entry, has_granted }
 }
 
-pub fn Merge.is_finished(self) -> Bool { @awaited_count == 0 and @held.is_empty() }
+pub fn Merge.is_finished(self) -> Bool {
+  // It's finished just when no feed is open and every accepted record has gone out.
+  claim result == (@feeds.all(feed => feed.state is not :open) and is_permutation(@sent, @accepted))
+
+  @awaited_count == 0 and @held.is_empty()
+}
