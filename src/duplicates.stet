@@ -37,6 +37,20 @@ pub fn Resolver.new() -> Resolver { Resolver {} }
 
 // Takes the next merged record, and returns any that can now be sent.
 pub fn Resolver.add(edit self, take entry: Entry, agreed: Plan) -> Entry? {
+  claim if agreed.duplicates is :keep { succeeds and result == entry }
+
+  // One record is held for the latest key. A duplicate replaces it unless the duplicate is older,
+  // and it's sent, unchanged, just when another key arrives.
+  claim if agreed.duplicates is :newest and (old @group)?.combined is none {
+    succeeds and @group is some(group) and group.combined is none and match (old @group)?.newest {
+      some(held) if held.record.key == entry.record.key => {
+        result is none
+          and group.newest == if entry.record.version < held.record.version { held } else { entry }
+      }
+      held => result == held and group.newest == entry
+    }
+  }
+
   if agreed.duplicates is :keep { return entry }
   if edit @group is some(group) and group.newest.record.key == entry.record.key {
     group.add(entry, agreed)
@@ -50,6 +64,9 @@ pub fn Resolver.add(edit self, take entry: Entry, agreed: Plan) -> Entry? {
 
 // Returns the record that stands for the latest key. Call it once more after the last record.
 pub fn Resolver.finish_group(edit self) -> Entry? {
+  claim @group is none
+  claim if (old @group)?.combined is none { result == (old @group)?.newest }
+
   var group = try @group.take()
   if group.combined is some(combined) { group.newest.record.text = combined.text() }
   take group.newest
