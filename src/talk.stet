@@ -37,7 +37,9 @@ fn run_merge(edit connection: listener.Connection, edit output: Text) {
   var conversation = session.start(agreed, edit output)
   loop {
     match conversation.advance(edit output) {
-      :moved => {}
+      // Combining may go through many records with nothing to send, which would hold up other
+      // merges.
+      :moved => if not tasks.yield_now() { fail listener.EndReason.draining }
       :finished => return
       :waiting => {
         // The caller has to hear what's needed before the server waits for it.
