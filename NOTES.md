@@ -20,3 +20,24 @@
    feed than one allowance.
 6. Records with equal keys are kept, reduced to the newest or combined, just as I declared.
 7. I'm never told `done` when a part of my data is missing.
+
+## Other rules
+- A record is a `bad_record` if it repeats a field's name, begins with a byte-order mark, or has half
+  of a surrogate pair anywhere.
+- A number in quotes isn't a number, and a number isn't text. Either is a `bad_value` in a key or a
+  version of the other ordering.
+- Numbers are equal by value, so `1`, `1.0` and `1e0` are duplicates. So are two missing values.
+- A number that's compared may have an exponent of up to 999,999,999 either way. One that's summed
+  may have up to 400 digits on each side of its point, once it's written out in full.
+- A version may have up to 254 bytes of text, or 250 significant digits.
+- A sum is written with no exponent, and no zeros at the end of its fraction.
+- `min` and `max` put every number before any text.
+- A combined record has its fields in the order in which they first appeared. Nested objects and
+  lists are taken whole. A field that's null wherever it appears stays null.
+- A combined record has to fit `max_record_bytes` after each duplicate is added, or the merge ends.
+- Under `newest` and `combine`, a key's record is sent only once the merge has reached another key,
+  or its end.
+- A declaration may have up to 64 KiB. It's refused if it has an unknown field, or names a field
+  twice in the key.
+- A last line that lacks its LF is ignored.
+- A shutdown doesn't wait for a merge to finish, and a merge can't be resumed.

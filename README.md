@@ -1,6 +1,123 @@
 # feedmerge
 
-A TCP server that merges many sorted feeds of JSON records into one.
+A TCP server that merges many sorted feeds of JSON records into one, such as the exports of a dozen
+database shards. It asks for just the feed that it needs next, holds only a little of each, and
+streams the result back. Records with equal keys are kept, reduced to the newest, or combined.
 
     stet build
     tmp/main --listen 127.0.0.1:7400
+
+It saves nothing, and has no sign-in or encryption, so listen only where you trust the network.
+
+## Try it
+In another terminal, with bash:
+
+```bash
+exec 3<>/dev/tcp/127.0.0.1/7400
+cat >&3 <<'END'
+merge {"feeds":2,"key":[{"field":"id","ordering":"number"}],"duplicates":"combine","rules":{"hits":"sum"}}
+record 0 {"id":1,"hits":2}
+record 0 {"id":10,"hits":1,"name":"ten"}
+end 0
+record 1 {"id":9,"hits":5}
+record 1 {"id":10,"hits":3}
+end 1
+END
+cat <&3
+```
+```text
+ready {"allowance":64}
+need 0 64
+need 1 64
+record 0 {"id":1,"hits":2}
+record 1 {"id":9,"hits":5}
+record 1 {"id":10,"hits":4,"name":"ten"}
+done {"accepted":4,"sent":3}
+```
+
+## The protocol
+One connection carries one merge. Lines are UTF-8, and end with LF (the caller's may end with CR LF).
+Feeds are numbered from 0, and each feed's records from 1.
+
+A caller is one loop: on `need F N`, send the next N records of feed F, or all that are left and then
+`end F`. It may send them at its own pace, or all at once before it reads again. The server won't ask
+for F again until all N have arrived.
+
+| The caller sends | Meaning |
+|-|-|
+| `merge DECLARATION` | The first line. See below. |
+| `record F JSON` | Feed F's next record, a JSON object. It uses one of F's allowance. |
+| `end F` | Feed F has no more. It needs no allowance, and may be repeated. |
+| an empty line | Nothing. A caller that's silent for a minute is dropped, so send this while a shard is slow. |
+
+| The server sends | Meaning |
+|-|-|
+| `ready {"allowance":N}` | The declaration is accepted. |
+| `need F N` | The merge is waiting on feed F, which may send N more records. It may cross with your `end F`. |
+| `record F JSON` | The next record of the result, from feed F. Unless it was combined, it's exactly as it was sent. |
+| `stopped F {"record":K,"reason":…,"message":…,"text":…}` | Feed F is stopped at its record K, whose first 1,024 bytes are in `text`. Its earlier records still count, and the rest are ignored. The other feeds carry on. |
+| `done {"accepted":…,"sent":…}` | The last line: every feed ended, and the result is whole. |
+| `incomplete {"accepted":…,"sent":…,"stopped":[F,…]}` | The last line, if any feed was stopped. |
+| `error {"reason":…,"message":…}` | The last line, if the merge can't go on. |
+
+**The result is whole only if its last line is `done`.**
+
+- A feed is stopped for `out_of_order`, `too_large`, `bad_record` (not a valid JSON object) or
+  `bad_value` (a field doesn't suit the key, the version or its rule).
+- An error is `bad_declaration`, `bad_line`, `not_allowed` (a record beyond the allowance, or after
+  `end`), `combined_too_large`, `busy`, `idle`, `shutting_down` or `closed`.
+
+### The declaration
+| Field | Default | Meaning |
+|-|-|-|
+| `feeds` | | How many, from 1 to 4,096. |
+| `key` | | 1 to 32 parts, the most significant first. |
+| `duplicates` | `"keep"` | `"keep"`, `"newest"` or `"combine"`. |
+| `version` | none | `{"field":…,"ordering":…}`, whose greatest value marks the newest record. Not with `keep`. |
+| `rules` | `{}` | A rule for each field that you name. Only with `combine`, and not for a field of the key. |
+| `allowance` | 64 | How many records to ask for at a time, from 1 to 1,024. Raise it on a slow link. |
+| `max_record_bytes` | 65,536 | The largest record, sent or combined, up to 1 MiB. |
+
+The server lowers the allowance until all feeds' together are at most 65,536 records, and 32 MiB of
+the largest ones. It refuses a merge if not even 1 fits, so for over 512 feeds, lower
+`max_record_bytes`.
+
+| A part of the key has | Default | Meaning |
+|-|-|-|
+| `field` | | The name of a top-level field. |
+| `ordering` | | `"number"` compares JSON numbers exactly, with no rounding. `"text"` compares strings by code point, as a database's binary or C collation of UTF-8 does. |
+| `direction` | `"ascending"` | Or `"descending"`. |
+| `missing` | `"last"` | Or `"first"`: where an absent or null value goes, whichever the direction. |
+
+### Equal keys
+Ties go to the lower feed number, and within a feed, records stay as they came. The newest record is
+the one with the greatest version, and a missing version is the oldest. Between equal versions, or if
+none is declared, the one that's later in that order is newer.
+
+- `keep` sends them all.
+- `newest` sends only the newest.
+- `combine` sends one record with all of their fields, under the newest one's feed number. A field's
+  rule is `"newest"` (the default), `"oldest"`, `"min"`, `"max"` or `"sum"`. Every rule skips absent
+  and null values. `min` and `max` take numbers or text, and sums are exact.
+
+## What's proved, and what's tested
+These are proved of the merge, for any feeds in any interleaving, once each record's key has been
+turned into bytes:
+- Records leave it in the order of those bytes, with ties settled by feed number.
+- It loses, repeats and invents no record, and finishes just when no feed is open and all that it
+  accepted has left it.
+- It refuses a record just when that sorts before its feed's last one. The feed then stays stopped.
+- Whenever it's waiting on a feed, that feed has permission to send. It grants permission to no other
+  feed, and never holds more than one allowance of a feed.
+
+It's also proved that `keep` passes each record on, and that `newest` replaces the record that it
+holds for a key unless the new one's version is less, and gives it up when the key changes. An
+accepted declaration is proved to fit the two limits on allowances.
+
+The rest is only tested: that the bytes of keys and versions compare as declared, combining and sums,
+reading lines and JSON, and turning the merge's steps into `need`, `record`, `stopped` and `done`
+lines. src/model.tests compares whole conversations with a plain model, src/main.tests covers
+connections and timeouts, and test/run.stet runs the built server at its largest sizes.
+
+On loopback, one merge of a dozen feeds moved about 700,000 records of 100 bytes a second. The worst
+input that was tried took 140 MB.
