@@ -41,3 +41,5 @@
   twice in the key.
 - A last line that lacks its LF is ignored.
 - A shutdown doesn't wait for a merge to finish, and a merge can't be resumed.
+- After its last line, the server discards what a slow caller is still sending, until a minute of
+  silence or four minutes in all, so that the caller gets to read that line.

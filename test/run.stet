@@ -65,6 +65,21 @@ fn next_batch(load: Load, feed: Int, edit sent_count: Int) -> Text {
   batch
 }
 
+// The merge ends at the second record, while this slow caller is still answering its request.
+fn check_slow_caller_hears_of_stop(port: net.Port) {
+  socket = net.connect("127.0.0.1", port)
+  var server = listener.wrap_outgoing(socket.id(), 30s)
+  server.send(`merge {"feeds":1,"key":[{"field":"id","ordering":"number"}]}` + "\n")
+  for id in [2, 1, 3, 4, 5] {
+    if id == 3 { _ = tasks.sleep(3s) }
+    server.send("record 0 \{\"id\":{id}}\n")
+    _ = tasks.sleep(50ms)
+  }
+
+  words = List.filled_by(5, _ => "{server.read_line(1024).utf8_lossy().cut(' ').0}")
+  if words.join(" ") != "ready need record stopped incomplete" { panic("the stop wasn't heard") }
+}
+
 fn main() {
   program = Env.get("PROGRAM") else panic("PROGRAM isn't set")
   port = settings.port("PORT") else panic("PORT isn't set")
@@ -88,6 +103,8 @@ fn main() {
       allowance: 1 + i,
     })
   })
+
+  check_slow_caller_hears_of_stop(port)
 
   if exec.stop(server, :term, 10s) is not :exited(0) { panic("the server didn't stop cleanly") }
 }
