@@ -53,7 +53,7 @@ for F again until all N have arrived.
 | The server sends | Meaning |
 |-|-|
 | `ready {"allowance":N}` | The declaration is accepted. |
-| `need F N` | The merge is waiting on feed F, which may send N more records. It may cross with your `end F`. |
+| `need F N` | The merge is waiting on feed F, which may send N more records. If it crossed with your `end F`, ignore it. |
 | `record F JSON` | The next record of the result, from feed F. Unless it was combined, it's exactly as it was sent. |
 | `stopped F {"record":K,"reason":…,"message":…,"text":…}` | Feed F is stopped at its record K, whose first 1,024 bytes are in `text`. Its earlier records still count, and the rest are ignored. The other feeds carry on. |
 | `done {"accepted":…,"sent":…}` | The last line: every feed ended, and the result is whole. |
@@ -106,7 +106,8 @@ turned into bytes:
 - Records leave it in the order of those bytes, with ties settled by feed number.
 - It loses, repeats and invents no record, and finishes just when no feed is open and all that it
   accepted has left it.
-- It refuses a record just when that sorts before its feed's last one. The feed then stays stopped.
+- It finds a record out of order just when that sorts before its feed's last one. The record is left
+  out, and its feed stays stopped.
 - Whenever it's waiting on a feed, that feed has permission to send. It grants permission to no other
   feed, and never holds more than one allowance of a feed.
 
