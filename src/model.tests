@@ -12,7 +12,71 @@ type Allowance = Int where 1 <= it <= 3
 
 data Row { feed: FeedNumber, name: Name?, id: Small?, version: Small?, amount: i8? }
 data Order { direction: Direction, missing: MissingPlace }
-data Setup { by_name: Order, by_id: Order, policy: Policy, has_version: Bool, allowance: Allowance }
+
+// A caller that `ends_early` may send `end` unasked, once it has sent a feed's last record.
+data Setup {
+  by_name: Order,
+  by_id: Order,
+  policy: Policy,
+  has_version: Bool,
+  allowance: Allowance,
+  ends_early: Bool,
+}
+
+// Every row fits in this, combined or not.
+const max_record_bytes = 120
+
+// Something that's done to a row's JSON. Some of these only matter under some declarations.
+type Flaw =
+  | padded_to_limit
+  | padded_past_limit
+  | cut_short
+  | in_a_list
+  | repeated_name
+  | quoted_id
+  | quoted_version
+  | quoted_sum
+
+// A row as the caller sends it.
+data Sent { row: Row, flaw: Flaw? = none }
+
+fn unflawed(rows: [Row]) -> List<Sent> { rows.map(row => Sent { row }) }
+
+fn Sent.json(self) -> Text {
+  whole = json_for([@row])
+  match @flaw {
+    none => whole
+    some(:padded_to_limit) => whole.pad_end(max_record_bytes)
+    some(:padded_past_limit) => whole.pad_end(max_record_bytes + 1)
+    some(:cut_short) => whole[..whole.size - 1]
+    some(:in_a_list) => "[{whole}]"
+    some(:repeated_name) => whole.replace(`"min"`, `"max"`)
+    some(:quoted_id) => `{"id":"1"}`
+    some(:quoted_version) => `{"version":"1"}`
+    some(:quoted_sum) => `{"sum":"1"}`
+  }
+}
+
+// Why a record stops its feed, if it does.
+fn Setup.stop_reason(self, sent: Sent, previous: Row?) -> Text? {
+  match sent.flaw {
+    some(:padded_past_limit) => "too_large"
+    some(:cut_short | :in_a_list | :repeated_name) => "bad_record"
+    some(:quoted_id | :quoted_version | :quoted_sum) => "bad_value"
+    none | some(:padded_to_limit) => {
+      if previous is some(row) and @rank(sent.row) < @rank(row) { "out_of_order" } else { none }
+    }
+  }
+}
+
+// Whether the declaration gives the server any reason to look at the flaw.
+fn Setup.notices(self, flaw: Flaw) -> Bool {
+  match flaw {
+    :quoted_version => @has_version and @policy is not :keep
+    :quoted_sum => @policy is :combine
+    else => true
+  }
+}
 
 // A row's key, as numbers that rise in the declared order.
 fn Setup.rank(self, row: Row) -> (Int, Int) {
@@ -39,6 +103,7 @@ fn Setup.declaration(self) -> Text {
     .raw_list("key", [@by_name.json("name", "text"), @by_id.json("id", "number")])
     .text("duplicates", @policy.name)
     .put("allowance", Int(@allowance))
+    .put("max_record_bytes", max_record_bytes)
   if @has_version and @policy is not :keep {
     fields = fields.raw("version", `{"field":"version","ordering":"number"}`)
   }
@@ -50,12 +115,12 @@ fn Setup.declaration(self) -> Text {
   fields.finish()
 }
 
-// The line for some duplicates, given from oldest to newest, or for one row. Each row's amount is
+// The record for some duplicates, given from oldest to newest, or for one row. Each row's amount is
 // in five fields, one for each rule.
-fn line_for(rows: [Row]) -> Text {
+fn json_for(rows: [Row]) -> Text {
   newest = rows[rows.size - 1]
   amounts = rows.filter_map(row => row.amount.map(amount => Int(amount)))
-  fields = json.object()
+  json.object()
     .opt_text("name", newest.name.map(name => "{name.name}"))
     .int("id", newest.id)
     .int("version", rows.filter_map(row => row.version).last())
@@ -64,34 +129,44 @@ fn line_for(rows: [Row]) -> Text {
     .int("min", amounts.min())
     .int("max", amounts.max())
     .int("sum", if amounts.is_empty() { none } else { amounts.sum() })
-  "record {newest.feed} {fields.finish()}"
+    .finish()
 }
 
-// What the caller hears, apart from requests. Feeds may be stopped in any order, so those lines are
-// sorted, and cut short after the record's number.
-data Heard { records: List<Text> = [], stops: List<Text> = [], summary: Text = "" }
+// A record that isn't combined with another is exactly as it was sent.
+fn line_for(group: [Sent]) -> Text {
+  newest = group[group.size - 1]
+  text = if group.size == 1 { newest.json() } else { json_for(group.map(sent => sent.row)) }
+  "record {newest.row.feed} {text}"
+}
 
-fn model(setup: Setup, rows: [Row]) -> Heard {
-  var heard = Heard {}, accepted = List<Row>(), stopped = List<Int>()
+// What a `stopped` line says, apart from its message.
+data Stop { feed: Int, number: Int, reason: Text, text: Text }
+
+// What the caller hears, apart from requests. Feeds may be stopped in any order, so those lines are
+// sorted by feed.
+data Heard { records: List<Text> = [], stops: List<Stop> = [], summary: Text = "" }
+
+fn model(setup: Setup, input: [Sent]) -> Heard {
+  var heard = Heard {}, accepted = List<Sent>(), stopped = List<Int>()
   for feed in 0..3 {
-    own = rows.filter(row => row.feed == feed)
-    for i, row in own {
-      if i > 0 and setup.rank(row) < setup.rank(own[i - 1]) {
-        heard.stops.push("stopped {feed} \{\"record\":{i + 1}")
+    own = input.filter(sent => sent.row.feed == feed)
+    for i, sent in own {
+      if setup.stop_reason(sent, own.get(i - 1)?.row) is some(reason) {
+        heard.stops.push(Stop { feed, number: i + 1, reason, text: sent.json() })
         stopped.push(feed)
         break
       }
 
-      accepted.push(row)
+      accepted.push(sent)
     }
   }
 
   // Sorts are stable, so ties stay in the order of their feeds.
-  accepted.sort_by(row => setup.rank(row))
-  for group in accepted.chunks_by(row => setup.rank(row)) {
-    by_age = group.sorted_by(row => if setup.has_version { row.version else -100 } else { 0 })
+  accepted.sort_by(sent => setup.rank(sent.row))
+  for group in accepted.chunks_by(sent => setup.rank(sent.row)) {
+    by_age = group.sorted_by(sent => if setup.has_version { sent.row.version else -100 } else { 0 })
     match setup.policy {
-      :keep => for row in group { heard.records.push(line_for([row])) }
+      :keep => for sent in group { heard.records.push(line_for([sent])) }
       :newest => heard.records.push(line_for(by_age.last_items(1)))
       :combine => heard.records.push(line_for(by_age))
     }
@@ -107,42 +182,50 @@ fn model(setup: Setup, rows: [Row]) -> Heard {
   heard
 }
 
-// One feed of a caller that says nothing, not even `end`, unless it has been asked.
+// One feed of the caller. It goes on sending after it has been stopped, as if it hadn't heard yet.
 data Source {
-  rows: List<Row>,
+  records: List<Sent>,
   sent_count: Int = 0,
   asked_count: Int = 0,
   returned_count: Int = 0,
   has_ended: Bool = false,
+  is_stopped: Bool = false,
 }
 
+fn Source.is_asked(self) -> Bool { not @has_ended and @sent_count < @asked_count }
+
+fn Source.can_end(self) -> Bool { not @has_ended and @sent_count == @records.size }
+
 fn Source.next_line(edit self, feed: Int) -> Text {
-  row = @rows.get(@sent_count) else {
+  sent = @records.get(@sent_count) else {
     @has_ended = true
     return "end {feed}"
   }
 
   @sent_count += 1
-  line_for([row])
+  line_for([sent])
 }
 
 // Plays that caller. `choices` picks which of the feeds that may send goes next.
-fn converse(setup: Setup, rows: [Row], choices: [u8]) -> Heard {
-  var sources = List.filled_by(3, feed => Source { rows: rows.filter(row => row.feed == feed) })
+fn converse(setup: Setup, input: [Sent], choices: [u8]) -> Heard {
+  var sources =
+    List.filled_by(3, feed => Source { records: input.filter(sent => sent.row.feed == feed) })
   var heard = Heard {}, output = "", turn = 0
   var server = session.start(plan.parse(setup.declaration()), edit output)
   loop {
     while server.advance(edit output) is :moved {}
     for line in output.lines() { hear(line, setup, edit sources, edit heard) }
     output.clear()
-    if not heard.summary.is_empty() { return Heard { ..heard, stops: heard.stops.sorted() } }
+    if not heard.summary.is_empty() {
+      return Heard { ..heard, stops: heard.stops.sorted_by(stop => stop.feed) }
+    }
 
-    // The merge is waiting, so some feed has to have permission to send.
+    // The merge is waiting, so some feed that it would listen to has to have permission to send.
+    expect sources.any(source => source.is_asked() and not source.is_stopped)
+
     ready = [0, 1, 2].filter(
-      feed => not sources[feed].has_ended and sources[feed].sent_count < sources[feed].asked_count
+      feed => sources[feed].is_asked() or (setup.ends_early and sources[feed].can_end())
     )
-    expect not ready.is_empty()
-
     feed = ready[Int(choices.get(turn) else 0) % ready.size]
     turn += 1
     server.receive(sources[feed].next_line(feed), edit output)
@@ -150,20 +233,32 @@ fn converse(setup: Setup, rows: [Row], choices: [u8]) -> Heard {
 }
 
 fn hear(line: Str, setup: Setup, edit sources: List<Source>, edit heard: Heard) {
+  expect heard.summary.is_empty()
   match line.words().list() {
     ["ready", _] => {}
     ["need", feed, count] => {
       edit source = sources[whole_number(feed)]
-      expect not source.has_ended and source.sent_count == source.asked_count
+      expect not source.has_ended
+        and not source.is_stopped
+        and source.sent_count == source.asked_count
       expect whole_number(count) == setup.allowance
       if setup.policy is :keep { expect source.returned_count == source.sent_count }
       source.asked_count += whole_number(count)
     }
-    ["record", feed, _] => {
+    ["record", feed, ..] => {
       sources[whole_number(feed)].returned_count += 1
       heard.records.push(line)
     }
-    ["stopped", ..] => heard.stops.push(line.cut(',').0)
+    ["stopped", feed, ..] => {
+      details = json.parse(line.trim_prefix("stopped {feed} "))
+      sources[whole_number(feed)].is_stopped = true
+      heard.stops.push(Stop {
+        feed: whole_number(feed),
+        number: details.at("record").int(),
+        reason: details.at("reason").text(),
+        text: details.at("text").text(),
+      })
+    }
     else => heard.summary = line
   }
 }
@@ -175,7 +270,7 @@ test "sorted feeds merge as the model says, in any interleaving" (
   rows: List<Row>,
   choices: List<u8>,
 ) {
-  in_order = rows.sorted_by(row => setup.rank(row))
+  in_order = unflawed(rows.sorted_by(row => setup.rank(row)))
   expect converse(setup, in_order, choices) == model(setup, in_order)
 }
 
@@ -185,6 +280,21 @@ test "unsorted feeds are stopped where the model says" (
   later_rows: List<Row>,
   choices: List<u8>,
 ) {
-  rows = sorted_rows.sorted_by(row => setup.rank(row)) + later_rows
+  rows = unflawed(sorted_rows.sorted_by(row => setup.rank(row)) + later_rows)
   expect converse(setup, rows, choices) == model(setup, rows)
+}
+
+test "a bad or oversized record stops its feed where the model says" (
+  setup: Setup,
+  rows: List<Row>,
+  first_flaw: (u8, Flaw),
+  second_flaw: (u8, Flaw)?,
+  choices: List<u8>,
+) {
+  var input = unflawed(rows.sorted_by(row => setup.rank(row)))
+  for (place, flaw) in [first_flaw, second_flaw else first_flaw] {
+    if not input.is_empty() and setup.notices(flaw) { input[Int(place) % input.size].flaw = flaw }
+  }
+
+  expect converse(setup, input, choices) == model(setup, input)
 }
