@@ -146,3 +146,30 @@ test "a combined record that's too large ends the merge" {
     message: "record 1 of feed 1 takes its combined record over 16 bytes",
   }
 }
+
+test "a record that isn't UTF-8 stops its feed, and is quoted as valid text" {
+  var output = ""
+  var session =
+    start(plan.parse(`{"feeds":1,"key":[{"field":"id","ordering":"text"}]}`), edit output)
+  output.clear()
+  session.receive(concat([`record 0 {"id":"`, [0xff], `"}`]), edit output)
+  expect output.lines() == [
+    `stopped 0 {"record":1,"reason":"bad_record","message":"it isn't UTF-8","text":"{\"id\":\"`
+      + "\u{fffd}"
+      + `\"}"}`,
+  ]
+}
+
+test "a stop quotes the first 1,024 bytes of its record, less any character that's cut" {
+  (size, quoted_end) = each((1022, "é"), (1023, ""))
+  reply = converse("", ["record 0 " + "x".repeat(size) + "éy"])
+  expect reply[0].ends_with("\"text\":\"{"x".repeat(size)}{quoted_end}\"}")
+}
+
+test "a deeply nested value is checked, and survives combining" {
+  nested = "[".repeat(5000) + "1" + "]".repeat(5000)
+  expect converse("", ["record 0 \{\"a\":{nested.replace("1", "x")}}"])[0].contains("bad_record")
+
+  lines = ["record 0 \{\"a\":{nested}}", `record 1 {"b":1}`, "end 0", "end 1"]
+  expect converse(`,"duplicates":"combine"`, lines)[0] == "record 1 \{\"a\":{nested},\"b\":1}"
+}
