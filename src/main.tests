@@ -63,6 +63,16 @@ test "a record that's too large stops only its feed" with scenarios {
   })
 }
 
+test "a record that's too large is quoted as far as any other, however low the limit"
+    with scenarios {
+  with_server(() => {
+    size = each(100, 1024, 1025, 1028, 5000)
+    declaration = two_feeds.replace(`"allowance":2`, `"max_record_bytes":8`)
+    reply = send("a", [declaration, "record 0 " + "x".repeat(size)])
+    expect reply[3].ends_with("\"text\":\"{"x".repeat(min(size, 1024))}\"}")
+  })
+}
+
 test "an error comes after the output so far" with scenarios {
   with_server(() => {
     expect send("a", [two_feeds, "end 1", "record 0 \{}", "record 1 \{}", "end 0"])
@@ -109,5 +119,45 @@ test "a bad first line is explained, and closes the connection" with scenarios {
       == [`error {"reason":"bad_declaration","message":"\"feeds\": must be 1 to 4096"}`, "(closed)"]
     expect send("c", ["merge " + " ".repeat(70_000)])
       == [`error {"reason":"bad_line","message":"the line is too long"}`, "(closed)"]
+  })
+}
+
+// It has a record that's too large, one that's out of order, and both line endings.
+const eventful_lines: [Str] = [
+  `merge {"feeds":3,"key":[{"field":"id","ordering":"number"}],"allowance":2,"max_record_bytes":8}`,
+  `record 0 {"id":1}`,
+  "record 0 \{\"id\":3}\r",
+  `record 1 {"id":2}`,
+  `record 2 {"id":1,"padding":"end 0"}`,
+  "",
+  `record 1 {"id":1}`,
+  "end 0\r",
+]
+
+const eventful_replies: List<Text> = [
+  `ready {"allowance":2}`,
+  "need 0 2",
+  "need 1 2",
+  "need 2 2",
+  `stopped 2 {"record":1,"reason":"too_large","message":"it's over 8 bytes","text":"{\"id\":1,\"padding\":\"end 0\"}"}`,
+  `record 0 {"id":1}`,
+  `record 1 {"id":2}`,
+  `stopped 1 {"record":2,"reason":"out_of_order","message":"it sorts before record 1","text":"{\"id\":1}"}`,
+  `record 0 {"id":3}`,
+  "need 0 2",
+  `incomplete {"accepted":3,"sent":3,"stopped":[1,2]}`,
+]
+
+test "the replies are the same wherever the input is split" (cuts: [u8; 3]) with scenarios {
+  input = eventful_lines.join("\n") + "\n"
+  ends = cuts.map(cut => Int(cut) % input.size).sorted() + [input.size]
+  with_server(() => {
+    var heard = "", start = 0
+    for end in ends {
+      heard.add(write_bytes("a", input[start..end], 1s).bytes().utf8_lossy())
+      start = end
+    }
+
+    expect heard == eventful_replies.join("\n") + "\n"
   })
 }

@@ -57,10 +57,11 @@ fn run_merge(edit connection: listener.Connection, edit output: Text) {
   }
 }
 
-// Of a line that's too long, returns enough to show its feed and that its record is too large.
+// Of a line that's too long, returns enough to show its feed and that its record is too large, and
+// to quote that record.
 fn read_line(edit connection: listener.Connection, max_record_bytes: Int) -> List<u8> {
   connection.mark_idle()  // A merge may take hours, so a shutdown doesn't wait for it.
-  max_bytes = wire.max_prefix_bytes + max_record_bytes
+  max_bytes = wire.max_prefix_bytes + max(max_record_bytes, wire.max_excerpt_bytes)
   connection.read_line(max_bytes) catch :too_long {
     start = connection.read_exact(max_bytes + 1)
     connection.skip_line()

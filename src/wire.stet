@@ -4,7 +4,9 @@ import ./plan { Plan }
 import ./record { Fault }
 
 const max_feed_digits = 4
-const max_excerpt_bytes = 1024
+
+// How much of a record is quoted when it stops its feed.
+pub const max_excerpt_bytes = 1024
 
 // The most that a line has before its record.
 pub const max_prefix_bytes = "record ".size + max_feed_digits + " ".size
