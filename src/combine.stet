@@ -29,8 +29,10 @@ pub fn Combined.add(edit self, added: Record, agreed: Plan) {
       field.update(rule, offered)
       @size += field.value.size
     } else {
-      @size += json.quote(member.name).size + ":,".size + offered.value.size
-      @fields.put(member.name, offered)
+      var field = Field { value: "null", rank: [] }
+      field.update(rule, offered)
+      @size += json.quote(member.name).size + ":,".size + field.value.size
+      @fields.put(member.name, field)
     }
   }
 
@@ -50,20 +52,19 @@ fn rank(rule: Rule, member: json.Member, version: SortKey) -> SortKey {
 // A null counts as no value, under every rule.
 fn Field.update(edit self, rule: Rule, take offered: Field) {
   if offered.value == "null" { return }
-  if @value == "null" {
-    self = offered
-    return
-  }
-
+  is_first = @value == "null"
   match rule {
-    :newest | :max => if offered.rank >= @rank { self = offered }
-    :oldest | :min => if offered.rank < @rank { self = offered }
-    :sum => @value = number.sum_text(@addend(), offered.addend())
+    :newest | :max => if is_first or offered.rank >= @rank { self = offered }
+    :oldest | :min => if is_first or offered.rank < @rank { self = offered }
+
+    // Even a first value is added, so that every sum is written in the same form.
+    :sum =>
+      @value = number.sum_text(addend(if is_first { "0" } else { @value }), addend(offered.value))
   }
 }
 
-fn Field.addend(self) -> Number {
-  number.parse(@value) else panic("an accepted record's values suit their rules")
+fn addend(written: Str) -> Number {
+  number.parse(written) else panic("an accepted record's values suit their rules")
 }
 
 // The fields are in the order in which they first appeared.

@@ -40,6 +40,11 @@ test "a sum adds every value, whatever its version" {
   expect combine_all(`{"a":"sum"}`, records) == `{"v":3,"a":0.3}`
 }
 
+test "a sum of just one value is written like any other" {
+  records = [`{"a":1e2,"b":null}`, `{"b":1.50,"c":-0.0}`]
+  expect combine_all(`{"a":"sum","b":"sum","c":"sum"}`, records) == `{"a":100,"b":1.5,"c":0}`
+}
+
 test "a value that doesn't suit its rule is refused on the way in" {
   text = each(`{"a":true}`, `{"b":"1"}`, `{"b":1e400}`, `{"b":1e9999999999}`)
   expect record.parse(text, declare(`{"a":"min","b":"sum"}`)) fails record.Fault {
