@@ -1,5 +1,8 @@
 // Exact decimal numbers. A float would make neighboring 64-bit ids equal.
 import big
+import ./exact
+
+part proofs/number
 
 const max_exponent = 999_999_999
 
@@ -10,9 +13,27 @@ pub type Number {
   pub readonly digits: Text = "",
   pub readonly point: Int = 0,
 }
+  claim is_digits(@digits)
+  claim if @digits.is_empty() {
+    not @is_negative and @point == 0
+  } else {
+    @digits[0] != '0' and @digits[@digits.size - 1] != '0'
+  }
+
+pub spec fn Number.value(self) -> exact.Value {
+  magnitude = value_of_digits(@digits, 10)
+  exact.Value {
+    units: if @is_negative { -magnitude } else { magnitude },
+    exponent: @point - @digits.size,
+  }
+}
 
 // Reads a number that's already known to be valid JSON. Returns none if its exponent is too large.
 pub fn parse(written: Str) -> Number? {
+  claim if result is some(parsed) { exact.is_equal(parsed.value(), exact.of(written)) }
+  claim (result is not none)
+    == (exact.written_exponent(written) is some(power) and -999_999_999 <= power <= 999_999_999)
+
   unsigned = written.trim_prefix("-")
   (mantissa, power) = if unsigned.has('E') { unsigned.cut('E') } else { unsigned.cut('e') }
   exponent = if power is some(text) { try text.to_int() } else { 0 }
@@ -20,9 +41,27 @@ pub fn parse(written: Str) -> Number? {
 
   (whole, fraction) = mantissa.cut('.')
   all_digits = "{whole}{fraction else ""}"
-  leading_zeros = all_digits.skip(0, "0")
-  if leading_zeros == all_digits.size { return Number {} }
+  if not all_digits.bytes.all(digit => digit.is_digit()) { panic("the number is valid JSON") }
 
+  leading_zeros = all_digits.skip(0, "0")
+  prove exact.of(written).exponent == exponent + whole.size - all_digits.size
+  prove exact.of(written).units
+    == if unsigned.size < written.size {
+      -value_of_digits(all_digits, 10)
+    } else {
+      value_of_digits(all_digits, 10)
+    }
+
+  if leading_zeros == all_digits.size {
+    proof zeros_are_nothing(all_digits)
+    return Number {}
+  }
+
+  spec end = all_digits.bytes.skip_back("0")
+  prove leading_zeros < end
+  prove all_digits.bytes[..end].skip(0, "0") == leading_zeros
+  prove all_digits.trim_chars("0") == all_digits.bytes[leading_zeros..end]
+  proof zeros_around(all_digits, leading_zeros, end)
   Number {
     is_negative: unsigned.size < written.size,
     digits: all_digits.trim_chars("0"),

@@ -1,0 +1,59 @@
+// What a written number means, in plain arithmetic. Only claims use this.
+
+// `units` times ten to the power of `exponent`.
+pub spec data Value { units: Int, exponent: Int }
+
+// The number as a count of a unit that's no larger than its own.
+pub spec fn Value.in_units(self, exponent: Int) -> Int {
+  @units * Int(10).power(@exponent - exponent)
+}
+
+pub spec fn is_less(a: Value, b: Value) -> Bool {
+  exponent = min(a.exponent, b.exponent)
+  a.in_units(exponent) < b.in_units(exponent)
+}
+
+pub spec fn is_equal(a: Value, b: Value) -> Bool {
+  exponent = min(a.exponent, b.exponent)
+  a.in_units(exponent) == b.in_units(exponent)
+}
+
+// Splits a JSON number, such as -12.50e3, into 12.50 and any exponent.
+spec fn split(written: [u8]) -> ([u8], [u8]?) {
+  unsigned = if written.starts_with("-") { written[1..] } else { written }
+  if unsigned.has('E') { unsigned.cut('E') } else { unsigned.cut('e') }
+}
+
+pub spec fn written_exponent(written: [u8]) -> Int? {
+  if split(written).1 is some(digits) { parsed_int(digits) } else { 0 }
+}
+
+// The value of a JSON number.
+pub spec fn of(written: [u8]) -> Value {
+  (whole, after_point) = split(written).0.cut('.')
+  fraction = after_point else []
+  magnitude = value_of_digits(whole + fraction, 10)
+  Value {
+    units: if written.starts_with("-") { -magnitude } else { magnitude },
+    exponent: (written_exponent(written) else 0) - fraction.size,
+  }
+}
+
+// Two numbers compare alike in any unit that's small enough.
+pub proof fn any_unit_will_do(a: Value, b: Value, exponent: Int) {
+  require exponent <= a.exponent, exponent <= b.exponent
+  claim is_less(a, b) == (a.in_units(exponent) < b.in_units(exponent))
+  claim is_equal(a, b) == (a.in_units(exponent) == b.in_units(exponent))
+
+  shared = min(a.exponent, b.exponent)
+  in_smaller_units(a, shared, exponent)
+  in_smaller_units(b, shared, exponent)
+  scaling_keeps_order(a.in_units(shared), b.in_units(shared), Int(10).power(shared - exponent))
+}
+
+pub proof fn in_smaller_units(a: Value, larger: Int, smaller: Int) {
+  require smaller <= larger <= a.exponent
+  claim a.in_units(smaller) == a.in_units(larger) * Int(10).power(larger - smaller)
+
+  power_of_sum(10, a.exponent - larger, larger - smaller)
+}
