@@ -18,6 +18,11 @@ pub spec fn is_equal(a: Value, b: Value) -> Bool {
   a.in_units(exponent) == b.in_units(exponent)
 }
 
+pub spec fn sum(a: Value, b: Value) -> Value {
+  exponent = min(a.exponent, b.exponent)
+  Value { units: a.in_units(exponent) + b.in_units(exponent), exponent }
+}
+
 // Splits a JSON number, such as -12.50e3, into 12.50 and any exponent.
 spec fn split(written: [u8]) -> ([u8], [u8]?) {
   unsigned = if written.starts_with("-") { written[1..] } else { written }

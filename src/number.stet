@@ -81,24 +81,56 @@ fn Number.decimal_places(self) -> Size { max(@digits.size - @point, 0) }
 
 // The value times ten to the power of `places`.
 fn Number.scaled(self, places: Int) -> big.Integer {
+  proved require -places <= @value().exponent
+  claim result.value() == @value().in_units(-places)
+
   if @digits.is_empty() { return big.Integer.from_int(0) }
   written = @digits + "0".repeat(places + @point - @digits.size)
+  proof zeros_around(written, 0, @digits.size)
+  prove written.bytes[..@digits.size] == @digits
   magnitude = big.Nat.parse_decimal(written) else panic("only numbers of a limited size are added")
   big.Integer.from_sign_and_magnitude(@is_negative, magnitude)
 }
 
 // Returns the exact sum as JSON, with no exponent and no zeros at the end of its fraction.
 pub fn sum_text(a: Number, b: Number) -> Text {
+  claim exact.is_equal(exact.of(result), exact.sum(a.value(), b.value()))
+  claim is_plain(result)
+
   places = max(a.decimal_places(), b.decimal_places())
   total = a.scaled(places).add(b.scaled(places))
-  digits = total.magnitude.decimal().pad_start(places + 1, '0')
+  text = plain_text(total, places)
+  proof sum_in_units(a.value(), b.value(), exact.of(text), -places)
+  text
+}
 
-  var text = if total.negative { "-" } else { "" }
-  text.add(digits[..digits.size - places])
+// Whether a number has no exponent, and no zeros at the end of its fraction.
+pub spec fn is_plain(written: [u8]) -> Bool {
+  (every byte in written { '0' <= byte <= '9' or byte == '-' or byte == '.' })
+    and (if written.has('.') { '1' <= written[written.size - 1] <= '9' })
+}
+
+// Writes `units` divided by ten to the power of `places`.
+fn plain_text(units: big.Integer, places: Size) -> Text {
+  claim -places <= exact.of(result).exponent and exact.of(result).in_units(-places) == units.value()
+  claim is_plain(result)
+
+  digits = units.magnitude.decimal().pad_start(places + 1, '0')
+  proof padded_decimal(units.magnitude.value(), places + 1)
+  whole = digits[..digits.size - places]
   fraction = digits[digits.size - places..]
-  if fraction.bytes.find_last_where(digit => digit != '0') is some(last) {
-    text.add(".{fraction[..last + 1]}")
+  kept = if fraction.bytes.find_last_where(digit => digit != '0') is some(last) {
+    last + 1
+  } else {
+    0
   }
 
+  var text = if units.negative { "-" } else { "" }
+  text.add(whole)
+  if kept > 0 { text.add(".{fraction[..kept]}") }
+
+  proof zeros_around(digits, 0, whole.size + kept)
+  prove digits.bytes[..whole.size + kept] == whole.bytes + fraction.bytes[..kept]
+  proof plain_text_reads_back(text, units.negative, whole, fraction.bytes[..kept])
   text
 }

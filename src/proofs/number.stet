@@ -154,3 +154,44 @@ pub proof fn forms_compare_by_value(a: Number, b: Number) {
     magnitudes_rise(b, a, exponent)
   }
 }
+
+proof fn padded_decimal(n: Int, width: Int) {
+  require n >= 0
+  claim is_digits(decimal(n).pad_start(width, '0'))
+  claim value_of_digits(decimal(n).pad_start(width, '0'), 10) == n
+
+  zeros = repeated_byte('0', width - decimal(n).char_count())
+  zeros_are_nothing(zeros)
+  joined_digits(zeros, decimal(n))
+  decimal_back(n)
+}
+
+proof fn plain_text_reads_back(text: [u8], is_negative: Bool, whole: [u8], fraction: [u8]) {
+  require is_digits(whole), is_digits(fraction), whole.size > 0, fraction.last() != '0'
+  require text
+    == (if is_negative { "-".bytes } else { [] })
+      + whole
+      + (if fraction.size > 0 { ['.'] + fraction } else { [] })
+  claim exact.of(text).exponent == -fraction.size
+  claim exact.of(text).units
+    == (if is_negative { -1 } else { 1 }) * value_of_digits(whole + fraction, 10)
+  claim is_plain(text)
+
+  unsigned = whole + (if fraction.size > 0 { ['.'] + fraction } else { [] })
+  prove text.starts_with("-") == is_negative
+  prove unsigned == if is_negative { text[1..] } else { text }
+  prove not unsigned.has('E') and not unsigned.has('e')
+  prove unsigned.find('.') == if fraction.size > 0 { some(whole.size) } else { none }
+  prove unsigned.cut('.').0 == whole
+  prove (unsigned.cut('.').1 else []) == fraction
+}
+
+proof fn sum_in_units(a: exact.Value, b: exact.Value, total: exact.Value, exponent: Int) {
+  require exponent <= a.exponent, exponent <= b.exponent, exponent <= total.exponent
+  require total.in_units(exponent) == a.in_units(exponent) + b.in_units(exponent)
+  claim exact.is_equal(total, exact.sum(a, b))
+
+  exact.any_unit_will_do(total, exact.sum(a, b), exponent)
+  exact.in_smaller_units(a, min(a.exponent, b.exponent), exponent)
+  exact.in_smaller_units(b, min(a.exponent, b.exponent), exponent)
+}
