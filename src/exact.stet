@@ -62,3 +62,14 @@ pub proof fn in_smaller_units(a: Value, larger: Int, smaller: Int) {
 
   power_of_sum(10, a.exponent - larger, larger - smaller)
 }
+
+pub proof fn equals_compare_alike(a: Value, also_a: Value, b: Value, also_b: Value) {
+  require is_equal(a, also_a), is_equal(b, also_b)
+  claim is_less(a, b) == is_less(also_a, also_b) and is_equal(a, b) == is_equal(also_a, also_b)
+
+  exponent = min(min(a.exponent, also_a.exponent), min(b.exponent, also_b.exponent))
+  any_unit_will_do(a, also_a, exponent)
+  any_unit_will_do(b, also_b, exponent)
+  any_unit_will_do(a, b, exponent)
+  any_unit_will_do(also_a, also_b, exponent)
+}

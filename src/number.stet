@@ -28,11 +28,14 @@ pub spec fn Number.value(self) -> exact.Value {
   }
 }
 
+pub spec fn is_in_range(written: [u8]) -> Bool {
+  exact.written_exponent(written) is some(power) and -999_999_999 <= power <= 999_999_999
+}
+
 // Reads a number that's already known to be valid JSON. Returns none if its exponent is too large.
 pub fn parse(written: Str) -> Number? {
   claim if result is some(parsed) { exact.is_equal(parsed.value(), exact.of(written)) }
-  claim (result is not none)
-    == (exact.written_exponent(written) is some(power) and -999_999_999 <= power <= 999_999_999)
+  claim (result is not none) == is_in_range(written)
 
   unsigned = written.trim_prefix("-")
   (mantissa, power) = if unsigned.has('E') { unsigned.cut('E') } else { unsigned.cut('e') }

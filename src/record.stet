@@ -7,6 +7,21 @@ import ./sort_key { BadValue, SortKey }
 // `text` is the record's JSON, exactly as it was sent.
 pub data Record { key: SortKey, version: SortKey = [], text: Text }
 
+// Whether the key and the version are those of the record's own text.
+pub spec fn Record.is_keyed_by(self, agreed: Plan) -> Bool {
+  read_document(@text) is some(document)
+    and sort_key.is_key_of(@key, document.root(), agreed.key)
+    and if agreed.version is some(version) {
+      sort_key.is_rank_of(@version, document.root().at(version.field))
+    } else {
+      @version == []
+    }
+}
+
+fn read_document(text: Str) -> json.Doc? {
+  json.parse_with(text, json_options) catch _ { none }
+}
+
 pub type StopReason = out_of_order | too_large | bad_record | bad_value
 
 // What's wrong with a record. It stops the record's feed.
@@ -16,6 +31,10 @@ pub data Fault { reason: StopReason, message: Text }
 const json_options: json.Options = json.Options { from_request: true, keep_deeper_raw: true }
 
 pub fn parse(bytes: [u8], agreed: Plan) -> Record {
+  claim if succeeds { result.text == bytes and result.is_keyed_by(agreed) }
+  claim (fails Fault { reason: :too_large, .. }) == (bytes.size > agreed.max_record_bytes)
+  claim never fails Fault { reason: :out_of_order, .. }
+
   if bytes.size > agreed.max_record_bytes {
     fail Fault { reason: :too_large, message: "it's over {agreed.max_record_bytes} bytes" }
   }
