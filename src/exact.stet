@@ -73,3 +73,30 @@ pub proof fn equals_compare_alike(a: Value, also_a: Value, b: Value, also_b: Val
   any_unit_will_do(a, b, exponent)
   any_unit_will_do(also_a, also_b, exponent)
 }
+
+pub proof fn equality_chains(a: Value, b: Value, c: Value) {
+  require is_equal(a, b), is_equal(b, c)
+  claim is_equal(a, c)
+
+  equals_compare_alike(a, b, c, c)
+}
+
+pub proof fn equals_add_alike(a: Value, also_a: Value, b: Value, also_b: Value) {
+  require is_equal(a, also_a), is_equal(b, also_b)
+  claim is_equal(sum(a, b), sum(also_a, also_b))
+
+  exponent = min(min(a.exponent, also_a.exponent), min(b.exponent, also_b.exponent))
+  any_unit_will_do(a, also_a, exponent)
+  any_unit_will_do(b, also_b, exponent)
+  sum_in_units(a, b, exponent)
+  sum_in_units(also_a, also_b, exponent)
+  any_unit_will_do(sum(a, b), sum(also_a, also_b), exponent)
+}
+
+pub proof fn sum_in_units(a: Value, b: Value, exponent: Int) {
+  require exponent <= a.exponent, exponent <= b.exponent
+  claim sum(a, b).in_units(exponent) == a.in_units(exponent) + b.in_units(exponent)
+
+  in_smaller_units(a, min(a.exponent, b.exponent), exponent)
+  in_smaller_units(b, min(a.exponent, b.exponent), exponent)
+}

@@ -103,7 +103,8 @@ pub fn sum_text(a: Number, b: Number) -> Text {
   places = max(a.decimal_places(), b.decimal_places())
   total = a.scaled(places).add(b.scaled(places))
   text = plain_text(total, places)
-  proof sum_in_units(a.value(), b.value(), exact.of(text), -places)
+  proof exact.sum_in_units(a.value(), b.value(), -places)
+  proof exact.any_unit_will_do(exact.of(text), exact.sum(a.value(), b.value()), -places)
   text
 }
 

@@ -185,13 +185,3 @@ proof fn plain_text_reads_back(text: [u8], is_negative: Bool, whole: [u8], fract
   prove unsigned.cut('.').0 == whole
   prove (unsigned.cut('.').1 else []) == fraction
 }
-
-proof fn sum_in_units(a: exact.Value, b: exact.Value, total: exact.Value, exponent: Int) {
-  require exponent <= a.exponent, exponent <= b.exponent, exponent <= total.exponent
-  require total.in_units(exponent) == a.in_units(exponent) + b.in_units(exponent)
-  claim exact.is_equal(total, exact.sum(a, b))
-
-  exact.any_unit_will_do(total, exact.sum(a, b), exponent)
-  exact.in_smaller_units(a, min(a.exponent, b.exponent), exponent)
-  exact.in_smaller_units(b, min(a.exponent, b.exponent), exponent)
-}
