@@ -54,12 +54,9 @@ spec fn total(offers: [Offer]) -> exact.Value {
 // `size` is that of `text()`, once there's a field.
 pub type Combined {
   fields: Map<Text, Field> = Map(),
-  size: Int = "\{".size,
+  pub readonly size: Int = "\{".size,
   pub readonly records: ProofOnly<List<Record>> = proof_only([]),  // all that have been added
 }
-
-// The combined record has outgrown the limit on a record's size.
-pub data TooLarge {}
 
 pub fn Combined.new() -> Combined {
   claim result.records == []
@@ -75,7 +72,6 @@ pub fn Combined.add(edit self, added: Record, agreed: Plan) {
   members = document.root().as_object() else panic("an accepted record is an object")
   for member in members { @add_member(member, added.version, agreed) }
   @records = proof_only(@records + [added])
-  if @size > agreed.max_record_bytes { fail TooLarge {} }
 }
 
 fn Combined.add_member(edit self, member: json.Member, version: SortKey, agreed: Plan) {

@@ -5,18 +5,23 @@ import ./plan { Plan }
 import ./record { Fault }
 import ./wire { MergeError }
 
-pub type Session {
-  pub readonly plan: Plan,
-  merge: Merge,
-  resolver: Resolver = Resolver.new(),
-  sent_count: Int = 0,
-}
+pub type Session { pub readonly plan: Plan, merge: Merge, resolver: Resolver, sent_count: Int = 0 }
+  // The declared policy is applied to all that leaves the merge, and holds nothing back at the end.
+  claim @resolver.policy == @plan.duplicates and @resolver.taken == @merge.sent
+  claim @plan.duplicates is :keep
+    or @merge.sent.is_empty()
+    or @resolver.is_holding()
+    or @merge.is_finished()
 
 // Starts a merge, and asks for every feed.
 pub fn start(take agreed: Plan, edit output: Text) -> Session {
   output.add(wire.ready_line(agreed))
   for feed in 0..agreed.feeds { output.add(wire.need_line(feed, agreed.allowance)) }
-  Session { merge: Merge(agreed.feeds, agreed.allowance), plan: agreed }
+  Session {
+    merge: Merge(agreed.feeds, agreed.allowance),
+    resolver: Resolver(agreed.duplicates),
+    plan: agreed,
+  }
 }
 
 pub fn Session.receive(edit self, line: [u8], edit output: Text) {

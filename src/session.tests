@@ -139,6 +139,18 @@ test "duplicates are combined under the newest one's feed, and other records are
   ]
 }
 
+test "a combined record may be as large as any other, and no larger" {
+  settings = `,"duplicates":"combine","max_record_bytes":60`
+  first = `record 0 {"a":"01234567890123456789","b":1}`
+  fits = converse(settings, [first, `record 1 {"b":"0123456789012345678901234"}`, "end 0", "end 1"])
+  expect fits[0].size == "record 1 ".size + 60
+  expect converse(settings, [
+    first,
+    `record 1 {"b":"01234567890123456789012345"}`,
+    "end 0",
+  ]) fails MergeError { reason: :combined_too_large, .. }
+}
+
 test "a combined record that's too large ends the merge" {
   lines = [`record 0 {"id":1,"a":0}`, `record 1 {"id":1,"b":1}`, "end 0"]
   expect converse(`,"duplicates":"combine","max_record_bytes":16`, lines) fails MergeError {
