@@ -1,6 +1,7 @@
 // Compares whole conversations with a plain model, which sorts everything at once. The model is
 // written from README.md, and calls none of the server's code.
 import json
+import ./output { Output }
 import ./plan { Direction, MissingPlace, Policy }
 import ./session
 
@@ -210,12 +211,12 @@ fn Source.next_line(edit self, feed: Int) -> Text {
 fn converse(setup: Setup, input: [Sent], choices: [u8]) -> Heard {
   var sources =
     List.filled_by(3, feed => Source { records: input.filter(sent => sent.row.feed == feed) })
-  var heard = Heard {}, output = "", turn = 0
+  var heard = Heard {}, output = Output(), turn = 0
   var server = session.start(plan.parse(setup.declaration()), edit output)
   loop {
     while server.advance(edit output) is :moved {}
-    for line in output.lines() { hear(line, setup, edit sources, edit heard) }
-    output.clear()
+    for line in output.unsent.lines() { hear(line, setup, edit sources, edit heard) }
+    output.mark_sent()
     if not heard.summary.is_empty() {
       return Heard { ..heard, stops: heard.stops.sorted_by(stop => stop.feed) }
     }

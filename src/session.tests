@@ -2,15 +2,15 @@
 // the server's lines that follow the first requests.
 fn converse(settings: Str, lines: [Str]) -> List<Text> {
   declaration = `{"feeds":2,"key":[{"field":"id","ordering":"number"}]` + settings + "}"
-  var output = ""
+  var output = Output()
   var session = start(plan.parse(declaration), edit output)
-  output.clear()
+  output.mark_sent()
   for line in lines {
     session.receive(line, edit output)
     while session.advance(edit output) is :moved {}
   }
 
-  output.lines().map(line => "{line}")
+  output.unsent.lines().map(line => "{line}")
 }
 
 test "records go out as they were written, and a feed is asked again when it runs dry" {
@@ -160,12 +160,12 @@ test "a combined record that's too large ends the merge" {
 }
 
 test "a record that isn't UTF-8 stops its feed, and is quoted as valid text" {
-  var output = ""
+  var output = Output()
   var session =
     start(plan.parse(`{"feeds":1,"key":[{"field":"id","ordering":"text"}]}`), edit output)
-  output.clear()
+  output.mark_sent()
   session.receive(concat([`record 0 {"id":"`, [0xff], `"}`]), edit output)
-  expect output.lines() == [
+  expect output.unsent.lines() == [
     `stopped 0 {"record":1,"reason":"bad_record","message":"it isn't UTF-8","text":"{\"id\":\"`
       + "\u{fffd}"
       + `\"}"}`,

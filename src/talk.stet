@@ -2,6 +2,7 @@
 import net
 import tasks
 import server/listener
+import ./output { Output }
 import ./plan
 import ./session
 import ./wire { MergeError }
@@ -26,16 +27,16 @@ pub const options: listener.Options = listener.Options {
 }
 
 pub fn handle_connection(edit connection: listener.Connection) {
-  var output = ""
+  var output = Output()
   run_merge(edit connection, edit output) catch MergeError(e) {
-    output.add(wire.error_line(e.reason, e.message))
+    output.add(:error(e.reason, e.message))
   }
 
   send(edit connection, edit output)
 }
 
 // Leaves the last of its lines in `output`.
-fn run_merge(edit connection: listener.Connection, edit output: Text) {
+fn run_merge(edit connection: listener.Connection, edit output: Output) {
   connection.mark_idle()
   agreed = wire.parse_declaration(connection.read_line(max_declaration_bytes))
   var conversation = session.start(agreed, edit output)
@@ -53,7 +54,7 @@ fn run_merge(edit connection: listener.Connection, edit output: Text) {
       }
     }
 
-    if output.size >= output_batch_bytes { send(edit connection, edit output) }
+    if output.unsent.size >= output_batch_bytes { send(edit connection, edit output) }
   }
 }
 
@@ -69,22 +70,22 @@ fn read_line(edit connection: listener.Connection, max_record_bytes: Int) -> Lis
   }
 }
 
-fn send(edit connection: listener.Connection, edit output: Text) {
-  if output.is_empty() { return }
-  connection.send_while_reading(output, max_unread_bytes)
-  output.clear()
+fn send(edit connection: listener.Connection, edit output: Output) {
+  if output.unsent.is_empty() { return }
+  connection.send_while_reading(output.unsent, max_unread_bytes)
+  output.mark_sent()
 }
 
 // The listener calls this whenever a connection ends, unless handle_connection returned normally.
 pub fn send_goodbye(socket: net.Conn, reason: listener.EndReason) {
-  line = match reason {
-    :full => wire.error_line(:busy, "the server is full, so try later")
-    :idle => wire.error_line(:idle, "nothing arrived for too long")
-    :draining => wire.error_line(:shutting_down, "the server is shutting down")
-    :too_long => wire.error_line(:bad_line, "the line is too long")
-    :closed => wire.error_line(:closed, "the input closed before every feed had ended")
+  line: wire.Line = match reason {
+    :full => :error(:busy, "the server is full, so try later")
+    :idle => :error(:idle, "nothing arrived for too long")
+    :draining => :error(:shutting_down, "the server is shutting down")
+    :too_long => :error(:bad_line, "the line is too long")
+    :closed => :error(:closed, "the input closed before every feed had ended")
     :stopped(_) | :aborted => return  // These may come partway through a line.
   }
 
-  _ = Net.write(socket, line)
+  _ = Net.write(socket, line.text())
 }

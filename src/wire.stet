@@ -59,32 +59,43 @@ fn parse_feed(digits: [u8], feed_count: Int) -> Int {
   fail MergeError { reason: :bad_line, message: "a feed's number has to be 0 to {feed_count - 1}" }
 }
 
-pub fn ready_line(agreed: Plan) -> Text {
-  "ready {json.object().put("allowance", Int(agreed.allowance)).finish()}\n"
+// What the server may say. `stopped` names the offending record by its place in its feed.
+pub type Line =
+  | ready(allowance: Int)
+  | need(feed: Int, count: Int)
+  | record(feed: Int, text: Str)
+  | stopped(feed: Int, number: Int, bytes: [u8], fault: Fault)
+  | done(accepted_count: Int, sent_count: Int)
+  | incomplete(accepted_count: Int, sent_count: Int, stopped_feeds: [Int])
+  | error(reason: ErrorReason, message: Str)
+
+pub fn Line.text(self) -> Text {
+  claim if self is :need(feed, count) { result == "need {feed} {count}\n" }
+  claim if self is :record(feed, text) { result == "record {feed} {text}\n" }
+  claim result.starts_with("done") == (self is :done(_, _))
+
+  match self {
+    :ready(allowance) => "ready {json.object().put("allowance", allowance).finish()}\n"
+    :need(feed, count) => "need {feed} {count}\n"
+    :record(feed, text) => "record {feed} {text}\n"
+    :stopped(feed, number, bytes, fault) => "stopped {feed} {stop_details(number, bytes, fault)}\n"
+    :done(accepted, sent) => "done {counts(accepted, sent).finish()}\n"
+    :incomplete(accepted, sent, stopped) =>
+      "incomplete {counts(accepted, sent).ints("stopped", stopped).finish()}\n"
+    :error(reason, message) =>
+      "error {json.object().text("reason", reason.name).text("message", message).finish()}\n"
+  }
 }
 
-pub fn need_line(feed: Int, count: Int) -> Text { "need {feed} {count}\n" }
-
-pub fn record_line(feed: Int, text: Str) -> Text { "record {feed} {text}\n" }
-
-// Names the offending record by its place in its feed, and quotes its start.
-pub fn stopped_line(feed: Int, number: Int, bytes: [u8], fault: Fault) -> Text {
-  details = json.object()
+fn stop_details(number: Int, bytes: [u8], fault: Fault) -> Text {
+  json.object()
     .put("record", number)
     .text("reason", fault.reason.name)
     .text("message", fault.message)
     .text("text", bytes.first_items(max_excerpt_bytes).trim_partial_char().utf8_lossy())
-
-  "stopped {feed} {details.finish()}\n"
+    .finish()
 }
 
-// The last line of a merge that ran to its end.
-pub fn summary_line(accepted_count: Int, sent_count: Int, stopped_feeds: [Int]) -> Text {
-  counts = json.object().put("accepted", accepted_count).put("sent", sent_count)
-  if stopped_feeds.is_empty() { return "done {counts.finish()}\n" }
-  "incomplete {counts.ints("stopped", stopped_feeds).finish()}\n"
-}
-
-pub fn error_line(reason: ErrorReason, message: Str) -> Text {
-  "error {json.object().text("reason", reason.name).text("message", message).finish()}\n"
+fn counts(accepted: Int, sent: Int) -> json.Writer {
+  json.object().put("accepted", accepted).put("sent", sent)
 }
