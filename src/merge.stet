@@ -90,6 +90,11 @@ pub type Merge {
     @feeds[i].held_count == @held.items().count(entry => entry.feed == i)
   }
 
+  claim @feeds.sum(feed => feed.accepted_count) == @accepted.size
+  claim every entry in @accepted {
+    0 <= entry.feed < @feeds.size and entry.number <= @feeds[entry.feed].accepted_count
+  }
+
   // Whenever the merge is waiting on a feed, that feed has permission to send.
   claim every feed in @feeds {
     if feed.is_awaited() { feed.may_send() }
@@ -104,7 +109,9 @@ pub type Merge {
 pub fn Merge.new(feed_count: FeedCount, allowance: Allowance) -> Merge {
   claim result.sent == [] and result.accepted == []
   claim result.feeds.size == feed_count and result.full_allowance == allowance
-  claim every feed in result.feeds { feed.is_awaited() and feed.allowance == allowance }
+  claim every feed in result.feeds {
+    feed.is_awaited() and feed.allowance == allowance and feed.accepted_count == 0
+  }
 
   Merge {
     full_allowance: allowance,
@@ -133,7 +140,7 @@ pub fn Merge.offer(edit self, feed: Int, take record: Record) -> Verdict {
       and @feeds[feed].state is :open
       and @feeds[feed].allowance == (old @feeds)[feed].allowance - 1
   } else {
-    @accepted == old @accepted and @feeds[feed].state is :stopped
+    @accepted == old @accepted and @feeds[feed] == Feed { ..(old @feeds)[feed], state: :stopped }
   }
 
   if record.key < @feeds[feed].last_key {
@@ -182,7 +189,9 @@ pub fn Merge.next(edit self) -> Step? {
   }
 
   claim every i, before in old @feeds {
-    @feeds[i].state == before.state and @feeds[i].last_key == before.last_key
+    @feeds[i].state == before.state
+      and @feeds[i].last_key == before.last_key
+      and @feeds[i].accepted_count == before.accepted_count
   }
 
   // Only the feed that has just run dry is given an allowance, and the caller is told of it.

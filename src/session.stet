@@ -3,10 +3,14 @@ import ./duplicates { Resolver }
 import ./merge { Entry, Merge }
 import ./output { Output }
 import ./plan { Plan }
-import ./record { Fault }
-import ./wire { MergeError }
+import ./record { Fault, Record }
+import ./wire { Line, MergeError }
+
+part told
 
 pub type Session { pub readonly plan: Plan, merge: Merge, resolver: Resolver, sent_count: Int = 0 }
+  claim every method { identical(@plan, old @plan) }
+
   // The declared policy is applied to all that leaves the merge, and holds nothing back at the end.
   claim @resolver.policy == @plan.duplicates and @resolver.taken == @merge.sent
   claim @plan.duplicates is :keep
@@ -16,8 +20,22 @@ pub type Session { pub readonly plan: Plan, merge: Merge, resolver: Resolver, se
 
 // Starts a merge, and asks for every feed.
 pub fn start(take agreed: Plan, edit output: Output) -> Session {
+  proved require output.lines.is_empty()
+  claim result.has_told(output.lines) and identical(result.plan, agreed)
+  claim result.merge.accepted == []
+    and result.merge.feeds.size == agreed.feeds
+    and every feed in result.merge.feeds { feed.is_awaited() }
+
   output.add(:ready(agreed.allowance))
-  for feed in 0..agreed.feeds { output.add(:need(feed, agreed.allowance)) }
+  for feed in 0..agreed.feeds {
+    invariant every line in output.lines { line is :ready(_) | :need(_, _) }
+    invariant every i in 0..agreed.feeds {
+      asked_count(output.lines, i) == if i < feed { agreed.allowance } else { 0 }
+    }
+
+    output.add(:need(feed, agreed.allowance))
+  }
+
   Session {
     merge: Merge(agreed.feeds, agreed.allowance),
     resolver: Resolver(agreed.duplicates),
@@ -26,6 +44,39 @@ pub fn start(take agreed: Plan, edit output: Output) -> Session {
 }
 
 pub fn Session.receive(edit self, line: [u8], edit output: Output) {
+  proved require @has_told(output.lines)
+  claim if succeeds { @has_told(output.lines) }
+
+  // A feed ends when the caller says so, and only then.
+  claim if succeeds {
+    every i, before in old @merge.feeds {
+      if before.state is :open {
+        (@merge.feeds[i].state is :ended)
+          == (wire.parse_command(line, @merge.feeds.size) is :end(feed) and feed == i)
+      } else {
+        @merge.feeds[i].state == before.state
+      }
+    }
+  }
+
+  // A record that a feed may send is never ignored, and no other line adds one.
+  claim if succeeds {
+    if wire.parse_command(line, @merge.feeds.size) is :record(feed, bytes)
+        and (old @merge.feeds)[feed].state is not :stopped {
+      (old @merge.feeds)[feed].may_send() and @has_judged(feed, bytes, old self, output.lines)
+    } else {
+      @merge.accepted == old @merge.accepted and output.lines == old output.lines
+    }
+  }
+
+  // The merge only ends here for a line that isn't a command, or a record that wasn't asked for.
+  claim if wire.parse_command(line, @merge.feeds.size) returns command {
+    fails
+      == (command is :record(feed, _)
+        and (old @merge.feeds)[feed].state is not :stopped
+        and not (old @merge.feeds)[feed].may_send())
+  }
+
   match wire.parse_command(line, @merge.feeds.size) {
     :record(feed, bytes) => @receive_record(feed, bytes, edit output)
     :end(feed) => @merge.close(feed, :ended)
@@ -58,6 +109,34 @@ pub type Progress = moved | waiting | finished
 
 // Moves the merge on by one record. Call it until it's waiting, before each line is received.
 pub fn Session.advance(edit self, edit output: Output) -> Progress {
+  proved require @has_told(output.lines)
+  claim if succeeds { @has_told(output.lines) }
+
+  // The merge only waits on a feed, and the caller has been asked for more of each that it waits
+  // on.
+  claim if succeeds and result is :waiting {
+    @merge.feeds.any(feed => feed.is_awaited()) and every i, feed in @merge.feeds {
+      if feed.is_awaited() { asked_count(output.lines, i) > feed.accepted_count }
+    }
+  }
+
+  // Only the caller's lines end a feed, or add a record.
+  claim @merge.accepted == old @merge.accepted
+  claim every i, before in old @merge.feeds { @merge.feeds[i].state == before.state }
+
+  // The caller is asked for no feed that the merge isn't waiting on.
+  claim every i, feed in @merge.feeds {
+    feed.is_awaited() or asked_count(output.lines, i) == asked_count(old output.lines, i)
+  }
+
+  // A merge that runs to its end says `done`, unless a feed was stopped.
+  claim if succeeds and result is :finished {
+    @merge.is_finished()
+      and not @resolver.is_holding()
+      and output.lines.last() is some(line)
+      and @is_summary(line)
+  }
+
   step = @merge.next() else {
     if not @merge.is_finished() { return :waiting }
     if @resolver.finish_group() is some(entry) { @send(entry, edit output) }
@@ -77,6 +156,10 @@ fn Session.send(edit self, entry: Entry, edit output: Output) {
 }
 
 fn Session.summarize(self, edit output: Output) {
+  claim output.lines.last() is some(line)
+    and output.lines == old output.lines + [line]
+    and @is_summary(line)
+
   var stopped_feeds = List<Int>()
   for number, feed in @merge.feeds {
     if feed.state is :stopped { stopped_feeds.push(number) }

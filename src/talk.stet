@@ -37,10 +37,14 @@ pub fn handle_connection(edit connection: listener.Connection) {
 
 // Leaves the last of its lines in `output`.
 fn run_merge(edit connection: listener.Connection, edit output: Output) {
+  proved require output.lines.is_empty()
+
   connection.mark_idle()
   agreed = wire.parse_declaration(connection.read_line(max_declaration_bytes))
   var conversation = session.start(agreed, edit output)
   loop {
+    invariant conversation.has_told(output.lines)
+
     match conversation.advance(edit output) {
       // Combining may go through many records with nothing to send, which would hold up other
       // merges.

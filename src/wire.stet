@@ -40,6 +40,8 @@ pub type Command = record(feed: Int, bytes: [u8]) | end(feed: Int) | keep_alive
 
 // Reads any line after the declaration.
 pub fn parse_command(line: [u8], feed_count: Int) -> Command {
+  claim if succeeds and result is :record(feed, _) | :end(feed) { 0 <= feed < feed_count }
+
   if line.is_empty() { return :keep_alive }
   if line.strip_prefix("end ") is some(feed) { return :end(parse_feed(feed, feed_count)) }
   if line.strip_prefix("record ") is some(rest) and rest.cut(' ') is (feed, some(bytes)) {

@@ -1,0 +1,102 @@
+// What it means for the caller to have been told the truth. Only claims use this.
+part of session
+
+// How many of a feed's records the caller has been asked for, in all.
+spec fn asked_count(lines: [Line], feed: Int) -> Int {
+  lines.sum(line => if line is :need(asked, count) and asked == feed { count } else { 0 })
+}
+
+spec fn stop_count(lines: [Line], feed: Int) -> Int {
+  lines.count(line => line is :stopped(stopped, _, _, _) and stopped == feed)
+}
+
+spec fn record_lines(lines: [Line]) -> [Line] { lines.filter(line => line is :record(_, _)) }
+
+// Whether every feed has been ended by the caller, and all of its records have been dealt with.
+spec fn Session.is_whole(self) -> Bool {
+  (every feed in @merge.feeds { feed.state is :ended })
+    and is_permutation(@resolver.taken, @merge.accepted)
+    and not @resolver.is_holding()
+}
+
+// Each feed may send just what the caller has been asked for, and hasn't sent yet.
+spec fn Session.has_told_grants(self, lines: [Line]) -> Bool {
+  every i, feed in @merge.feeds {
+    asked_count(lines, i) == feed.accepted_count + feed.allowance
+  }
+}
+
+// Each stopped feed has one `stopped` line, and no other feed has any. It names the record after
+// the last that was accepted.
+spec fn Session.has_told_stops(self, lines: [Line]) -> Bool {
+  (every i, feed in @merge.feeds {
+    stop_count(lines, i) == if feed.state is :stopped { 1 } else { 0 }
+  })
+    and every line in lines {
+      if line is :stopped(i, number, _, _) {
+        @merge.feeds.get(i) is some(feed)
+          and feed.state is :stopped
+          and number == feed.accepted_count + 1
+      }
+    }
+}
+
+// The `record` lines are just what the policy for duplicates has let through, in order.
+spec fn Session.has_told_records(self, lines: [Line]) -> Bool {
+  @sent_count == @resolver.given.size
+    and record_lines(lines).size == @sent_count
+    and every i, entry in @resolver.given {
+      record_lines(lines)[i] is :record(feed, text)
+        and feed == entry.feed
+        and text == entry.record.text
+    }
+}
+
+// Whether `lines` tell the truth about the merge so far. Every step keeps this, unless it fails.
+pub spec fn Session.has_told(self, lines: [Line]) -> Bool {
+  @has_told_grants(lines)
+    and @has_told_stops(lines)
+    and @has_told_records(lines)
+    and if lines.any(line => line is :done(_, _)) { @is_whole() }
+}
+
+// Whether the feed's next record has been accepted, if it's valid and in order, or else has stopped
+// the feed and been named in the last line.
+spec fn Session.has_judged(self, feed: Int, bytes: [u8], before: Session, lines: [Line]) -> Bool {
+  source = before.merge.feeds.get(feed) else return false
+  number = source.accepted_count + 1
+  parsed = valid_record(bytes, @plan)
+  if parsed is some(valid) and valid.key >= source.last_key {
+    @merge.accepted.last() is some(entry)
+      and @merge.accepted == before.merge.accepted + [entry]
+      and entry.feed == feed
+      and entry.number == number
+      and entry.record == valid
+  } else {
+    @merge.accepted == before.merge.accepted
+      and lines.last() is some(:stopped(named_feed, named_number, quoted, fault))
+      and named_feed == feed
+      and named_number == number
+      and quoted == bytes
+      and (fault.reason is :out_of_order) == (parsed is not none)
+  }
+}
+
+fn valid_record(bytes: [u8], agreed: Plan) -> Record? {
+  record.parse(bytes, agreed) catch _ { none }
+}
+
+// Whether `line` has the right counts, and lists the stopped feeds if there are any.
+spec fn Session.is_summary(self, line: Line) -> Bool {
+  stopped = range_list(0, @merge.feeds.size).filter(i => @merge.feeds[i].state is :stopped)
+  match line {
+    :done(accepted, sent) => accepted == @merge.accepted.size
+      and sent == @sent_count
+      and every feed in @merge.feeds { feed.state is not :stopped }
+    :incomplete(accepted, sent, listed) => accepted == @merge.accepted.size
+      and sent == @sent_count
+      and not listed.is_empty()
+      and listed == stopped
+    else => false
+  }
+}
