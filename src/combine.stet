@@ -57,6 +57,9 @@ pub type Combined {
   pub readonly size: Int = "\{".size,
   pub readonly records: ProofOnly<List<Record>> = proof_only([]),  // all that have been added
 }
+  claim @size
+    == 1 + @fields.entry_list()
+      .sum(entry => json.quote(entry.key).size + 2 + entry.value.current.value.size)
 
 pub fn Combined.new() -> Combined {
   claim result.records == []
@@ -166,6 +169,23 @@ fn addend(written: Str) -> Number {
 
 // The fields are in the order in which they first appeared.
 pub fn Combined.text(self) -> Text {
+  claim if not @fields.is_empty() { result.size == @size }
+
   members = @fields.map((name, field) => "{json.quote(name)}:{field.current.value}")
+  spec entries = @fields.entry_list()
+  prove members.size == entries.size
+  prove every i in 0..members.size {
+    members[i].size == json.quote(entries[i].key).size + 1 + entries[i].value.current.value.size
+  }
+
+  prove every n in 0..members.size + 1 {
+    members[..n].sum(member => member.size) + n
+      == entries[..n].sum(entry => json.quote(entry.key).size + 2 + entry.value.current.value.size)
+  }
+
+  prove if members.size > 0 {
+    members.join(",").size == members.sum(member => member.size) + members.size - 1
+  }
+
   "\{{members.join(",")}}"
 }

@@ -58,6 +58,11 @@ pub fn parse(declaration: [u8]) -> Plan {
     result.feeds * result.allowance * result.max_record_bytes <= max_window_bytes
   }
 
+  // Combining takes a field of the key from one of the duplicates, so it can't change their key.
+  claim if succeeds {
+    every part in result.key { result.rule_for(part.field) is :newest }
+  }
+
   plan = json.decode_strict<Plan>(declaration) catch e {
     fail BadPlan { message: e.public_message() }
   }

@@ -18,7 +18,7 @@ pub spec fn Record.is_keyed_by(self, agreed: Plan) -> Bool {
     }
 }
 
-fn read_document(text: Str) -> json.Doc? {
+pub fn read_document(text: Str) -> json.Doc? {
   json.parse_with(text, json_options) catch _ { none }
 }
 

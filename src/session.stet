@@ -1,15 +1,19 @@
 // One merge's side of the conversation: the caller's lines go in, and the server's come out.
 import ./duplicates { Resolver }
 import ./merge { Entry, Merge }
+import ./order
 import ./output { Output }
 import ./plan { Plan }
 import ./record { Fault, Record }
+import ./sort_key
 import ./wire { Line, MergeError }
 
-part told
+part told, promises
 
 pub type Session { pub readonly plan: Plan, merge: Merge, resolver: Resolver, sent_count: Int = 0 }
   claim every method { identical(@plan, old @plan) }
+
+  claim every entry in @merge.accepted { entry.record.is_keyed_by(@plan) }
 
   // The declared policy is applied to all that leaves the merge, and holds nothing back at the end.
   claim @resolver.policy == @plan.duplicates and @resolver.taken == @merge.sent

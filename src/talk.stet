@@ -27,6 +27,9 @@ pub const options: listener.Options = listener.Options {
 }
 
 pub fn handle_connection(edit connection: listener.Connection) {
+  // No line is dropped unsent.
+  claim never uses Output.mark_sent except [send]
+
   var output = Output()
   run_merge(edit connection, edit output) catch MergeError(e) {
     output.add(:error(e.reason, e.message))
@@ -53,7 +56,7 @@ fn run_merge(edit connection: listener.Connection, edit output: Output) {
       :waiting => {
         // The caller has to hear what's needed before the server waits for it.
         if not connection.buffered().has('\n') { send(edit connection, edit output) }
-        line = read_line(edit connection, conversation.plan.max_record_bytes)
+        line = read_line(edit connection, conversation.plan.max_record_bytes, output)
         conversation.receive(line, edit output)
       }
     }
@@ -64,7 +67,14 @@ fn run_merge(edit connection: listener.Connection, edit output: Output) {
 
 // Of a line that's too long, returns enough to show its feed and that its record is too large, and
 // to quote that record.
-fn read_line(edit connection: listener.Connection, max_record_bytes: Int) -> List<u8> {
+fn read_line(
+  edit connection: listener.Connection,
+  max_record_bytes: Int,
+  _output: Output,
+) -> List<u8> {
+  // The server never waits for a line while it's keeping a request to itself.
+  proved require _output.unsent.is_empty() or connection.buffered().has('\n')
+
   connection.mark_idle()  // A merge may take hours, so a shutdown doesn't wait for it.
   max_bytes = wire.max_prefix_bytes + max(max_record_bytes, wire.max_excerpt_bytes)
   connection.read_line(max_bytes) catch :too_long {
@@ -75,6 +85,15 @@ fn read_line(edit connection: listener.Connection, max_record_bytes: Int) -> Lis
 }
 
 fn send(edit connection: listener.Connection, edit output: Output) {
+  claim output.lines == old output.lines
+  claim if succeeds {
+    output.unsent.is_empty()
+      and ((old output.unsent).is_empty()
+        or any listener.Connection.send_while_reading(_, bytes, _) returned _ {
+          bytes == old output.unsent
+        })
+  }
+
   if output.unsent.is_empty() { return }
   connection.send_while_reading(output.unsent, max_unread_bytes)
   output.mark_sent()

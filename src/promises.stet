@@ -1,0 +1,53 @@
+// What the claims on each part add up to, from the caller's side.
+part of session
+
+// Of any two records that leave the merge one after the other, the first is earlier in the declared
+// order of their JSON, or they're duplicates and its feed's number is no higher.
+pub proof fn merged_in_declared_order(session: Session, at: Int) {
+  require 1 <= at < session.merge.sent.size
+
+  spec first = session.merge.sent[at - 1]
+  spec second = session.merge.sent[at]
+  claim record.read_document(first.record.text) is some(a)
+    and record.read_document(second.record.text) is some(b)
+    and (order.is_before(a.root(), b.root(), session.plan.key)
+      or (order.are_duplicates(a.root(), b.root(), session.plan.key) and first.feed <= second.feed))
+
+  prove session.merge.accepted.has(first) and session.merge.accepted.has(second)
+  if record.read_document(first.record.text) is some(a)
+      and record.read_document(second.record.text) is some(b) {
+    sort_key.keys_compare_as_declared(
+      a.root(),
+      b.root(),
+      session.plan.key,
+      first.record.key,
+      second.record.key,
+    )
+  }
+}
+
+// Neither the record that a `stopped` line names, nor a later one of its feed, is ever merged.
+pub proof fn nothing_from_a_stop_on(session: Session, lines: [Line], line: Line) {
+  require session.has_told(lines), lines.has(line)
+  claim if line is :stopped(feed, number, _, _) {
+    every entry in session.merge.sent { entry.feed != feed or entry.number < number }
+  }
+
+  prove every entry in session.merge.sent { session.merge.accepted.has(entry) }
+}
+
+// After `done`, no feed was stopped, and each accepted record was sent, or else a newer duplicate
+// was sent for it.
+pub proof fn done_means_nothing_is_missing(session: Session, lines: [Line]) {
+  require session.has_told(lines), lines.any(line => line is :done(_, _))
+  claim every line in lines { line is not :stopped(_, _, _, _) }
+  claim if session.plan.duplicates is :keep {
+    is_permutation(session.resolver.given, session.merge.accepted)
+  } else {
+    every entry in session.merge.accepted {
+      any sent in session.resolver.given { duplicates.is_no_newer(entry, sent) }
+    }
+  }
+
+  prove every entry in session.merge.accepted { session.resolver.taken.has(entry) }
+}
