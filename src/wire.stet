@@ -42,6 +42,18 @@ pub type Command = record(feed: Int, bytes: [u8]) | end(feed: Int) | keep_alive
 pub fn parse_command(line: [u8], feed_count: Int) -> Command {
   claim if succeeds and result is :record(feed, _) | :end(feed) { 0 <= feed < feed_count }
 
+  // A command is for the feed that its line names, and a record is all the rest of the line.
+  claim if succeeds {
+    match result {
+      :keep_alive => line.is_empty()
+      :end(feed) => line.starts_with("end ") and value_of_digits(line[4..], 10) == feed
+      :record(feed, bytes) => line.starts_with("record ")
+        and line[7..].cut(' ') is (digits, some(rest))
+        and value_of_digits(digits, 10) == feed
+        and rest == bytes
+    }
+  }
+
   if line.is_empty() { return :keep_alive }
   if line.strip_prefix("end ") is some(feed) { return :end(parse_feed(feed, feed_count)) }
   if line.strip_prefix("record ") is some(rest) and rest.cut(' ') is (feed, some(bytes)) {
