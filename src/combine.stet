@@ -174,17 +174,10 @@ pub fn Combined.text(self) -> Text {
   members = @fields.map((name, field) => "{json.quote(name)}:{field.current.value}")
   spec entries = @fields.entry_list()
   prove members.size == entries.size
-  prove every i in 0..members.size {
-    members[i].size == json.quote(entries[i].key).size + 1 + entries[i].value.current.value.size
-  }
 
   prove every n in 0..members.size + 1 {
     members[..n].sum(member => member.size) + n
       == entries[..n].sum(entry => json.quote(entry.key).size + 2 + entry.value.current.value.size)
-  }
-
-  prove if members.size > 0 {
-    members.join(",").size == members.sum(member => member.size) + members.size - 1
   }
 
   "\{{members.join(",")}}"

@@ -159,7 +159,6 @@ pub fn Resolver.add(edit self, take entry: Entry, agreed: Plan) -> Entry? {
   }
 
   resolved = @finish_group()
-  prove every earlier in @taken { earlier.record.key < entry.record.key }
   proof filter_none(@taken, earlier => earlier.record.key == entry.record.key)
   @taken = proof_only(@taken + [entry])
   @group = Group { newest: entry }

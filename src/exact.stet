@@ -53,7 +53,6 @@ pub proof fn any_unit_will_do(a: Value, b: Value, exponent: Int) {
   shared = min(a.exponent, b.exponent)
   in_smaller_units(a, shared, exponent)
   in_smaller_units(b, shared, exponent)
-  scaling_keeps_order(a.in_units(shared), b.in_units(shared), Int(10).power(shared - exponent))
 }
 
 pub proof fn in_smaller_units(a: Value, larger: Int, smaller: Int) {
@@ -89,8 +88,6 @@ pub proof fn equals_add_alike(a: Value, also_a: Value, b: Value, also_b: Value) 
   any_unit_will_do(a, also_a, exponent)
   any_unit_will_do(b, also_b, exponent)
   sum_in_units(a, b, exponent)
-  sum_in_units(also_a, also_b, exponent)
-  any_unit_will_do(sum(a, b), sum(also_a, also_b), exponent)
 }
 
 pub proof fn sum_in_units(a: Value, b: Value, exponent: Int) {

@@ -62,7 +62,6 @@ pub fn parse(written: Str) -> Number? {
 
   spec end = all_digits.bytes.skip_back("0")
   prove leading_zeros < end
-  prove all_digits.bytes[..end].skip(0, "0") == leading_zeros
   prove all_digits.trim_chars("0") == all_digits.bytes[leading_zeros..end]
   proof zeros_around(all_digits, leading_zeros, end)
   Number {
@@ -90,7 +89,6 @@ fn Number.scaled(self, places: Int) -> big.Integer {
   if @digits.is_empty() { return big.Integer.from_int(0) }
   written = @digits + "0".repeat(places + @point - @digits.size)
   proof zeros_around(written, 0, @digits.size)
-  prove written.bytes[..@digits.size] == @digits
   magnitude = big.Nat.parse_decimal(written) else panic("only numbers of a limited size are added")
   big.Integer.from_sign_and_magnitude(@is_negative, magnitude)
 }

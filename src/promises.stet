@@ -32,8 +32,6 @@ pub proof fn nothing_from_a_stop_on(session: Session, lines: [Line], line: Line)
   claim if line is :stopped(feed, number, _, _) {
     every entry in session.merge.sent { entry.feed != feed or entry.number < number }
   }
-
-  prove every entry in session.merge.sent { session.merge.accepted.has(entry) }
 }
 
 // After `done`, no feed was stopped, and each accepted record was sent, or else a newer duplicate
@@ -48,6 +46,4 @@ pub proof fn done_means_nothing_is_missing(session: Session, lines: [Line]) {
       any sent in session.resolver.given { duplicates.is_no_newer(entry, sent) }
     }
   }
-
-  prove every entry in session.merge.accepted { session.resolver.taken.has(entry) }
 }

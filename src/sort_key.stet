@@ -82,11 +82,11 @@ pub fn of(record: json.Node, parts: [KeyPart]) -> SortKey {
 
   var key = List<u8>()
   for done, part in parts {
+    // The key so far is that of the parts so far, and each of them suited its ordering.
     invariant is_key_of(key, record, parts[..done])
     invariant every i in 0..done { suits(record.at(parts[i].field), parts[i].ordering) }
 
     value = record.at(part.field)
-    prove key_bytes(record, parts[..done + 1]) == key + part_bytes(value, part)
     if value.value() is :missing | :null {
       key.push(if part.missing is :first { missing_first_mark } else { missing_last_mark })
       continue

@@ -46,6 +46,7 @@ fn run_merge(edit connection: listener.Connection, edit output: Output) {
   agreed = wire.parse_declaration(connection.read_line(max_declaration_bytes))
   var conversation = session.start(agreed, edit output)
   loop {
+    // This is what carries the session's claims from one step to a whole conversation.
     invariant conversation.has_told(output.lines)
 
     match conversation.advance(edit output) {

@@ -9,10 +9,7 @@ proof fn joined_digits(a: [u8], b: [u8]) {
   claim value_of_digits(a + b, 10)
     == value_of_digits(a, 10) * Int(10).power(b.size) + value_of_digits(b, 10)
 
-  if b.size > 0 {
-    joined_digits(a, b[..b.size - 1])
-    prove (a + b)[..a.size + b.size - 1] == a + b[..b.size - 1]
-  }
+  if b.size > 0 { joined_digits(a, b[..b.size - 1]) }
 }
 
 proof fn zeros_are_nothing(zeros: [u8]) {
@@ -30,12 +27,9 @@ proof fn zeros_around(digits: [u8], start: Int, end: Int) {
   claim value_of_digits(digits, 10)
     == value_of_digits(digits[start..end], 10) * Int(10).power(digits.size - end)
 
-  zeros_are_nothing(digits[..start])
   zeros_are_nothing(digits[end..])
   joined_digits(digits[..start], digits[start..end])
   joined_digits(digits[..end], digits[end..])
-  prove digits[..start] + digits[start..end] == digits[..end]
-  prove digits[..end] + digits[end..] == digits
 }
 
 // The value of the digits, once zeros are added behind them to make `width`.
@@ -51,8 +45,6 @@ proof fn first_digit_leads(digits: [u8], width: Int) {
     == digit_of(digits[0]) * Int(10).power(width - 1) + padded_value(digits[1..], width - 1)
 
   joined_digits(digits[..1], digits[1..])
-  prove digits[..1] + digits[1..] == digits
-  prove value_of_digits(digits[..1], 10) == digit_of(digits[0])
   power_of_sum(10, digits.size - 1, width - digits.size)
 }
 
@@ -63,7 +55,6 @@ proof fn padded_value_fits(digits: [u8], width: Int) {
   if digits.size > 0 {
     first_digit_leads(digits, width)
     padded_value_fits(digits[1..], width - 1)
-    scaling_keeps_order(digit_of(digits[0]), 10, Int(10).power(width - 1))
   }
 }
 
@@ -72,19 +63,16 @@ proof fn padded_value_rises(a: [u8], b: [u8], width: Int) {
   require a < b, b.last() != '0'
   claim padded_value(a, width) < padded_value(b, width)
 
-  if a.size == 0 {
-    prove value_of_digits(b, 10) >= 1
-    scaling_keeps_order(0, value_of_digits(b, 10), Int(10).power(width - b.size))
-  } else {
+  if a.size > 0 {
     less_past(a, b, 0)
+
+    // The first digits decide, unless they're the same.
     first_digit_leads(a, width)
     first_digit_leads(b, width)
     if a[0] == b[0] {
-      less_past(a, b, 1)
       padded_value_rises(a[1..], b[1..], width - 1)
     } else {
       padded_value_fits(a[1..], width - 1)
-      scaling_keeps_order(digit_of(a[0]), digit_of(b[0]), Int(10).power(width - 1))
     }
   }
 }
@@ -117,6 +105,7 @@ proof fn magnitudes_rise(a: Number, b: Number, exponent: Int) {
   }
 
   if a.point < b.point {
+    // Each is within a factor of ten of the power that its point gives.
     magnitude_bounds(a, exponent)
     magnitude_bounds(b, exponent)
     power_grows_with_exponent(10, a.point - exponent, b.point - exponent - 1)
@@ -147,8 +136,6 @@ pub proof fn forms_compare_by_value(a: Number, b: Number) {
     }
 
   exponent = min(a.value().exponent, b.value().exponent)
-  magnitude_bounds(a, exponent)
-  magnitude_bounds(b, exponent)
   if a.digits.size > 0 and b.digits.size > 0 {
     magnitudes_rise(a, b, exponent)
     magnitudes_rise(b, a, exponent)
@@ -163,7 +150,6 @@ proof fn padded_decimal(n: Int, width: Int) {
   zeros = repeated_byte('0', width - decimal(n).char_count())
   zeros_are_nothing(zeros)
   joined_digits(zeros, decimal(n))
-  decimal_back(n)
 }
 
 proof fn plain_text_reads_back(text: [u8], is_negative: Bool, whole: [u8], fraction: [u8]) {
@@ -179,9 +165,5 @@ proof fn plain_text_reads_back(text: [u8], is_negative: Bool, whole: [u8], fract
 
   unsigned = whole + (if fraction.size > 0 { ['.'] + fraction } else { [] })
   prove text.starts_with("-") == is_negative
-  prove unsigned == if is_negative { text[1..] } else { text }
   prove not unsigned.has('E') and not unsigned.has('e')
-  prove unsigned.find('.') == if fraction.size > 0 { some(whole.size) } else { none }
-  prove unsigned.cut('.').0 == whole
-  prove (unsigned.cut('.').1 else []) == fraction
 }

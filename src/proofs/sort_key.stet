@@ -49,18 +49,12 @@ proof fn below_is_less(a: [u8], b: [u8]) {
   claim if is_below(a, b) { a < b }
   claim if a.size == b.size and a < b { is_below(a, b) }
 
-  less_past(a, b, 0)
-  if a.size > 0 and b.size > 0 and a[0] == b[0] {
-    less_past(a, b, 1)
-    below_is_less(a[1..], b[1..])
-  }
+  if a.size > 0 and b.size > 0 and a[0] == b[0] { below_is_less(a[1..], b[1..]) }
 }
 
 proof fn below_with_rest(a: [u8], b: [u8], a_rest: [u8], b_rest: [u8]) {
   require is_below(a, b)
   claim is_below(a + a_rest, b + b_rest)
-
-  prove (a + a_rest)[1..] == a[1..] + a_rest and (b + b_rest)[1..] == b[1..] + b_rest
 
   if a[0] == b[0] { below_with_rest(a[1..], b[1..], a_rest, b_rest) }
 }
@@ -69,17 +63,12 @@ proof fn below_after(start: [u8], a: [u8], b: [u8]) {
   require is_below(a, b)
   claim is_below(start + a, start + b)
 
-  if start.size > 0 {
-    prove (start + a)[1..] == start[1..] + a and (start + b)[1..] == start[1..] + b
-    below_after(start[1..], a, b)
-  }
+  if start.size > 0 { below_after(start[1..], a, b) }
 }
 
 proof fn inverting_reverses(a: [u8], b: [u8]) {
   require is_below(a, b)
   claim is_below(inverted(b), inverted(a))
-
-  prove inverted(a)[1..] == inverted(a[1..]) and inverted(b)[1..] == inverted(b[1..])
 
   if a[0] == b[0] { inverting_reverses(a[1..], b[1..]) }
 }
@@ -88,24 +77,14 @@ proof fn end_mark_keeps_order(a: [u8], b: [u8]) {
   require a < b, every byte in b { byte > 0 }
   claim is_below(a + [0], b + [0])
 
-  less_past(a, b, 0)
-  if a.size > 0 and a[0] == b[0] {
-    less_past(a, b, 1)
-    prove (a + [0])[1..] == a[1..] + [0] and (b + [0])[1..] == b[1..] + [0]
-    end_mark_keeps_order(a[1..], b[1..])
-  }
+  if a.size > 0 and a[0] == b[0] { end_mark_keeps_order(a[1..], b[1..]) }
 }
 
 proof fn text_bytes_rise(a: [u8], b: [u8]) {
   require a < b, every byte in b { byte < 255 }
   claim is_below(text_bytes(a), text_bytes(b))
 
-  less_past(a, b, 0)
-  if a.size > 0 and a[0] == b[0] {
-    less_past(a, b, 1)
-    prove text_bytes(a)[1..] == text_bytes(a[1..]) and text_bytes(b)[1..] == text_bytes(b[1..])
-    text_bytes_rise(a[1..], b[1..])
-  }
+  if a.size > 0 and a[0] == b[0] { text_bytes_rise(a[1..], b[1..]) }
 }
 
 proof fn text_lacks_255(text: [u8]) {
@@ -122,13 +101,11 @@ proof fn magnitude_bytes_rise(a: Number, b: Number) {
   a_point = big_endian_bytes(a.point + (1 << 31), 4)
   b_point = big_endian_bytes(b.point + (1 << 31), 4)
   if a.point < b.point {
-    prove pow256(4) == 1 << 32
     big_endian_order(a_point, b_point)
     below_is_less(a_point, b_point)
     below_with_rest(a_point, b_point, a.digits.bytes + [0], b.digits.bytes + [0])
   } else {
     end_mark_keeps_order(a.digits, b.digits)
-    below_after(a_point, a.digits.bytes + [0], b.digits.bytes + [0])
   }
 }
 
@@ -139,11 +116,10 @@ proof fn number_bytes_rise(a: Number, b: Number) {
   number.forms_compare_by_value(a, b)
   if a.sign() == 1 and b.sign() == 1 {
     magnitude_bytes_rise(a, b)
-    below_after([positive_mark], magnitude_bytes(a), magnitude_bytes(b))
   } else if a.sign() == -1 and b.sign() == -1 {
+    // Of two negative numbers, the lesser has the greater magnitude.
     magnitude_bytes_rise(b, a)
     inverting_reverses(magnitude_bytes(b), magnitude_bytes(a))
-    below_after([negative_mark], inverted(magnitude_bytes(a)), inverted(magnitude_bytes(b)))
   }
 }
 
@@ -171,7 +147,6 @@ proof fn value_bytes_rise(a: json.Node, b: json.Node) {
   if a.value() is :text(x) and b.value() is :text(y) and x < y {
     text_lacks_255(y)
     text_bytes_rise(x, y)
-    below_after([text_mark], text_bytes(x), text_bytes(y))
   }
 
   if a.value() is :number(x)
@@ -199,10 +174,6 @@ proof fn part_bytes_rise(a: json.Node, b: json.Node, part: KeyPart) {
     value_bytes_rise(b, a)
     if is_below(value_bytes(a), value_bytes(b)) {
       inverting_reverses(value_bytes(a), value_bytes(b))
-    }
-
-    if is_below(value_bytes(b), value_bytes(a)) {
-      inverting_reverses(value_bytes(b), value_bytes(a))
     }
   }
 }
