@@ -115,6 +115,11 @@ pub fn Resolver.new(policy: Policy) -> Resolver {
 // Whether some record that it has taken is yet to be accounted for.
 pub spec fn Resolver.is_holding(self) -> Bool { @group is not none }
 
+// Whether it's combining a record that has grown larger than this.
+pub spec fn Resolver.is_over(self, max_bytes: Int) -> Bool {
+  @group?.combined is some(combined) and combined.size > max_bytes
+}
+
 // Takes the next merged record, and returns any that can now be sent.
 pub fn Resolver.add(edit self, take entry: Entry, agreed: Plan) -> Entry? {
   proved require if @taken.last() is some(last) {
@@ -144,7 +149,7 @@ pub fn Resolver.add(edit self, take entry: Entry, agreed: Plan) -> Entry? {
     (old self).is_combined_as(resolved)
   }
 
-  claim fails == (@group?.combined is some(combined) and combined.size > agreed.max_record_bytes)
+  claim fails == @is_over(agreed.max_record_bytes)
 
   if @policy is :keep {
     @taken = proof_only(@taken + [entry])

@@ -11,8 +11,8 @@ import ./wire { Line, MergeError }
 part told, promises
 
 pub type Session { pub readonly plan: Plan, merge: Merge, resolver: Resolver, sent_count: Int = 0 }
+  // The plan never changes, and each record's key and version are read by it.
   claim every method { identical(@plan, old @plan) }
-
   claim every entry in @merge.accepted { entry.record.is_keyed_by(@plan) }
 
   // The declared policy is applied to all that leaves the merge, and holds nothing back at the end.
@@ -115,6 +115,14 @@ pub type Progress = moved | waiting | finished
 pub fn Session.advance(edit self, edit output: Output) -> Progress {
   proved require @has_told(output.lines)
   claim if succeeds { @has_told(output.lines) }
+
+  // A step merges one record, and only a combined record that's too large can make it fail.
+  claim if succeeds {
+    @merge.sent.size == old @merge.sent.size + if result is :moved { 1 } else { 0 }
+  }
+
+  claim fails
+    == (@merge.sent.size > old @merge.sent.size and @resolver.is_over(@plan.max_record_bytes))
 
   // The merge only waits on a feed, and the caller has been asked for more of each that it waits
   // on.
