@@ -30,7 +30,8 @@
 - A number that's compared may have an exponent of up to 999,999,999 either way. One that's summed
   may have up to 400 digits on each side of its point, once it's written out in full.
 - A version may have up to 254 bytes of text, or 250 significant digits.
-- A sum is written with no exponent, and no zeros at the end of its fraction.
+- In a combined record, a sum is written with no exponent, and no zeros at the end of its fraction,
+  even if only one duplicate had a value for it.
 - `min` and `max` put every number before any text.
 - A combined record has its fields in the order in which they first appeared. Nested objects and
   lists are taken whole. A field that's null wherever it appears stays null.

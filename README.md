@@ -101,24 +101,55 @@ none is declared, the one that's later in that order is newer.
   and null values. `min` and `max` take numbers or text, and sums are exact.
 
 ## What's proved, and what's tested
-These are proved of the merge, for any feeds in any interleaving, once each record's key has been
-turned into bytes:
-- Records leave it in the order of those bytes, with ties settled by feed number.
-- It loses, repeats and invents no record, and finishes just when no feed is open and all that it
-  accepted has left it.
-- It finds a record out of order just when that sorts before its feed's last one. The record is left
-  out, and its feed stays stopped.
-- Whenever it's waiting on a feed, that feed has permission to send. It grants permission to no other
-  feed, and never holds more than one allowance of a feed.
+These are proved for any declaration and any lines from the caller, in any interleaving, up to the
+point where an `error` ends the merge. src/promises.stet has the main ones from the caller's side.
 
-It's also proved that `keep` passes each record on, and that `newest` replaces the record that it
-holds for a key unless the new one's version is less, and gives it up when the key changes. An
-accepted declaration is proved to fit the two limits on allowances.
+**Order**
+- Records are merged in the declared order of their JSON values, with ties settled by feed number.
+  That covers direction, numbers by their exact value, text by its UTF-8 bytes, the place of a
+  missing value and later parts of the key. src/order.stet states that order.
+- Two records count as duplicates just when every part of their keys is equal.
+- The merge loses, repeats and invents no record.
 
-The rest is only tested: that the bytes of keys and versions compare as declared, combining and sums,
-reading lines and JSON, and turning the merge's steps into `need`, `record`, `stopped` and `done`
-lines. src/model.tests compares whole conversations with a plain model, src/main.tests covers
-connections and timeouts, and test/run.stet runs the built server at its largest sizes.
+**Duplicates**
+- Under `keep`, the `record` lines are the merged records, as they were sent.
+- Under `newest` and `combine`, they have each key once, in order, under the feed number of that
+  key's newest record. Under `newest`, the text is that record's, unchanged.
+- Under `combine`, a key's only record is unchanged, and otherwise all of its records are combined,
+  in the merged order. Of the values that a field is given, it keeps the one that its rule picks, or
+  their exact sum. Going through a record's fields, and writing out the combined ones, are only
+  tested, and so is that a combined record's text still has its key.
+- Combining ends the merge just when a duplicate takes its record over `max_record_bytes`.
+
+**Stops and the last line**
+- A record that a feed may send is accepted if it's valid and doesn't sort before that feed's last
+  one. Otherwise the feed is stopped, with one `stopped` line for that record and its number, whose
+  reason is `out_of_order` just if the record was valid. Neither it nor a later record of that feed
+  is merged. Which records are valid is only tested, apart from the limit on their size.
+- `done` is said only when the caller has ended every feed, none was stopped, and every accepted
+  record has been sent or resolved as a duplicate. A merge that runs to its end says `done`, or else
+  `incomplete` with the stopped feeds, and the counts are right.
+
+**Allowances**
+- An open feed may send exactly as many records as its `need` lines add up to. Whenever the merge is
+  waiting on a feed, that feed has been asked for more than it has sent, and no other feed is asked.
+- The server reads a further line only once it has written out all that it has to say, or if that
+  line has already arrived.
+- The merge never holds more than one allowance of a feed, apart from the latest key's duplicates
+  and the connection's buffers. An accepted declaration fits the two limits on allowances.
+
+The proofs take a record's values from Stet's JSON parser, and rely on its libraries for big numbers
+and connections. They don't say that the server never panics, or how long it takes. That a number's
+digits are digits is checked on every call, as is that a feed had permission for a record that's
+merged.
+
+The rest is only tested: reading a declaration, splitting the input into lines, the JSON inside the
+`ready`, `stopped`, `done`, `incomplete` and `error` lines, and errors, timeouts and shutdown.
+- src/model.tests compares drawn conversations with a plain model, including bad and oversized
+  records, and callers that send `end` unasked.
+- src/main.tests covers connections, timeouts and input that's split anywhere.
+- test/run.stet runs the built server at its largest sizes, and test/sharing.stet checks that long
+  combining lets another merge run.
 
 On loopback, one merge of a dozen feeds moved about 700,000 records of 100 bytes a second. The worst
 input that was tried took 140 MB.
