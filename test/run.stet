@@ -10,6 +10,11 @@ import server/listener
 // Feed F has the ids F, F + feeds, F + 2 * feeds and so on, so the output's ids count up from 0.
 data Load { feeds: Int, records_per_feed: Int, record_bytes: Int, allowance: Int }
 
+fn Load.declaration(self) -> Text {
+  "merge \{\"feeds\":{@feeds},\"key\":[\{\"field\":\"id\",\"ordering\":\"number\"}],"
+    + "\"allowance\":{@allowance},\"max_record_bytes\":{@record_bytes}}\n"
+}
+
 fn Load.record(self, id: Int) -> Text {
   start = "\{\"id\":{id},\"padding\":\""
   "{start}{"x".repeat(@record_bytes - start.size - 2)}\"}"
@@ -19,10 +24,7 @@ fn Load.record(self, id: Int) -> Text {
 fn check_merge(port: net.Port, load: Load) {
   socket = net.connect("127.0.0.1", port)
   var server = listener.wrap_outgoing(socket.id(), 30s)
-  server.send(
-    "merge \{\"feeds\":{load.feeds},\"key\":[\{\"field\":\"id\",\"ordering\":\"number\"}],"
-      + "\"allowance\":{load.allowance},\"max_record_bytes\":{load.record_bytes}}\n"
-  )
+  server.send(load.declaration())
 
   started = Clock.monotonic()
   var sent_counts = List.filled(load.feeds, 0), next_id = 0
@@ -80,6 +82,22 @@ fn check_slow_caller_hears_of_stop(port: net.Port) {
   if words.join(" ") != "ready need record stopped incomplete" { panic("the stop wasn't heard") }
 }
 
+// The output has filled the socket by the time that this caller gets to a record that's far larger
+// than all of its allowance.
+fn check_huge_record_is_named(port: net.Port) {
+  load = Load { feeds: 1, records_per_feed: 30, record_bytes: 1 << 20, allowance: 32 }
+  socket = net.connect("127.0.0.1", port)
+  var server = listener.wrap_outgoing(socket.id(), 30s)
+  server.send(load.declaration())
+  for id in 0..30 { server.send("record 0 {load.record(id)}\n") }
+  server.send("record 0 {"x".repeat(200 << 20)}\nend 0\n")
+
+  words = List.filled_by(34, _ => "{server.read_line(2 << 20).utf8_lossy().cut(' ').0}")
+  if words.join(" ") != "ready need {"record ".repeat(30)}stopped incomplete" {
+    panic("the huge record wasn't named")
+  }
+}
+
 fn main() {
   program = Env.get("PROGRAM") else panic("PROGRAM isn't set")
   port = settings.port("PORT") else panic("PORT isn't set")
@@ -105,6 +123,7 @@ fn main() {
   })
 
   check_slow_caller_hears_of_stop(port)
+  check_huge_record_is_named(port)
 
   if exec.stop(server, :term, 10s) is not :exited(0) { panic("the server didn't stop cleanly") }
 }
