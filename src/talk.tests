@@ -1,6 +1,10 @@
 // These tests play a caller that doesn't read while it writes, which a scene can't do. The network
 // and the clock are simulated, and the server's sends wait once 64 KB is unread.
 import fake_net
+import server/fakes { FakeSignal }
+
+// The default one would shut the server down after 100 s.
+with fake_net, Signal = FakeSignal { at_ms: 1000h.ms() }
 
 const port = 8090
 const max_record_bytes = 40_000
@@ -57,7 +61,7 @@ fn Caller.hear(edit self) -> Text {
   if line.starts_with("ready ") { "ready" } else { line.cut(',').0.trim_end() }
 }
 
-test "a caller may wait for a slow shard while the output is backed up" with fake_net {
+test "a caller may wait for a slow shard while the output is backed up" {
   with_caller(1, 8, caller => {
     expect caller.hear() == "need 0 8"
     for id in 0..4 { caller.send_record(0, id) }
@@ -66,5 +70,17 @@ test "a caller may wait for a slow shard while the output is backed up" with fak
 
     for id in 0..4 { expect caller.hear() == "record 0 \{\"id\":{id}}" }
     expect caller.hear() == `done {"accepted":4`
+  })
+}
+
+test "a slow caller gets the last lines, however long it takes to come to them" {
+  with_caller(1, 8, caller => {
+    expect caller.hear() == "need 0 8"
+    for id in [2, 1] { caller.send_record(0, id, size: 10) }
+    caller.dawdle(20)
+
+    expect caller.hear() == `record 0 {"id":2}`
+    expect caller.hear() == `stopped 0 {"record":2`
+    expect caller.hear() == `incomplete {"accepted":1`
   })
 }
