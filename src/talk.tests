@@ -84,3 +84,71 @@ test "a slow caller gets the last lines, however long it takes to come to them" 
     expect caller.hear() == `incomplete {"accepted":1`
   })
 }
+
+type FeedNumber = Int where 0 <= it < 2
+type Allowance = Int where 1 <= it <= 6
+type Place = Int where 0 <= it < 16
+type HalfMinutes = Int where 0 <= it <= 10
+
+// A record, and how long the caller takes to come up with it.
+data Slow { feed: FeedNumber, is_small: Bool, pause: HalfMinutes }
+
+// The record at `oversized_at`, if there is one, is too large. A record's id is its place here.
+data Pace { records: [Slow; 12], oversized_at: Place, reading_pauses: [HalfMinutes; 12] }
+
+fn Pace.size_of(self, id: Int) -> Int {
+  if id == @oversized_at { return 3 * max_record_bytes }
+  if @records[id].is_small { 20 } else { max_record_bytes }
+}
+
+// Plays README.md's caller, which answers each request in full before it reads another line.
+// Returns all but the requests.
+fn Caller.merge(edit self, pace: Pace) -> List<Text> {
+  var unsent = List.filled(2, Deque<Int>()), heard = List<Text>()
+  for id, slow in pace.records { unsent[slow.feed].push_back(id) }
+
+  loop {
+    @dawdle(pace.reading_pauses.get(heard.size) else 0)
+    line = @hear()
+    ["need", feed_text, count_text] = line.words().list() else {
+      heard.push(line)
+      if line.starts_with("record ") or line.starts_with("stopped ") { continue }
+      return heard
+    }
+
+    feed = feed_text.to_int() else panic("not a feed")
+    for _ in 0..(count_text.to_int() else panic("not a count")) {
+      id = unsent[feed].pop_front() else {
+        @say("end {feed}")
+        break
+      }
+
+      @dawdle(pace.records[id].pause)
+      @send_record(feed, id, pace.size_of(id))
+    }
+  }
+}
+
+test "a caller that's never silent for a minute gets its whole result, at any pace" (
+  allowance: Allowance,
+  pace: Pace,
+) {
+  var merged = List<Text>(), stops = Map<Int, Text>(), counts = [0, 0]
+  for id, slow in pace.records {
+    if stops.has(slow.feed) { continue }
+    counts[slow.feed] += 1
+    if id == pace.oversized_at {
+      stops[slow.feed] = "stopped {slow.feed} \{\"record\":{counts[slow.feed]}"
+    } else {
+      merged.push("record {slow.feed} \{\"id\":{id}}")
+    }
+  }
+
+  with_caller(2, allowance, caller => {
+    heard = caller.merge(pace)
+    expect heard.filter(line => line.starts_with("record ")) == merged
+    expect heard.filter(line => line.starts_with("stopped ")).sorted() == stops.values().sorted()
+    expect heard.last()
+      == "{if stops.is_empty() { "done" } else { "incomplete" }} \{\"accepted\":{merged.size}"
+  })
+}
