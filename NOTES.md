@@ -42,5 +42,6 @@
   twice in the key.
 - A last line that lacks its LF is ignored.
 - A shutdown doesn't wait for a merge to finish, and a merge can't be resumed.
-- After its last line, the server discards what a slow caller is still sending, until a minute of
-  silence or four minutes in all, so that the caller gets to read that line.
+- After its last line, the server discards what a slow caller is still sending, so that the caller
+  gets to read that line. That lasts until the caller closes, or is quiet while a new one needs its
+  place.

@@ -19,8 +19,9 @@ pub const options: listener.Options = listener.Options {
   shutdown_timeout: 4s,
 
   // A slow caller may still be sending for a stopped feed when the merge ends. Closing on it would
-  // reset the connection before it has read which record was at fault.
-  close_wait: 60s,
+  // reset the connection before it has read which record was at fault. If it goes quiet and never
+  // closes, the listener still gives its place to a new caller that needs it.
+  close_wait: forever,
   files_per_connection: 0,
   memory_per_connection: 4 * plan.max_window_bytes,
   limits: tasks.Limits { cpu: :per_slice(10s), memory: 16 * plan.max_window_bytes },
