@@ -2,6 +2,7 @@
 import net
 import tasks
 import server/listener
+import ./inbox { Inbox }
 import ./output { Output }
 import ./plan
 import ./session
@@ -45,21 +46,22 @@ fn run_merge(edit connection: listener.Connection, edit output: Output) {
 
   connection.mark_idle()
   agreed = wire.parse_declaration(connection.read_line(max_declaration_bytes))
+  var inbox = Inbox(wire.max_line_bytes(agreed))
   var conversation = session.start(agreed, edit output)
   loop {
     // This is what carries the session's claims from one step to a whole conversation.
     invariant conversation.has_told(output.lines)
 
+    // A merge may go through many records without reading or writing, which would hold up others.
+    if not tasks.yield_now() { fail listener.EndReason.draining }
+
     match conversation.advance(edit output) {
-      // Combining may go through many records with nothing to send, which would hold up other
-      // merges.
-      :moved => if not tasks.yield_now() { fail listener.EndReason.draining }
+      :moved => {}
       :finished => return
       :waiting => {
         // The caller has to hear what's needed before the server waits for it.
-        if not connection.buffered().has('\n') { send(edit connection, edit output) }
-        line = read_line(edit connection, conversation.plan.max_record_bytes, output)
-        conversation.receive(line, edit output)
+        if not inbox.has_line() { send(edit connection, edit output) }
+        conversation.receive(read_line(edit connection, edit inbox, output), edit output)
       }
     }
 
@@ -67,22 +69,17 @@ fn run_merge(edit connection: listener.Connection, edit output: Output) {
   }
 }
 
-// Of a line that's too long, returns enough to show its feed and that its record is too large, and
-// to quote that record.
-fn read_line(
-  edit connection: listener.Connection,
-  max_record_bytes: Int,
-  _output: Output,
-) -> List<u8> {
+fn read_line(edit connection: listener.Connection, edit inbox: Inbox, _output: Output) -> List<u8> {
   // The server never waits for a line while it's keeping a request to itself.
-  proved require _output.unsent.is_empty() or connection.buffered().has('\n')
+  proved require _output.unsent.is_empty() or inbox.has_line()
 
-  connection.mark_idle()  // A merge may take hours, so a shutdown doesn't wait for it.
-  max_bytes = wire.max_prefix_bytes + max(max_record_bytes, wire.max_excerpt_bytes)
-  connection.read_line(max_bytes) catch :too_long {
-    start = connection.read_exact(max_bytes + 1)
-    connection.skip_line()
-    start
+  loop {
+    inbox.add(connection.buffered())
+    connection.skip(connection.buffered_size())
+    if inbox.take_line() is some(line) { return line }
+
+    connection.mark_idle()  // A merge may take hours, so a shutdown doesn't wait for it.
+    connection.fill_buffer()
   }
 }
 

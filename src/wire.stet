@@ -11,6 +11,11 @@ pub const max_excerpt_bytes = 1024
 // The most that a line has before its record.
 pub const max_prefix_bytes = "record ".size + max_feed_digits + " ".size
 
+// This much of a line shows its feed and whether its record is too large, and quotes that record.
+pub fn max_line_bytes(agreed: Plan) -> Size {
+  max_prefix_bytes + max(agreed.max_record_bytes, max_excerpt_bytes)
+}
+
 // Why a merge can't go on.
 pub type ErrorReason =
   | bad_declaration
