@@ -20,6 +20,8 @@
    feed than one allowance.
 6. Records with equal keys are kept, reduced to the newest or combined, just as I declared.
 7. I'm never told `done` when a part of my data is missing.
+8. If I send only what I'm asked for, and am never silent for a minute, a running merge isn't
+   dropped for being slow, whether or not I'm reading.
 
 ## Other rules
 - A record is a `bad_record` if it repeats a field's name, begins with a byte-order mark, or has half
@@ -41,6 +43,9 @@
 - A declaration may have up to 64 KiB. It's refused if it has an unknown field, or names a field
   twice in the key.
 - A last line that lacks its LF is ignored.
+- While the caller isn't reading, the server takes in up to 80 MiB of its lines, counting only the
+  start of an oversized one. A caller that sends more than that, or is dropped or shut down while
+  the output is backed up, has its connection reset with no `error` line.
 - A shutdown doesn't wait for a merge to finish, and a merge can't be resumed.
 - After its last line, the server discards what a slow caller is still sending, so that the caller
   gets to read that line. That lasts until the caller closes, or is quiet while a new one needs its

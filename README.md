@@ -48,7 +48,7 @@ for F again until all N have arrived.
 | `merge DECLARATION` | The first line. See below. |
 | `record F JSON` | Feed F's next record, a JSON object. It uses one of F's allowance. |
 | `end F` | Feed F has no more. It needs no allowance, and may be repeated. |
-| an empty line | Nothing. A caller that's silent for a minute is dropped, so send this while a shard is slow. |
+| an empty line | Nothing. A caller that neither sends nor reads for a minute is dropped, so send this while a shard, or whatever takes the result, is slow. |
 
 | The server sends | Meaning |
 |-|-|
@@ -144,10 +144,12 @@ digits are digits is checked on every call, as is that a feed had permission for
 merged.
 
 The rest is only tested: reading a declaration, splitting the input into lines, the JSON inside the
-`ready`, `stopped`, `done`, `incomplete` and `error` lines, and errors, timeouts and shutdown.
+`ready`, `stopped`, `done`, `incomplete` and `error` lines, writing to the socket, and errors,
+timeouts and shutdown.
 - src/model.tests compares drawn conversations with a plain model, including bad and oversized
   records, and callers that send `end` unasked.
 - src/main.tests covers connections, timeouts and input that's split anywhere.
+- src/talk.tests draws callers that send and read at any pace while the output is backed up.
 - test/run.stet runs the built server at its largest sizes, and test/sharing.stet checks that long
   combining lets another merge run.
 

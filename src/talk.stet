@@ -10,11 +10,11 @@ import ./wire { MergeError }
 
 const max_declaration_bytes = 64 << 10
 const output_batch_bytes = 64 << 10
+const read_bytes = 64 << 10
 
 // A caller may send all that it has been asked for before it reads anything. So the server keeps
 // reading this much while it writes, or each would wait for the other.
-const max_unread_bytes = plan.max_window_bytes
-  + (plan.max_window_records + plan.max_feeds) * (wire.max_prefix_bytes + "\r\n".size)
+const max_unread_bytes = 80 << 20
 
 pub const options: listener.Options = listener.Options {
   shutdown_timeout: 4s,
@@ -32,21 +32,24 @@ pub fn handle_connection(edit connection: listener.Connection) {
   // No line is dropped unsent.
   claim never uses Output.mark_sent except [send]
 
+  var inbox = Inbox(0)  // The declaration says how much of a line is worth keeping.
   var output = Output()
-  run_merge(edit connection, edit output) catch MergeError(e) {
+  run_merge(edit connection, edit inbox, edit output) catch MergeError(e) {
     output.add(:error(e.reason, e.message))
   }
 
-  send(edit connection, edit output)
+  send(connection, edit inbox, edit output)
 }
 
 // Leaves the last of its lines in `output`.
-fn run_merge(edit connection: listener.Connection, edit output: Output) {
+fn run_merge(edit connection: listener.Connection, edit inbox: Inbox, edit output: Output) {
   proved require output.lines.is_empty()
 
   connection.mark_idle()
   agreed = wire.parse_declaration(connection.read_line(max_declaration_bytes))
-  var inbox = Inbox(wire.max_line_bytes(agreed))
+  inbox = Inbox(wire.max_line_bytes(agreed))
+  move_input(edit connection, edit inbox)
+
   var conversation = session.start(agreed, edit output)
   loop {
     // This is what carries the session's claims from one step to a whole conversation.
@@ -60,12 +63,12 @@ fn run_merge(edit connection: listener.Connection, edit output: Output) {
       :finished => return
       :waiting => {
         // The caller has to hear what's needed before the server waits for it.
-        if not inbox.has_line() { send(edit connection, edit output) }
+        if not inbox.has_line() { send(connection, edit inbox, edit output) }
         conversation.receive(read_line(edit connection, edit inbox, output), edit output)
       }
     }
 
-    if output.unsent.size >= output_batch_bytes { send(edit connection, edit output) }
+    if output.unsent.size >= output_batch_bytes { send(connection, edit inbox, edit output) }
   }
 }
 
@@ -74,28 +77,58 @@ fn read_line(edit connection: listener.Connection, edit inbox: Inbox, _output: O
   proved require _output.unsent.is_empty() or inbox.has_line()
 
   loop {
-    inbox.add(connection.buffered())
-    connection.skip(connection.buffered_size())
     if inbox.take_line() is some(line) { return line }
 
     connection.mark_idle()  // A merge may take hours, so a shutdown doesn't wait for it.
     connection.fill_buffer()
+    move_input(edit connection, edit inbox)
   }
 }
 
-fn send(edit connection: listener.Connection, edit output: Output) {
+fn move_input(edit connection: listener.Connection, edit inbox: Inbox) {
+  claim connection.buffered().is_empty()
+
+  inbox.add(connection.buffered())
+  connection.skip(connection.buffered_size())
+}
+
+fn send(connection: listener.Connection, edit inbox: Inbox, edit output: Output) {
   claim output.lines == old output.lines
   claim if succeeds {
     output.unsent.is_empty()
-      and ((old output.unsent).is_empty()
-        or any listener.Connection.send_while_reading(_, bytes, _) returned _ {
-          bytes == old output.unsent
-        })
+      and any write_while_reading(_, _, bytes) returned _ { bytes == old output.unsent }
   }
 
-  if output.unsent.is_empty() { return }
-  connection.send_while_reading(output.unsent, max_unread_bytes)
+  write_while_reading(connection, edit inbox, output.unsent)
   output.mark_sent()
+}
+
+// Gives up only on a caller that has neither read nor sent anything for the idle timeout. The
+// listener's own writes give up on one that isn't reading, even while it's still sending.
+fn write_while_reading(connection: listener.Connection, edit inbox: Inbox, bytes: [u8]) {
+  (socket, patience) = (connection.socket, connection.idle_timeout)
+  var written = 0
+  while written < bytes.size {
+    (has_heard, (outcome, count)) = tasks.race(
+      () => read_ahead(socket, edit inbox),
+      () => net.write_counted(socket, bytes[written..], patience),
+    )
+
+    written += count
+    if outcome is not :sent and not has_heard { fail listener.EndReason.aborted }
+  }
+}
+
+// Returns true once more input is in the inbox. If none can come, it waits to be canceled.
+fn read_ahead(socket: net.ConnId, edit inbox: Inbox) -> Bool {
+  var arrived = List<u8>()
+  if inbox.size < max_unread_bytes and Net.read(socket, edit arrived, read_bytes) is :ok(_) {
+    inbox.add(arrived)
+    return true
+  }
+
+  _ = tasks.sleep(forever)
+  false
 }
 
 // The listener calls this whenever a connection ends, unless handle_connection returned normally.

@@ -152,3 +152,29 @@ test "a caller that's never silent for a minute gets its whole result, at any pa
       == "{if stops.is_empty() { "done" } else { "incomplete" }} \{\"accepted\":{merged.size}"
   })
 }
+
+test "a caller that neither reads nor sends is dropped after a minute" {
+  with_caller(1, 8, caller => {
+    for id in 0..4 { caller.send_record(0, id) }
+    _ = tasks.sleep(59s)
+    caller.say("")
+    _ = tasks.sleep(61s)
+    expect caller.say("") fails :aborted
+  })
+}
+
+test "a caller that closes its sending side still gets the output that's backed up" {
+  with_caller(1, 8, caller => {
+    expect caller.hear() == "need 0 8"
+    for id in 0..4 { caller.send_record(0, id) }
+    caller.say("end 0")
+    Net.shutdown(caller.server.socket)
+
+    for id in 0..4 {
+      _ = tasks.sleep(20s)
+      expect caller.hear() == "record 0 \{\"id\":{id}}"
+    }
+
+    expect caller.hear() == `done {"accepted":4`
+  })
+}
