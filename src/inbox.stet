@@ -6,10 +6,26 @@ const line_overhead = 64
 // Of a line that's over `max_line_bytes`, it keeps just enough to show that. So what it holds
 // depends on how many lines the caller sends, and not on how long they are.
 pub type Inbox {
-  max_line_bytes: Size,
+  pub readonly max_line_bytes: Size,
   lines: Deque<List<u8>> = Deque(),
   partial: List<u8> = [],      // the start of a line whose LF hasn't arrived
   pub readonly size: Int = 0,  // roughly the memory that the whole lines take
+}
+  claim @partial.size <= @max_line_bytes + 2
+  claim every line in @lines.items() { line.size <= @max_line_bytes + 2 }
+  claim @size == @lines.items().sum(line => line.size + line_overhead)
+
+pub spec fn Inbox.line_count(self) -> Int { @lines.size }
+
+pub proof fn size_depends_on_line_count(inbox: Inbox) {
+  claim inbox.size <= inbox.line_count() * (inbox.max_line_bytes + 2 + line_overhead)
+
+  sum_bounds(
+    inbox.lines.items(),
+    line => line.size + line_overhead,
+    0,
+    inbox.max_line_bytes + 2 + line_overhead,
+  )
 }
 
 pub fn Inbox.new(max_line_bytes: Size) -> Inbox { Inbox { max_line_bytes } }
@@ -34,6 +50,8 @@ pub fn Inbox.add(edit self, bytes: [u8]) {
 
 // Returns the next whole line, without its LF or CR LF.
 pub fn Inbox.take_line(edit self) -> List<u8>? {
+  claim (result is not none) == (old self).has_line()
+
   line = try @lines.pop_front()
   @size -= line.size + line_overhead
   line

@@ -16,6 +16,19 @@ const read_bytes = 64 << 10
 // reading this much while it writes, or each would wait for the other.
 const max_unread_bytes = 80 << 20
 
+// That's room for every feed's allowance and its `end`, whatever the declaration, and however large
+// the records turn out to be.
+pub proof fn all_that_is_asked_for_fits(declaration: [u8], unread: Inbox) {
+  claim if plan.parse(declaration) returns agreed {
+    if unread.max_line_bytes == wire.max_line_bytes(agreed)
+        and unread.line_count() <= agreed.feeds * (agreed.allowance + 1) {
+      unread.size < max_unread_bytes
+    }
+  }
+
+  inbox.size_depends_on_line_count(unread)
+}
+
 pub const options: listener.Options = listener.Options {
   shutdown_timeout: 4s,
 
@@ -75,6 +88,7 @@ fn run_merge(edit connection: listener.Connection, edit inbox: Inbox, edit outpu
 fn read_line(edit connection: listener.Connection, edit inbox: Inbox, _output: Output) -> List<u8> {
   // The server never waits for a line while it's keeping a request to itself.
   proved require _output.unsent.is_empty() or inbox.has_line()
+  claim if (old inbox).has_line() { listener.Connection.fill_buffer never called }
 
   loop {
     if inbox.take_line() is some(line) { return line }
