@@ -113,6 +113,9 @@ pub fn Merge.new(feed_count: FeedCount, allowance: Allowance) -> Merge {
     feed.is_awaited() and feed.allowance == allowance and feed.accepted_count == 0
   }
 
+  // A feed's first record can't be out of order.
+  claim every feed in result.feeds { feed.last_key == [] }
+
   Merge {
     full_allowance: allowance,
     feeds: List.filled(feed_count, Feed { allowance }),

@@ -91,7 +91,9 @@ pub type Line =
 pub fn Line.text(self) -> Text {
   claim if self is :need(feed, count) { result == "need {feed} {count}\n" }
   claim if self is :record(feed, text) { result == "record {feed} {text}\n" }
+  claim if self is :stopped(feed, _, _, _) { result.starts_with("stopped {feed} ") }
   claim result.starts_with("done") == (self is :done(_, _))
+  claim result.starts_with("incomplete") == (self is :incomplete(_, _, _))
 
   match self {
     :ready(allowance) => "ready {json.object().put("allowance", allowance).finish()}\n"
