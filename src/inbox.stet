@@ -19,13 +19,6 @@ pub spec fn Inbox.line_count(self) -> Int { @lines.size }
 
 pub proof fn size_depends_on_line_count(inbox: Inbox) {
   claim inbox.size <= inbox.line_count() * (inbox.max_line_bytes + 2 + line_overhead)
-
-  sum_bounds(
-    inbox.lines.items(),
-    line => line.size + line_overhead,
-    0,
-    inbox.max_line_bytes + 2 + line_overhead,
-  )
 }
 
 pub fn Inbox.new(max_line_bytes: Size) -> Inbox { Inbox { max_line_bytes } }
