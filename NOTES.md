@@ -2,7 +2,11 @@
 
 ## Open questions about the spec
 - **Does a stopped feed end the whole merge?** The spec says only that the feed is stopped. Here the
-  other feeds carry on, and the merge ends with `incomplete` in place of `done`.
+  other feeds carry on, and the merge ends with `incomplete` in place of `done`. Until that last line,
+  `newest` may send a stale record, and `combine` a short sum, for a key that the stopped feed had.
+- **Should one combined record that's too large end the whole merge?** Here it does, even if every
+  duplicate was within `max_record_bytes`, and even if a later one would have made it fit again.
+  It could be left out instead, with a line that names it, and the merge end with `incomplete`.
 - **What makes a record the newest?** The spec doesn't say. Here the caller may name a version
   field. Without one, or between equal versions, the record that's later in the merged order is
   newer: the higher feed number, and then the later record of that feed.
@@ -24,8 +28,9 @@
    dropped for being slow, whether or not I'm reading.
 
 ## Other rules
-- A record is a `bad_record` if it repeats a field's name, begins with a byte-order mark, or has half
-  of a surrogate pair anywhere.
+- A record is a `bad_record` if an object in its first 100 levels repeats a name, if it begins with
+  a byte-order mark, or if it has half of a surrogate pair anywhere.
+- A CR between a record's tokens is passed on, so a caller has to split the output at LF alone.
 - A number in quotes isn't a number, and a number isn't text. Either is a `bad_value` in a key or a
   version of the other ordering.
 - Numbers are equal by value, so `1`, `1.0` and `1e0` are duplicates. So are two missing values.

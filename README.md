@@ -156,4 +156,4 @@ timeouts and shutdown.
   combining lets another merge run.
 
 On loopback, one merge of a dozen feeds moved about 700,000 records of 100 bytes a second. The worst
-input that was tried took 140 MB.
+input that was tried took 150 MB.
