@@ -2,7 +2,7 @@
 
 ## Open questions about the spec
 - **Does a stopped feed end the whole merge?** The spec says only that the feed is stopped. Here the
-  other feeds carry on, and the merge ends with `incomplete` in place of `done`. Until that last line,
+  other feeds carry on, and the merge ends with `incomplete` in place of `done`. After the stop,
   `newest` may send a stale record, and `combine` a short sum, for a key that the stopped feed had.
 - **Should one combined record that's too large end the whole merge?** Here it does, even if every
   duplicate was within `max_record_bytes`, and even if a later one would have made it fit again.
@@ -48,9 +48,9 @@
 - A declaration may have up to 64 KiB. It's refused if it has an unknown field, or names a field
   twice in the key.
 - A last line that lacks its LF is ignored.
-- While the caller isn't reading, the server takes in up to 80 MiB of its lines, counting only the
-  start of an oversized one. A caller that sends more than that, or is dropped or shut down while
-  the output is backed up, has its connection reset with no `error` line.
+- While the caller isn't reading, the server takes in about 80 MiB of its lines, counting only the
+  start of an oversized one. After that it counts as silent until it reads.
+- A caller that's dropped or shut down while the output is backed up gets a reset, and no `error`.
 - A shutdown doesn't wait for a merge to finish, and a merge can't be resumed.
 - After its last line, the server discards what a slow caller is still sending, so that the caller
   gets to read that line. That lasts until the caller closes, or is quiet while a new one needs its

@@ -135,8 +135,8 @@ point where an `error` ends the merge. src/promises.stet has the main ones from 
   waiting on a feed, that feed has been asked for more than it has sent, and no other feed is asked.
 - The server reads a further line only once it has written out all that it has to say, or if that
   line has already arrived.
-- While the server waits to write, it has room for all that the caller has been asked for, even if
-  the records are oversized.
+- All that the caller has been asked for fits the limit on unread input, even if the records are
+  oversized. That the server goes on reading while it waits to write is only tested.
 - The merge never holds more than one allowance of a feed, apart from the latest key's duplicates
   and the connection's buffers. An accepted declaration fits the two limits on allowances.
 

@@ -42,7 +42,7 @@ pub const options: listener.Options = listener.Options {
 }
 
 pub fn handle_connection(edit connection: listener.Connection) {
-  // No line is dropped unsent.
+  // No line is skipped, though a shutdown may cut off the last few.
   claim never uses Output.mark_sent except [send]
 
   var inbox = Inbox(0)  // The declaration says how much of a line is worth keeping.
