@@ -1,17 +1,7 @@
 # Notes
 
 ## Open questions about the spec
-- **Does a stopped feed end the whole merge?** The spec says only that the feed is stopped. Here the
-  other feeds carry on, and the merge ends with `incomplete` in place of `done`. After the stop,
-  `newest` may send a stale record, and `combine` a short sum, for a key that the stopped feed had.
-- **Should one combined record that's too large end the whole merge?** Here it does, even if every
-  duplicate was within `max_record_bytes`, and even if a later one would have made it fit again.
-  It could be left out instead, with a line that names it, and the merge end with `incomplete`.
-- **What makes a record the newest?** The spec doesn't say. Here the caller may name a version
-  field. Without one, or between equal versions, the record that's later in the merged order is
-  newer: the higher feed number, and then the later record of that feed.
-- **Do the feeds have connections of their own?** The spec has one caller, who declares the feeds
-  and gets the result. So here one connection carries one merge and all of its feeds.
+None.
 
 ## Rules that must always hold
 1. My output is in the order that I declared, with ties settled by feed number, however the feeds'
@@ -23,11 +13,22 @@
 5. I'm asked only for a feed that the merge is waiting on, and the server never holds more of a
    feed than one allowance.
 6. Records with equal keys are kept, reduced to the newest or combined, just as I declared.
-7. I'm never told `done` when a part of my data is missing.
+7. I'm never told `done` when a part of my data is missing. After a resume, it's up to me to send
+   each feed from just where the checkpoint says.
 8. If I send only what I'm asked for, and am never silent for a minute, a running merge isn't
    dropped for being slow, whether or not I'm reading.
+9. With the same feeds and limits, the result up to any checkpoint, followed by the result of
+   resuming from it, is exactly that of one unbroken merge, with the same last line.
+10. Whatever I send after resuming, I'm sent no record that sorts at or before the checkpoint's key.
+11. Until the connection ends, the server's lines reach me whole, once each and in order, however
+    slowly I read.
 
 ## Other rules
+- One connection carries one merge, and all of its feeds.
+- When a feed is stopped, the others carry on, and the merge ends with `incomplete`. So `newest` may
+  then send a stale record, and `combine` a short sum, for a key that the stopped feed had.
+- The newest record is the one with the greatest version. Without one, or between equal versions,
+  it's the later in the merged order: the higher feed number, and then the later record of that feed.
 - A record is a `bad_record` if an object in its first 100 levels repeats a name, if it begins with
   a byte-order mark, or if it has half of a surrogate pair anywhere.
 - A CR between a record's tokens is passed on, so a caller has to split the output at LF alone.
@@ -42,16 +43,25 @@
 - `min` and `max` put every number before any text.
 - A combined record has its fields in the order in which they first appeared. Nested objects and
   lists are taken whole. A field that's null wherever it appears stays null.
-- A combined record has to fit `max_record_bytes` after each duplicate is added, or the merge ends.
+- A combined record has to fit `max_record_bytes` after each duplicate is added, or the merge ends,
+  even if every duplicate fit, and even if a later one would have made it fit again.
 - Under `newest` and `combine`, a key's record is sent only once the merge has reached another key,
   or its end.
-- A declaration may have up to 64 KiB. It's refused if it has an unknown field, or names a field
-  twice in the key.
+- A checkpoint goes at the first place where the merge has finished one key and reached another, and
+  has sent `checkpoint_every` records since the last checkpoint or `ready`. So none follows the last
+  key. It's left out if a stopped feed has no accepted record that sorts after its key.
+- A token works on any server, any number of times, if `feeds`, `key`, `duplicates`, `version` and
+  `rules` mean what they did. A rule of `"newest"` means the same as no rule.
+- After a resume, a feed whose first record doesn't sort strictly after the checkpoint's key is
+  stopped as `out_of_order`. Record numbers and counts go on from the checkpoint.
+- A `checkpoint_every` or a `resume` that's null counts as left out, as a `version` does.
+- A declaration may have up to 64 KiB, not counting the token or the `,"resume":""` around it. It's
+  refused if it has an unknown field, or names a field twice in the key.
 - A last line that lacks its LF is ignored.
 - While the caller isn't reading, the server takes in about 80 MiB of its lines, counting only the
   start of an oversized one. After that it counts as silent until it reads.
 - A caller that's dropped or shut down while the output is backed up gets a reset, and no `error`.
-- A shutdown doesn't wait for a merge to finish, and a merge can't be resumed.
+- A shutdown doesn't wait for a merge to finish, and sends no checkpoint of its own.
 - After its last line, the server discards what a slow caller is still sending, so that the caller
   gets to read that line. That lasts until the caller closes, or is quiet while a new one needs its
   place.
