@@ -45,6 +45,19 @@ pub fn handle_connection(edit connection: listener.Connection) {
   // No line is skipped, though a shutdown may cut off the last few.
   claim never uses Output.mark_sent except [send]
 
+  // Nothing else is written among the lines. The listener's reads would only write what had been
+  // given to its own `send`, which this rules out.
+  claim never uses write_while_reading except [send]
+  claim never uses Net.write except [
+    write_while_reading,
+    listener.Connection.read_line,
+    listener.Connection.fill_buffer,
+  ]
+
+  // A write that fails may have stopped partway through a line, so nothing follows it.
+  claim before send(_, _, _) { send never failed }
+  claim if send failed _ { fails :aborted }
+
   var inbox = Inbox(0)  // The declaration says how much of a line is worth keeping.
   var output = Output()
   run_merge(edit connection, edit inbox, edit output) catch MergeError(e) {
@@ -108,9 +121,11 @@ fn move_input(edit connection: listener.Connection, edit inbox: Inbox) {
 
 fn send(connection: listener.Connection, edit inbox: Inbox, edit output: Output) {
   claim output.lines == old output.lines
+  claim write_while_reading.calls.size <= 1
   claim if succeeds {
-    output.unsent.is_empty()
-      and any write_while_reading(_, _, bytes) returned _ { bytes == old output.unsent }
+    output.unsent.is_empty() and any write_while_reading(to, _, bytes) returned _ {
+      to.socket == connection.socket and bytes == old output.unsent
+    }
   }
 
   write_while_reading(connection, edit inbox, output.unsent)
@@ -120,9 +135,19 @@ fn send(connection: listener.Connection, edit inbox: Inbox, edit output: Output)
 // Gives up only on a caller that has neither read nor sent anything for the idle timeout. The
 // listener's own writes give up on one that isn't reading, even while it's still sending.
 fn write_while_reading(connection: listener.Connection, edit inbox: Inbox, bytes: [u8]) {
+  // Each write starts just where the socket has got to, and they go on until it has every byte.
+  claim before net.write_counted(to, rest, _) {
+    to == connection.socket and rest == bytes[taken_count()..]
+  }
+
+  claim if succeeds { taken_count() == bytes.size }
+  claim never uses Net.write except [net.write_counted]
+
   (socket, patience) = (connection.socket, connection.idle_timeout)
   var written = 0
   while written < bytes.size {
+    invariant written == taken_count()
+
     (has_heard, (outcome, count)) = tasks.race(
       () => read_ahead(socket, edit inbox),
       () => net.write_counted(socket, bytes[written..], patience),
@@ -132,6 +157,9 @@ fn write_while_reading(connection: listener.Connection, edit inbox: Inbox, bytes
     if outcome is not :sent and not has_heard { fail listener.EndReason.aborted }
   }
 }
+
+// How many bytes the socket has taken in the writes so far.
+spec fn taken_count() -> Int { net.write_counted.calls.sum(call => call.result?.1 else 0) }
 
 // Returns true once more input is in the inbox. If none can come, it waits to be canceled.
 fn read_ahead(socket: net.ConnId, edit inbox: Inbox) -> Bool {

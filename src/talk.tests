@@ -34,6 +34,7 @@ fn with_caller(feeds: Int, allowance: Int, play: fn(edit Caller)) {
         connection => handle_connection(edit connection),
         send_goodbye,
       )
+      _ = tasks.sleep(forever)  // The caller may go on reading after a shutdown.
     },
   )
 }
@@ -176,5 +177,57 @@ test "a caller that closes its sending side still gets the output that's backed 
     }
 
     expect caller.hear() == `done {"accepted":4`
+  })
+}
+
+// Sends four large records in which no two stretches are alike, and returns all that should follow.
+fn Caller.send_counting_records(edit self) -> Text {
+  var expected = "need 0 8\n"
+  for id in 0..4 {
+    numbers = List.filled_by(5000, i => "{5000 * id + i}").join(",")
+    line = "record 0 \{\"id\":{id},\"numbers\":[{numbers}]}"
+    @say(line)
+    expected.add("{line}\n")
+  }
+
+  @say("end 0")
+  expected + `done {"accepted":4,"sent":4}` + "\n"
+}
+
+// How much a caller reads at once, and whether it then sends an empty line, which interrupts the
+// server's write.
+data Sip { size: u16, interrupts: Bool }
+
+test "lines arrive whole, once each and in order, however the writes are interrupted" (
+  sips: [Sip; 12],
+) {
+  with_caller(1, 8, caller => {
+    expected = caller.send_counting_records()
+    var heard = List<u8>()
+    for sip in sips {
+      heard.extend(caller.server.read_exact(min(Int(sip.size) / 4, expected.size - heard.size)))
+      _ = tasks.sleep(4s)
+      if sip.interrupts { caller.say("") }
+    }
+
+    heard.extend(caller.server.read_exact(expected.size - heard.size))
+    expect heard == expected.bytes
+    expect caller.server.read_some(1) fails :closed
+  })
+}
+
+test "a shutdown adds nothing to a line that's partly written"
+    with Signal = FakeSignal { at_ms: 10s.ms() } {
+  with_caller(1, 8, caller => {
+    expected = caller.send_counting_records()
+    var heard = caller.server.read_exact(1000)
+
+    // The write is cut off at 13.4 s, and the server then has 0.6 s for a last message.
+    _ = tasks.sleep(each(12.5s, 20s))
+    loop {
+      heard.extend(caller.server.read_some(1000) catch _ { break })
+    }
+
+    expect expected.starts_with(heard) and heard.size < expected.size
   })
 }
