@@ -1,5 +1,6 @@
 // The plan of a merge, which the caller declares in its first line.
 import json { Json }
+import sha256
 
 pub const max_feeds = 4096
 pub const max_allowance = 1024
@@ -48,6 +49,25 @@ pub data Plan is Json {
 }
 
 pub fn Plan.rule_for(self, field: Str) -> Rule { @rules.get(field) else :newest }
+
+// All that decides a merge's result, in a form that doesn't depend on how it was spelled.
+data Terms is Json {
+  feeds: FeedCount,
+  key: KeyParts,
+  duplicates: Policy,
+  version: Version?,
+  rules: List<(Text, Rule)>,
+}
+
+pub type Fingerprint = [u8; 32]
+
+// Callers keep this in their tokens, so a change to how it's made would have those refused.
+pub fn Plan.fingerprint(self) -> Fingerprint {
+  fields = @rules.keys().filter(field => @rule_for(field) is not :newest).sorted()
+  rules = fields.map(field => (field, @rule_for(field)))
+  terms = Terms { feeds: @feeds, key: @key, duplicates: @duplicates, version: @version, rules }
+  sha256.sha256(json.encode(terms))
+}
 
 pub data BadPlan { message: Text }
 

@@ -40,3 +40,51 @@ test "a mistake in a declaration is refused" {
 
   expect parse(declaration) fails BadPlan { .. }
 }
+
+const full_declaration = `{"feeds":2,"duplicates":"combine",`
+  + `"key":[{"field":"id","ordering":"number"},{"field":"name","ordering":"text"}],`
+  + `"version":{"field":"v","ordering":"number"},"rules":{"a":"sum","b":"min"}}`
+
+fn keeps_fingerprint(part: Str, replacement: Str) -> Bool {
+  expect full_declaration.contains(part)
+  parse(full_declaration.replace(part, replacement)).fingerprint()
+    == parse(full_declaration).fingerprint()
+}
+
+test "spelling and limits make no difference to a fingerprint" {
+  (part, replacement) = each(
+    (`"field":"id"`, `"missing":"last", "direction":"ascending", "field":"\u0069d"`),
+    (`"field":"v","ordering":"number"`, `"ordering":"number","field":"v"`),
+    (`"a":"sum","b":"min"`, `"b":"min","a":"sum"`),
+    (`"a":"sum"`, `"c":"newest","a":"sum"`),
+    (`"feeds":2`, `"allowance":1,"max_record_bytes":9,"feeds":2`),
+  )
+
+  expect keeps_fingerprint(part, replacement)
+  expect declare(`,"duplicates":"keep","version":null,"rules":{}`).fingerprint()
+    == declare("").fingerprint()
+}
+
+test "all that could change the result changes the fingerprint" {
+  (part, replacement) = each(
+    (`"feeds":2`, `"feeds":3`),
+    (`"id"`, `"ID"`),
+    (`"id"`, `"id","direction":"descending"`),
+    (`"name"`, `"name","missing":"first"`),
+    (`"text"`, `"number"`),
+    (`,{"field":"name","ordering":"text"}`, ""),
+    (
+      `"id","ordering":"number"},{"field":"name","ordering":"text"`,
+      `"name","ordering":"text"},{"field":"id","ordering":"number"`,
+    ),
+    (`"v"`, `"w"`),
+    (`"v","ordering":"number"`, `"v","ordering":"text"`),
+    (`"version":{"field":"v","ordering":"number"},`, ""),
+    (`"min"`, `"max"`),
+    (`"min"`, `"newest"`),
+    (`"b"`, `"c"`),
+  )
+
+  expect not keeps_fingerprint(part, replacement)
+  expect declare(`,"duplicates":"newest"`).fingerprint() != declare("").fingerprint()
+}

@@ -1,0 +1,46 @@
+// A place from which a merge can be resumed, and its token. The server saves nothing, so the token
+// holds all that there is to know.
+import bytes { Bytes }
+import codec
+import crc
+import ./plan { Fingerprint }
+import ./sort_key { SortKey }
+import ./wire { MergeError }
+
+// The result's first `sent_count` records were made from the first `used_counts` of each feed.
+// Those are the records that sort at or before `key`.
+pub data Checkpoint { sent_count: Int, used_counts: List<Int>, key: SortKey }
+
+data Contents is Bytes { fingerprint: Fingerprint, checkpoint: Checkpoint }
+
+const checksum_bytes = 4
+
+// No JSON writer has a reason to escape a character of URL-safe base64.
+pub fn Checkpoint.token(self, fingerprint: Fingerprint) -> Text {
+  var packed = bytes.encode(Contents { fingerprint, checkpoint: self })
+  packed.put_le32(crc.crc32(0, packed))
+  codec.base64_url(packed)
+}
+
+// Reads a token for a merge whose plan has this fingerprint.
+pub fn from_token(token: Str, fingerprint: Fingerprint) -> Checkpoint {
+  contents = unpack(token)
+    else fail MergeError { reason: :bad_declaration, message: "the token is damaged" }
+
+  if contents.fingerprint != fingerprint {
+    fail MergeError {
+      reason: :bad_declaration,
+      message: "mismatch: the token was given for other feeds, key, duplicates, version or rules",
+    }
+  }
+
+  contents.checkpoint
+}
+
+fn unpack(token: Str) -> Contents? {
+  packed = try codec.from_base64_exact(token, codec.base64_url_safe)
+  end = packed.size - checksum_bytes
+  checksum = try packed.le32(end)
+  if checksum != crc.crc32(0, packed[..end]) { return none }
+  bytes.try_decode<Contents>(packed[..end])
+}
