@@ -39,6 +39,9 @@ pub fn Feed.is_awaited(self) -> Bool { @state is :open and @held_count == 0 }
 
 pub fn Feed.may_send(self) -> Bool { @state is :open and @allowance > 0 }
 
+// How many of its records have gone out.
+pub fn Feed.used_count(self) -> Int { @accepted_count - @held_count }
+
 // Whether the feed's latest record is `entry`, or belongs after it.
 spec fn has_reached(feed: Feed, feed_number: Int, entry: Entry) -> Bool {
   latest = Record { key: feed.last_key, text: "" }
@@ -50,8 +53,9 @@ pub type Merge {
   pub readonly feeds: List<Feed>,
   held: Heap<Entry> = Heap(),
   awaited_count: Int,
+  earliest_stop: SortKey? = none,  // the least `last_key` of any stopped feed
   pub readonly accepted: ProofOnly<List<Entry>> = proof_only([]),  // all that `offer` has accepted
-  pub readonly sent: ProofOnly<List<Entry>> = proof_only([]),      // all that `next` has returned
+  pub readonly sent: ProofOnly<List<Entry>> = proof_only([]),  // all that `next` has returned
 }
   // The output is in order.
   claim every i in 1..@sent.size { may_precede(@sent[i - 1], @sent[i]) }
@@ -176,6 +180,9 @@ pub fn Merge.close(edit self, feed: Int, state: FeedState) {
   if source.state is not :open { return }
   if source.is_awaited() { @awaited_count -= 1 }
   source.state = state
+  if state is :stopped {
+    @earliest_stop = min(@earliest_stop else source.last_key, source.last_key)
+  }
 }
 
 // If `has_granted` is set, the entry's feed has been given a full allowance, and has to be told.
@@ -222,6 +229,14 @@ pub fn Merge.next(edit self) -> Step? {
   if has_granted { source.allowance = @full_allowance }
   Step { entry, has_granted }
 }
+
+// Whether the next record is ready to go out, and sorts after `key`.
+pub fn Merge.is_past(self, key: [u8]) -> Bool {
+  @awaited_count == 0 and @held.peek() is some(next) and next.record.key > key
+}
+
+// Whether some feed was stopped before it had a record that sorts after `key`.
+pub fn Merge.has_stop_by(self, key: [u8]) -> Bool { @earliest_stop is some(stop) and stop <= key }
 
 pub fn Merge.is_finished(self) -> Bool {
   // It's finished just when no feed is open and every accepted record has gone out.

@@ -1,6 +1,6 @@
 // Compares whole conversations with a plain model, which sorts everything at once. The model is
 // written from README.md, and calls none of the server's code.
-import json
+import json { Json }
 import ./output { Output }
 import ./plan { Direction, MissingPlace, Policy }
 import ./session
@@ -10,6 +10,7 @@ type Small = Int where -1 <= it <= 1
 type Name = a | ab | b
 type FeedNumber = Int where 0 <= it < 3
 type Allowance = Int where 1 <= it <= 3
+type Interval = Int where 1 <= it <= 4
 
 data Row { feed: FeedNumber, name: Name?, id: Small?, version: Small?, amount: i8? }
 data Order { direction: Direction, missing: MissingPlace }
@@ -22,6 +23,7 @@ data Setup {
   has_version: Bool,
   allowance: Allowance,
   ends_early: Bool,
+  checkpoint_every: Interval?,
 }
 
 // Every row fits in this, combined or not.
@@ -105,6 +107,7 @@ fn Setup.declaration(self) -> Text {
     .text("duplicates", @policy.name)
     .put("allowance", Int(@allowance))
     .put("max_record_bytes", max_record_bytes)
+  if @checkpoint_every is some(interval) { fields = fields.put("checkpoint_every", Int(interval)) }
   if @has_version and @policy is not :keep {
     fields = fields.raw("version", `{"field":"version","ordering":"number"}`)
   }
@@ -143,9 +146,17 @@ fn line_for(group: [Sent]) -> Text {
 // What a `stopped` line says, apart from its message.
 data Stop { feed: Int, number: Int, reason: Text, text: Text }
 
+// What a `checkpoint` line says, apart from its token.
+data Mark is Json { sent: Int, used: List<Int> }
+
 // What the caller hears, apart from requests. Feeds may be stopped in any order, so those lines are
 // sorted by feed.
-data Heard { records: List<Text> = [], stops: List<Stop> = [], summary: Text = "" }
+data Heard {
+  records: List<Text> = [],
+  marks: List<Mark> = [],
+  stops: List<Stop> = [],
+  summary: Text = "",
+}
 
 fn model(setup: Setup, input: [Sent]) -> Heard {
   var heard = Heard {}, accepted = List<Sent>(), stopped = List<Int>()
@@ -170,6 +181,19 @@ fn model(setup: Setup, input: [Sent]) -> Heard {
       :keep => for sent in group { heard.records.push(line_for([sent])) }
       :newest => heard.records.push(line_for(by_age.last_items(1)))
       :combine => heard.records.push(line_for(by_age))
+    }
+
+    key = setup.rank(group[0].row)
+    later = accepted.filter(sent => setup.rank(sent.row) > key)
+    if setup.checkpoint_every is some(interval)
+        and not later.is_empty()
+        and heard.records.size - (heard.marks.last()?.sent else 0) >= interval
+        and stopped.all(feed => later.any(sent => sent.row.feed == feed)) {
+      used = List.filled_by(3, feed => {
+        Int(accepted.count(sent => sent.row.feed == feed and setup.rank(sent.row) <= key))
+      })
+
+      heard.marks.push(Mark { sent: heard.records.size, used })
     }
   }
 
@@ -249,6 +273,11 @@ fn hear(line: Str, setup: Setup, edit sources: List<Source>, edit heard: Heard) 
     ["record", feed, ..] => {
       sources[whole_number(feed)].returned_count += 1
       heard.records.push(line)
+    }
+    ["checkpoint", fields] => {
+      mark = json.decode<Mark>(fields)
+      expect mark.sent == heard.records.size
+      heard.marks.push(mark)
     }
     ["stopped", feed, ..] => {
       details = json.parse(line.trim_prefix("stopped {feed} "))

@@ -13,6 +13,7 @@ pub const max_window_bytes = 32 << 20
 pub type FeedCount = Int where 1 <= it <= max_feeds
 pub type Allowance = Int where 1 <= it <= max_allowance
 pub type RecordLimit = Int where 2 <= it <= max_record_limit
+pub type CheckpointInterval = Int where 1 <= it <= 1_000_000_000
 
 pub type Ordering = number | text
 pub type Direction = ascending | descending
@@ -46,6 +47,7 @@ pub data Plan is Json {
   rules: Map<Text, Rule> = Map(),
   allowance: Allowance = 64,
   max_record_bytes: RecordLimit = 64 << 10,
+  checkpoint_every: CheckpointInterval? = none,
 }
 
 pub fn Plan.rule_for(self, field: Str) -> Rule { @rules.get(field) else :newest }

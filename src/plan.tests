@@ -27,6 +27,9 @@ test "a mistake in a declaration is refused" {
     "\{\"feeds\":0,{id_key}}",
     "\{\"feeds\":4097,{id_key},\"max_record_bytes\":2}",
     "\{\"feeds\":2,{id_key},\"allowance\":0}",
+    "\{\"feeds\":2,{id_key},\"checkpoint_every\":0}",
+    "\{\"feeds\":2,{id_key},\"checkpoint_every\":1.5}",
+    "\{\"feeds\":2,{id_key},\"checkpoint_every\":1000000001}",
     "\{\"feeds\":2,{id_key},\"alowance\":1}",
     "\{\"feeds\":2,{id_key},\"duplicates\":\"drop\"}",
     "\{\"feeds\":2,{id_key},\"version\":\{\"field\":\"v\",\"ordering\":\"text\"}}",
@@ -57,7 +60,7 @@ test "spelling and limits make no difference to a fingerprint" {
     (`"field":"v","ordering":"number"`, `"ordering":"number","field":"v"`),
     (`"a":"sum","b":"min"`, `"b":"min","a":"sum"`),
     (`"a":"sum"`, `"c":"newest","a":"sum"`),
-    (`"feeds":2`, `"allowance":1,"max_record_bytes":9,"feeds":2`),
+    (`"feeds":2`, `"allowance":1,"max_record_bytes":9,"checkpoint_every":1000000000,"feeds":2`),
   )
 
   expect keeps_fingerprint(part, replacement)

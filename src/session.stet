@@ -1,16 +1,25 @@
 // One merge's side of the conversation: the caller's lines go in, and the server's come out.
+import ./checkpoint { Checkpoint }
 import ./duplicates { Resolver }
 import ./merge { Entry, Merge }
 import ./order
 import ./output { Output }
-import ./plan { Plan }
+import ./plan { Fingerprint, Plan }
 import ./record { Fault, Record }
-import ./sort_key
+import ./sort_key { SortKey }
 import ./wire { Line, MergeError }
 
 part told, promises
 
-pub type Session { pub readonly plan: Plan, merge: Merge, resolver: Resolver, sent_count: Int = 0 }
+pub type Session {
+  pub readonly plan: Plan,
+  fingerprint: Fingerprint,
+  merge: Merge,
+  resolver: Resolver,
+  sent_count: Int = 0,
+  checkpointed_count: Int = 0,  // what `sent_count` was at the last checkpoint
+  open_key: SortKey? = none,    // the key that's being merged, if there are to be checkpoints
+}
   // The plan never changes, and each record's key and version are read by it.
   claim every method { identical(@plan, old @plan) }
   claim every entry in @merge.accepted { entry.record.is_keyed_by(@plan) }
@@ -43,6 +52,7 @@ pub fn start(take agreed: Plan, edit output: Output) -> Session {
   Session {
     merge: Merge(agreed.feeds, agreed.allowance),
     resolver: Resolver(agreed.duplicates),
+    fingerprint: agreed.fingerprint(),
     plan: agreed,
   }
 }
@@ -149,6 +159,8 @@ pub fn Session.advance(edit self, edit output: Output) -> Progress {
       and @is_summary(line)
   }
 
+  if @open_key is some(key) and @merge.is_past(key) { @finish_key(key, edit output) }
+
   step = @merge.next() else {
     if not @merge.is_finished() { return :waiting }
     if @resolver.finish_group() is some(entry) { @send(entry, edit output) }
@@ -157,9 +169,30 @@ pub fn Session.advance(edit self, edit output: Output) -> Progress {
   }
 
   feed = step.entry.feed
+  if @plan.checkpoint_every is not none and @open_key is none { @open_key = step.entry.record.key }
   if @resolver.add(take step.entry, @plan) is some(entry) { @send(entry, edit output) }
   if step.has_granted { output.add(:need(feed, @merge.full_allowance)) }
   :moved
+}
+
+// Sends all that's left of the open key, and then a checkpoint if one is due.
+fn Session.finish_key(edit self, take key: SortKey, edit output: Output) {
+  @open_key = none
+  if @resolver.finish_group() is some(entry) { @send(entry, edit output) }
+  if not @is_checkpoint_due(key) { return }
+
+  used_counts = @merge.feeds.map(feed => feed.used_count())
+  place = Checkpoint { sent_count: @sent_count, used_counts, key }
+  output.add(:checkpoint(place.sent_count, place.used_counts, place.token(@fingerprint)))
+  @checkpointed_count = @sent_count
+}
+
+// If a feed was stopped by this key, mending it could change what has been sent. Timing makes no
+// difference, since the merge can't get past the key until it has that feed's next record.
+fn Session.is_checkpoint_due(self, key: [u8]) -> Bool {
+  @plan.checkpoint_every is some(interval)
+    and @sent_count - @checkpointed_count >= interval
+    and not @merge.has_stop_by(key)
 }
 
 fn Session.send(edit self, entry: Entry, edit output: Output) {

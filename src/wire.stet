@@ -84,6 +84,7 @@ pub type Line =
   | need(feed: Int, count: Int)
   | record(feed: Int, text: Str)
   | stopped(feed: Int, number: Int, bytes: [u8], fault: Fault)
+  | checkpoint(sent_count: Int, used_counts: [Int], token: Str)
   | done(accepted_count: Int, sent_count: Int)
   | incomplete(accepted_count: Int, sent_count: Int, stopped_feeds: [Int])
   | error(reason: ErrorReason, message: Str)
@@ -100,6 +101,7 @@ pub fn Line.text(self) -> Text {
     :need(feed, count) => "need {feed} {count}\n"
     :record(feed, text) => "record {feed} {text}\n"
     :stopped(feed, number, bytes, fault) => "stopped {feed} {stop_details(number, bytes, fault)}\n"
+    :checkpoint(sent, used, token) => "checkpoint {json.object().put("sent", sent).ints("used", used).text("token", token).finish()}\n"
     :done(accepted, sent) => "done {counts(accepted, sent).finish()}\n"
     :incomplete(accepted, sent, stopped) =>
       "incomplete {counts(accepted, sent).ints("stopped", stopped).finish()}\n"

@@ -1,0 +1,128 @@
+// Whole merges with checkpoints, as their caller sees them.
+import json
+import ./output { Output }
+import ./session
+import ./wire { MergeError }
+
+// Declares feeds that are sorted by id, with more settings such as `,"allowance":1`.
+fn declare(feeds: Int, settings: Str) -> Text {
+  "merge \{\"feeds\":{feeds},\"key\":[\{\"field\":\"id\",\"ordering\":\"number\"}]{settings}}"
+}
+
+fn ids(numbers: [Int]) -> List<Text> { numbers.map(id => "\{\"id\":{id}}") }
+
+// The server's lines, without requests, feed numbers on records, or tokens, which are kept apart.
+data Heard { lines: List<Text> = [], tokens: List<Text> = [] }
+
+fn Heard.add(edit self, line: Str) {
+  match line.words().list() {
+    ["need", ..] => {}
+    ["record", feed, ..] => @lines.push(line.trim_prefix("record {feed} "))
+    ["checkpoint", fields] => {
+      token = json.parse(fields).at("token").text()
+      @lines.push(line.replace(",\"token\":\"{token}\"", ""))
+      @tokens.push(token)
+    }
+    else => @lines.push(line)
+  }
+}
+
+// Plays a caller that answers each request in full, in the order that they came.
+fn run(declaration: Str, feeds: [List<Text>]) -> Heard {
+  var output = Output(), heard = Heard {}
+  play(declaration, feeds, edit output) catch MergeError(e) {
+    output.add(:error(e.reason, e.message))
+  }
+
+  for line in output.unsent.lines() { heard.add(line) }
+  heard
+}
+
+fn play(declaration: Str, feeds: [List<Text>], edit output: Output) {
+  var server = session.start(wire.parse_declaration(declaration), edit output)
+  var replies = Deque<Text>(), asked_counts = List.filled(feeds.size, 0), heard_bytes = 0
+  loop {
+    progress = server.advance(edit output)
+    if progress is :finished { return }
+    if progress is :moved { continue }
+
+    for line in output.unsent[heard_bytes..].lines() {
+      ["need", feed_text, count_text] = line.words().list() else continue
+      feed = feed_text.to_int() else panic("not a feed")
+      for _ in 0..(count_text.to_int() else panic("not a count")) {
+        text = feeds[feed].get(asked_counts[feed]) else {
+          replies.push_back("end {feed}")
+          break
+        }
+
+        replies.push_back("record {feed} {text}")
+        asked_counts[feed] += 1
+      }
+    }
+
+    heard_bytes = output.unsent.size
+    server.receive(replies.pop_front() else panic("nothing was asked for"), edit output)
+  }
+}
+
+fn run_ties(settings: Str) -> Heard {
+  run(declare(2, `,"checkpoint_every":2` + settings), [ids([1, 3, 3, 6]), ids([2, 3, 5, 7])])
+}
+
+test "checkpoints go between keys, whatever the allowance" {
+  allowance = each(1, 2, 64)
+  heard = run_ties(",\"allowance\":{allowance}")
+  expect heard.lines == [
+    "ready \{\"allowance\":{allowance}}",
+    `{"id":1}`,
+    `{"id":2}`,
+    `checkpoint {"sent":2,"used":[1,1]}`,
+    `{"id":3}`,
+    `{"id":3}`,
+    `{"id":3}`,
+    `checkpoint {"sent":5,"used":[3,2]}`,
+    `{"id":5}`,
+    `{"id":6}`,
+    `checkpoint {"sent":7,"used":[4,3]}`,
+    `{"id":7}`,
+    `done {"accepted":8,"sent":8}`,
+  ]
+  expect heard.tokens == run_ties("").tokens
+}
+
+const summing = `,"duplicates":"combine","rules":{"n":"sum"},"checkpoint_every":1`
+
+// The first feed's third record has this for its `n`.
+fn summed_feeds(third: Str) -> List<List<Text>> {
+  [
+    [`{"id":1,"n":1}`, `{"id":2,"n":1}`, "\{\"id\":2,\"n\":{third}}", `{"id":4,"n":1}`],
+    [`{"id":1,"n":10}`, `{"id":2,"n":10}`, `{"id":3,"n":10}`],
+  ]
+}
+
+test "there's no checkpoint that mending a stopped feed could spoil, whenever the stop is said" {
+  (allowance, stop_at) = each((64, 1), (1, 3))
+  var lines = run(declare(2, "{summing},\"allowance\":{allowance}"), summed_feeds(`"x"`)).lines
+  expect lines.remove(stop_at).starts_with(`stopped 0 {"record":3,"reason":"bad_value"`)
+  expect lines[1..] == [
+    `{"id":1,"n":11}`,
+    `checkpoint {"sent":1,"used":[1,1]}`,
+    `{"id":2,"n":11}`,
+    `{"id":3,"n":10}`,
+    `incomplete {"accepted":5,"sent":3,"stopped":[0]}`,
+  ]
+}
+
+const growing: List<Text> = [`{"id":1}`, `{"id":2,"a":"xxxxxxxxxx"}`, `{"id":2,"b":"yyyyyyyyyy"}`]
+
+fn run_too_large() -> Heard {
+  run(declare(1, `,"duplicates":"combine","max_record_bytes":30,"checkpoint_every":1`), [growing])
+}
+
+test "a checkpoint comes before the key whose combined record is too large" {
+  expect run_too_large().lines[1..] == [
+    `{"id":1}`,
+    `checkpoint {"sent":1,"used":[1]}`,
+    `error {"reason":"combined_too_large","message":"record 3 of feed 0 takes its combined record over 30 bytes"}`,
+  ]
+}
