@@ -3,7 +3,7 @@
 import bytes { Bytes }
 import codec
 import crc
-import ./plan { Fingerprint }
+import ./plan { Fingerprint, Plan }
 import ./sort_key { SortKey }
 import ./wire { MergeError }
 
@@ -22,12 +22,13 @@ pub fn Checkpoint.token(self, fingerprint: Fingerprint) -> Text {
   codec.base64_url(packed)
 }
 
-// Reads a token for a merge whose plan has this fingerprint.
-pub fn from_token(token: Str, fingerprint: Fingerprint) -> Checkpoint {
-  contents = unpack(token)
+// The checkpoint that a merge is to resume from, if there is one.
+pub fn declared_in(agreed: Plan) -> Checkpoint? {
+  contents = unpack(try agreed.resume)
     else fail MergeError { reason: :bad_declaration, message: "the token is damaged" }
 
-  if contents.fingerprint != fingerprint {
+  if contents.fingerprint != agreed.fingerprint()
+      or contents.checkpoint.used_counts.size != agreed.feeds {
     fail MergeError {
       reason: :bad_declaration,
       message: "mismatch: the token was given for other feeds, key, duplicates, version or rules",

@@ -1,28 +1,34 @@
 import json
 
+const two_feeds: Plan = Plan { feeds: 2, key: [plan.KeyPart { field: "id", ordering: :number }] }
+
+fn read_back(token: Str) -> Checkpoint? { declared_in(Plan { ..two_feeds, resume: "{token}" }) }
+
 test "a token needs no escapes, and gives its checkpoint back" (
-  checkpoint: Checkpoint,
-  fingerprint: Fingerprint,
+  sent_count: Int,
+  used: [Int; 2],
+  key: SortKey,
 ) {
-  token = checkpoint.token(fingerprint)
+  checkpoint = Checkpoint { sent_count, used_counts: used, key }
+  token = checkpoint.token(two_feeds.fingerprint())
   expect token.bytes.all(byte => ' ' <= byte <= '~') and json.quote(token) == "\"{token}\""
-  expect from_token(token, fingerprint) == checkpoint
+  expect read_back(token) == checkpoint
 }
 
-test "a token is refused as a mismatch under any other fingerprint" (
+test "a token with another fingerprint, or the wrong number of counts, is refused as a mismatch" (
   checkpoint: Checkpoint,
-  given: Fingerprint,
   other: Fingerprint,
 ) {
-  if given == other { return }
-  expect from_token(checkpoint.token(given), other) fails MergeError {
+  given = each(other, two_feeds.fingerprint())
+  if given == two_feeds.fingerprint() and checkpoint.used_counts.size == 2 { return }
+  expect read_back(checkpoint.token(given)) fails MergeError {
     reason: :bad_declaration,
     message: "mismatch: the token was given for other feeds, key, duplicates, version or rules",
   }
 }
 
 fn is_called_damaged(token: Str) -> Bool {
-  _ = from_token(token, [7; 32]) catch e {
+  _ = read_back(token) catch e {
     return e == MergeError { reason: :bad_declaration, message: "the token is damaged" }
   }
 
@@ -32,7 +38,7 @@ fn is_called_damaged(token: Str) -> Bool {
 test "a token that's cut short, added to or changed anywhere is refused as damaged" {
   // Base64 has three ways to end, depending on the size.
   key = List.filled(each(6, 7, 8), u8(3))
-  token = Checkpoint { sent_count: 5, used_counts: [3, 2], key }.token([7; 32])
+  token = Checkpoint { sent_count: 5, used_counts: [3, 2], key }.token(two_feeds.fingerprint())
   for at in 0..token.size {
     expect is_called_damaged(token[..at]) and is_called_damaged(token[at + 1..])
   }

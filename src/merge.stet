@@ -3,6 +3,7 @@
 // A record can only go out while every open feed has one held here, since a feed with none might
 // yet send something earlier. The merge is then "waiting on" that feed. A feed gets a new allowance
 // at just one moment: when the merge starts to wait on it, and it has used up the last one.
+import ./checkpoint { Checkpoint }
 import ./plan { Allowance, FeedCount }
 import ./record { Record }
 import ./sort_key { SortKey }
@@ -29,10 +30,10 @@ pub type FeedState = open | ended | stopped
 
 pub data Feed {
   state: FeedState = :open,
-  allowance: Int,       // how many more records it may send
-  held_count: Int = 0,  // how many of its records haven't gone out yet
-  accepted_count: Int = 0,
-  last_key: SortKey = [],  // No key is less than the empty one.
+  allowance: Int,           // how many more records it may send
+  held_count: Int = 0,      // how many of its records haven't gone out yet
+  accepted_count: Int = 0,  // including any before the checkpoint that the merge resumed from
+  last_key: SortKey = [],   // No key is less than the empty one.
 }
 
 pub fn Feed.is_awaited(self) -> Bool { @state is :open and @held_count == 0 }
@@ -51,6 +52,7 @@ spec fn has_reached(feed: Feed, feed_number: Int, entry: Entry) -> Bool {
 pub type Merge {
   pub readonly full_allowance: Allowance,
   pub readonly feeds: List<Feed>,
+  pub readonly resumed_from: Checkpoint?,
   held: Heap<Entry> = Heap(),
   awaited_count: Int,
   earliest_stop: SortKey? = none,  // the least `last_key` of any stopped feed
@@ -110,7 +112,13 @@ pub type Merge {
   }
 
 // The merge begins by waiting on every feed, so each has a full allowance.
-pub fn Merge.new(feed_count: FeedCount, allowance: Allowance) -> Merge {
+pub fn Merge.new(
+  feed_count: FeedCount,
+  allowance: Allowance,
+  take resumed_from: Checkpoint? = none,
+) -> Merge {
+  require if resumed_from is some(place) { place.used_counts.size == feed_count }
+
   claim result.sent == [] and result.accepted == []
   claim result.feeds.size == feed_count and result.full_allowance == allowance
   claim every feed in result.feeds {
@@ -122,12 +130,21 @@ pub fn Merge.new(feed_count: FeedCount, allowance: Allowance) -> Merge {
 
   Merge {
     full_allowance: allowance,
-    feeds: List.filled(feed_count, Feed { allowance }),
+    feeds: List.filled_by(feed_count, i => Feed {
+      allowance,
+      accepted_count: skipped_count(resumed_from, i),
+    }),
+    resumed_from,
     awaited_count: feed_count,
   }
 }
 
-pub type Verdict = accepted | stepped_backward
+// How many of a feed's records were used before the merge was resumed.
+pub fn skipped_count(resumed_from: Checkpoint?, feed: Int) -> Int {
+  if resumed_from is some(place) { place.used_counts[feed] } else { 0 }
+}
+
+pub type Verdict = accepted | stepped_backward | not_after_checkpoint
 
 // Takes a feed's next record, or stops the feed if the record is out of order.
 pub fn Merge.offer(edit self, feed: Int, take record: Record) -> Verdict {
@@ -153,6 +170,11 @@ pub fn Merge.offer(edit self, feed: Int, take record: Record) -> Verdict {
   if record.key < @feeds[feed].last_key {
     @close(feed, :stopped)
     return :stepped_backward
+  }
+
+  if @resumed_from is some(place) and record.key <= place.key {
+    @close(feed, :stopped)
+    return :not_after_checkpoint
   }
 
   edit source = @feeds[feed]

@@ -100,13 +100,14 @@ fn Order.json(self, field: Str, ordering: Str) -> Text {
     .finish()
 }
 
-fn Setup.declaration(self) -> Text {
+fn Setup.declaration(self, resume: Text?) -> Text {
   var fields = json.object()
     .put("feeds", 3)
     .raw_list("key", [@by_name.json("name", "text"), @by_id.json("id", "number")])
     .text("duplicates", @policy.name)
     .put("allowance", Int(@allowance))
     .put("max_record_bytes", max_record_bytes)
+    .opt_text("resume", resume)
   if @checkpoint_every is some(interval) { fields = fields.put("checkpoint_every", Int(interval)) }
   if @has_version and @policy is not :keep {
     fields = fields.raw("version", `{"field":"version","ordering":"number"}`)
@@ -152,6 +153,7 @@ data Mark is Json { sent: Int, used: List<Int> }
 // What the caller hears, apart from requests. Feeds may be stopped in any order, so those lines are
 // sorted by feed.
 data Heard {
+  start: Mark? = none,  // what a resumed merge's `ready` says
   records: List<Text> = [],
   marks: List<Mark> = [],
   stops: List<Stop> = [],
@@ -232,17 +234,33 @@ fn Source.next_line(edit self, feed: Int) -> Text {
 }
 
 // Plays that caller. `choices` picks which of the feeds that may send goes next.
-fn converse(setup: Setup, input: [Sent], choices: [u8]) -> Heard {
+fn converse(setup: Setup, input: [Sent], choices: [u8], resume: Text? = none) -> Heard {
+  converse_for_tokens(setup, input, choices, resume).0
+}
+
+// Also returns each checkpoint's token.
+fn converse_for_tokens(
+  setup: Setup,
+  input: [Sent],
+  choices: [u8],
+  resume: Text? = none,
+) -> (Heard, List<Text>) {
   var sources =
     List.filled_by(3, feed => Source { records: input.filter(sent => sent.row.feed == feed) })
-  var heard = Heard {}, output = Output(), turn = 0
-  var server = session.start(plan.parse(setup.declaration()), edit output)
+  var heard = Heard {}, tokens = List<Text>(), output = Output(), turn = 0
+  var server = session.start(plan.parse(setup.declaration(resume)), edit output)
   loop {
     while server.advance(edit output) is :moved {}
-    for line in output.unsent.lines() { hear(line, setup, edit sources, edit heard) }
+    for line in output.unsent.lines() {
+      hear(line, setup, edit sources, edit heard)
+      if line.strip_prefix("checkpoint ") is some(fields) {
+        tokens.push(json.parse(fields).at("token").text())
+      }
+    }
+
     output.mark_sent()
     if not heard.summary.is_empty() {
-      return Heard { ..heard, stops: heard.stops.sorted_by(stop => stop.feed) }
+      return (Heard { ..heard, stops: heard.stops.sorted_by(stop => stop.feed) }, tokens)
     }
 
     // The merge is waiting, so some feed that it would listen to has to have permission to send.
@@ -260,7 +278,7 @@ fn converse(setup: Setup, input: [Sent], choices: [u8]) -> Heard {
 fn hear(line: Str, setup: Setup, edit sources: List<Source>, edit heard: Heard) {
   expect heard.summary.is_empty()
   match line.words().list() {
-    ["ready", _] => {}
+    ["ready", fields] => if fields.contains("used") { heard.start = json.decode<Mark>(fields) }
     ["need", feed, count] => {
       edit source = sources[whole_number(feed)]
       expect not source.has_ended
@@ -276,7 +294,7 @@ fn hear(line: Str, setup: Setup, edit sources: List<Source>, edit heard: Heard) 
     }
     ["checkpoint", fields] => {
       mark = json.decode<Mark>(fields)
-      expect mark.sent == heard.records.size
+      expect mark.sent == (heard.start?.sent else 0) + heard.records.size
       heard.marks.push(mark)
     }
     ["stopped", feed, ..] => {
@@ -321,10 +339,77 @@ test "a bad or oversized record stops its feed where the model says" (
   second_flaw: (u8, Flaw)?,
   choices: List<u8>,
 ) {
+  input = flawed(setup, rows, [first_flaw, second_flaw else first_flaw])
+  expect converse(setup, input, choices) == model(setup, input)
+}
+
+// Sorts the rows, and puts each flaw at its place among them.
+fn flawed(setup: Setup, rows: [Row], flaws: [(u8, Flaw)]) -> List<Sent> {
   var input = unflawed(rows.sorted_by(row => setup.rank(row)))
-  for (place, flaw) in [first_flaw, second_flaw else first_flaw] {
+  for (place, flaw) in flaws {
     if not input.is_empty() and setup.notices(flaw) { input[Int(place) % input.size].flaw = flaw }
   }
 
-  expect converse(setup, input, choices) == model(setup, input)
+  input
+}
+
+// What's left to send after a checkpoint.
+fn Mark.unused(self, input: [Sent]) -> List<Sent> {
+  [0, 1, 2].flat_map(feed => copy input.filter(sent => sent.row.feed == feed)[@used[feed]..])
+}
+
+test "resuming from any checkpoint gives the rest of the unbroken merge, even once it's mended" (
+  drawn: Setup,
+  interval: Interval,
+  later_allowance: Allowance,
+  rows: [Row; 12],
+  flaw: (u8, Flaw)?,
+  late_row: Row?,
+  is_mended: Bool,
+  choices: List<u8>,
+) {
+  setup = Setup { ..drawn, checkpoint_every: interval }
+  var input = flawed(setup, rows, if flaw is some(one) { [one] } else { [] })
+  if late_row is some(row) { input.push(Sent { row }) }
+  (first, tokens) = converse_for_tokens(setup, input, choices)
+  expect first == model(setup, input)
+
+  for edit sent in input {
+    if is_mended and setup.stop_reason(sent, none) is not none { sent.flaw = none }
+  }
+
+  whole = model(setup, input)
+  for i, mark in first.marks {
+    later = Setup { ..setup, allowance: later_allowance }
+    rest = converse(later, mark.unused(input), choices.reversed(), tokens[i])
+    expect rest.start == mark
+    expect whole == Heard {
+      records: first.records[..mark.sent] + rest.records,
+      marks: first.marks[..i + 1] + rest.marks,
+      stops: rest.stops,
+      summary: rest.summary,
+    }
+  }
+}
+
+test "whatever is sent after resuming, nothing at or before the checkpoint's key comes back" (
+  drawn: Setup,
+  rows: [Row; 6],
+  other_rows: List<Row>,
+  choices: List<u8>,
+) {
+  setup = Setup { ..drawn, checkpoint_every: 1 }
+  input = flawed(setup, rows, [])
+  other = flawed(setup, other_rows, [])
+  (first, tokens) = converse_for_tokens(setup, input, choices)
+  for i, mark in first.marks {
+    key = setup.rank(input[mark.used.sum() - 1].row)
+    early = other.filter(sent => setup.rank(sent.row) <= key).map(sent => Int(sent.row.feed))
+    rest = converse(setup, other, choices, tokens[i])
+    expect rest.records == model(setup, other.filter(sent => not early.has(sent.row.feed))).records
+    expect Set.of(rest.stops.map(stop => stop.feed)) == Set.of(early)
+    for stop in rest.stops {
+      expect stop.number == mark.used[stop.feed] + 1 and stop.reason == "out_of_order"
+    }
+  }
 }

@@ -48,6 +48,7 @@ pub data Plan is Json {
   allowance: Allowance = 64,
   max_record_bytes: RecordLimit = 64 << 10,
   checkpoint_every: CheckpointInterval? = none,
+  resume: Text? = none,  // a checkpoint's token
 }
 
 pub fn Plan.rule_for(self, field: Str) -> Rule { @rules.get(field) else :newest }

@@ -1,4 +1,4 @@
-// Whole merges with checkpoints, as their caller sees them.
+// Whole merges with checkpoints, and resuming from them, as their caller sees them.
 import json
 import ./output { Output }
 import ./session
@@ -125,4 +125,88 @@ test "a checkpoint comes before the key whose combined record is too large" {
     `checkpoint {"sent":1,"used":[1]}`,
     `error {"reason":"combined_too_large","message":"record 3 of feed 0 takes its combined record over 30 bytes"}`,
   ]
+}
+
+fn resuming(token: Str) -> Text { ",\"resume\":\"{token}\"" }
+
+test "a resumed merge goes on with its counts, and asks even for a feed that had ended" {
+  declaration = declare(2, `,"checkpoint_every":2` + resuming(run_ties("").tokens[1]))
+  heard = run(declaration, [ids([6]), ids([5, 7])])
+  expect heard.lines == [
+    `ready {"allowance":64,"sent":5,"used":[3,2]}`,
+    `{"id":5}`,
+    `{"id":6}`,
+    `checkpoint {"sent":7,"used":[4,3]}`,
+    `{"id":7}`,
+    `done {"accepted":8,"sent":8}`,
+  ]
+
+  again = run(declare(2, `,"checkpoint_every":2` + resuming(heard.tokens[0])), [[], ids([7])])
+  expect again.lines
+    == [`ready {"allowance":64,"sent":7,"used":[4,3]}`, `{"id":7}`, `done {"accepted":8,"sent":8}`]
+}
+
+test "a feed that's resumed too early is stopped" {
+  id = each(1, 3)
+  declaration = declare(2, `,"checkpoint_every":1` + resuming(run_ties("").tokens[1]))
+  expect run(declaration, [ids([id, 6]), ids([5, 7])]).lines[1..] == [
+    `stopped 0 {"record":4,"reason":"out_of_order",`
+      + `"message":"it doesn't sort after the checkpoint's key","text":"{\"id\":`
+      + "{id}}\"}",
+    `{"id":5}`,
+    `{"id":7}`,
+    `incomplete {"accepted":7,"sent":7,"stopped":[0]}`,
+  ]
+}
+
+test "a mended feed is merged as if it had never been stopped" {
+  token = run(declare(2, summing), summed_feeds(`"x"`)).tokens[0]
+  rest = summed_feeds("5").map(records => copy records[1..])
+  expect run(declare(2, summing + resuming(token)), rest).lines[1..] == [
+    `{"id":2,"n":16}`,
+    `checkpoint {"sent":2,"used":[3,2]}`,
+    `{"id":3,"n":10}`,
+    `checkpoint {"sent":3,"used":[3,3]}`,
+    `{"id":4,"n":1}`,
+    `done {"accepted":7,"sent":4}`,
+  ]
+}
+
+test "a combined record that was too large fits once the limit is raised, and not before" {
+  broken = run_too_large()
+  settings = `,"duplicates":"combine"` + resuming(broken.tokens[0])
+  rest = [copy growing[1..]]
+  expect run(declare(1, settings + `,"max_record_bytes":30`), rest).lines[1..] == broken.lines[3..]
+  expect run(declare(1, settings + `,"max_record_bytes":100`), rest).lines[1..]
+    == [`{"id":2,"a":"xxxxxxxxxx","b":"yyyyyyyyyy"}`, `done {"accepted":3,"sent":2}`]
+}
+
+fn is_refused(declaration: Str, word: Str) -> Bool {
+  run(declaration, []).lines is [line]
+    and line.starts_with(`error {"reason":"bad_declaration"`)
+    and line.contains(word)
+}
+
+test "a token is only accepted undamaged, and for a declaration that means the same" {
+  token = run_ties("").tokens[0]
+  same = declare(2, resuming(token))
+  expect is_refused(declare(3, resuming(token)), "mismatch")
+  expect is_refused(same.replace(`"number"`, `"number","direction":"descending"`), "mismatch")
+  expect is_refused(declare(2, `,"duplicates":"newest"` + resuming(token)), "mismatch")
+
+  middle = token.size / 2
+  changed = "{token[..middle]}{if token[middle] == 'A' { "B" } else { "A" }}{token[middle + 1..]}"
+  expect is_refused(declare(2, resuming(token[..token.size - 1])), "damaged")
+  expect is_refused(declare(2, resuming(changed)), "damaged")
+  expect is_refused(declare(2, resuming("")), "damaged")
+  expect is_refused(declare(2, `,"checkpoint_every":0` + resuming(token)), "checkpoint_every")
+
+  spelled_out = declare(2, `,"duplicates":"keep"` + resuming(token))
+    .replace(`"number"`, `"number","direction":"ascending","missing":"last"`)
+  expect run(spelled_out, [[], []]).lines[0] == `ready {"allowance":64,"sent":2,"used":[1,1]}`
+}
+
+test "a null counts as left out" {
+  expect run(declare(1, `,"checkpoint_every":null,"resume":null`), [ids([1, 2])]).lines
+    == run(declare(1, ""), [ids([1, 2])]).lines
 }

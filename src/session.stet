@@ -16,9 +16,9 @@ pub type Session {
   fingerprint: Fingerprint,
   merge: Merge,
   resolver: Resolver,
-  sent_count: Int = 0,
-  checkpointed_count: Int = 0,  // what `sent_count` was at the last checkpoint
-  open_key: SortKey? = none,    // the key that's being merged, if there are to be checkpoints
+  sent_count: Int,            // including any before the checkpoint that the merge resumed from
+  checkpointed_count: Int,    // what `sent_count` was at the last checkpoint, or at the start
+  open_key: SortKey? = none,  // the key that's being merged, if there are to be checkpoints
 }
   // The plan never changes, and each record's key and version are read by it.
   claim every method { identical(@plan, old @plan) }
@@ -31,15 +31,27 @@ pub type Session {
     or @resolver.is_holding()
     or @merge.is_finished()
 
-// Starts a merge, and asks for every feed.
+// Starts or resumes a merge, and asks for every feed.
 pub fn start(take agreed: Plan, edit output: Output) -> Session {
   proved require output.lines.is_empty()
-  claim result.has_told(output.lines) and identical(result.plan, agreed)
-  claim result.merge.accepted == []
-    and result.merge.feeds.size == agreed.feeds
-    and every feed in result.merge.feeds { feed.is_awaited() }
+  claim if agreed.resume is none { succeeds }
+  claim if succeeds {
+    result.has_told(output.lines) and identical(result.plan, agreed)
+  }
 
-  output.add(:ready(agreed.allowance))
+  claim if succeeds {
+    result.merge.accepted == []
+      and result.merge.feeds.size == agreed.feeds
+      and every feed in result.merge.feeds { feed.is_awaited() }
+  }
+
+  resumed_from = checkpoint.declared_in(agreed)
+  if resumed_from is some(place) {
+    output.add(:resumed(agreed.allowance, place.sent_count, place.used_counts))
+  } else {
+    output.add(:ready(agreed.allowance))
+  }
+
   for feed in 0..agreed.feeds {
     invariant every line in output.lines { line is :ready(_) | :need(_, _) }
     invariant every i in 0..agreed.feeds {
@@ -49,8 +61,11 @@ pub fn start(take agreed: Plan, edit output: Output) -> Session {
     output.add(:need(feed, agreed.allowance))
   }
 
+  sent_count = resumed_from?.sent_count else 0
   Session {
-    merge: Merge(agreed.feeds, agreed.allowance),
+    merge: Merge(agreed.feeds, agreed.allowance, resumed_from),
+    sent_count,
+    checkpointed_count: sent_count,
     resolver: Resolver(agreed.duplicates),
     fingerprint: agreed.fingerprint(),
     plan: agreed,
@@ -113,10 +128,13 @@ fn Session.receive_record(edit self, feed: Int, bytes: [u8], edit output: Output
     return output.add(:stopped(feed, number, bytes, fault))
   }
 
-  if @merge.offer(feed, parsed) is :stepped_backward {
-    fault = Fault { reason: :out_of_order, message: "it sorts before record {number - 1}" }
-    output.add(:stopped(feed, number, bytes, fault))
+  message: Text = match @merge.offer(feed, parsed) {
+    :accepted => return
+    :stepped_backward => "it sorts before record {number - 1}"
+    :not_after_checkpoint => "it doesn't sort after the checkpoint's key"
   }
+
+  output.add(:stopped(feed, number, bytes, Fault { reason: :out_of_order, message }))
 }
 
 pub type Progress = moved | waiting | finished

@@ -81,6 +81,7 @@ fn parse_feed(digits: [u8], feed_count: Int) -> Int {
 // What the server may say. `stopped` names the offending record by its place in its feed.
 pub type Line =
   | ready(allowance: Int)
+  | resumed(allowance: Int, sent_count: Int, used_counts: [Int])  // in place of `ready`
   | need(feed: Int, count: Int)
   | record(feed: Int, text: Str)
   | stopped(feed: Int, number: Int, bytes: [u8], fault: Fault)
@@ -98,6 +99,7 @@ pub fn Line.text(self) -> Text {
 
   match self {
     :ready(allowance) => "ready {json.object().put("allowance", allowance).finish()}\n"
+    :resumed(allowance, sent, used) => "ready {json.object().put("allowance", allowance).put("sent", sent).ints("used", used).finish()}\n"
     :need(feed, count) => "need {feed} {count}\n"
     :record(feed, text) => "record {feed} {text}\n"
     :stopped(feed, number, bytes, fault) => "stopped {feed} {stop_details(number, bytes, fault)}\n"
