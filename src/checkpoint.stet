@@ -15,6 +15,10 @@ data Contents is Bytes { fingerprint: Fingerprint, checkpoint: Checkpoint }
 
 const checksum_bytes = 4
 
+// A key is at most a few bytes a part larger than its record, the counts take under 40 KB, and
+// base64 adds a third.
+pub const max_token_bytes = 2 * plan.max_record_limit
+
 // No JSON writer has a reason to escape a character of URL-safe base64.
 pub fn Checkpoint.token(self, fingerprint: Fingerprint) -> Text {
   var packed = bytes.encode(Contents { fingerprint, checkpoint: self })

@@ -52,3 +52,10 @@ test "a token that's cut short, added to or changed anywhere is refused as damag
     }
   }
 }
+
+test "the largest counts and the longest key fit in a token that may be given back" {
+  used_counts = List.filled(plan.max_feeds, Int.max_value())
+  key = List.filled(plan.max_record_limit + 32 * 8, u8(255))
+  token = Checkpoint { sent_count: Int.max_value(), used_counts, key }.token([255; 32])
+  expect token.size <= max_token_bytes
+}

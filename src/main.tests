@@ -1,5 +1,6 @@
 // These tests run the real main on a simulated network and clock, so a wait takes no time and a
 // race can be repeated.
+import json
 import tasks
 import server/scenarios { checkpoint, send_sigterm, wait, write_bytes }
 
@@ -159,5 +160,69 @@ test "the replies are the same wherever the input is split" (cuts: [u8; 3]) with
     }
 
     expect heard == eventful_replies.join("\n") + "\n"
+  })
+}
+
+const by_text =
+  `merge {"feeds":1,"key":[{"field":"id","ordering":"text"}],"max_record_bytes":100000`
+
+const too_long: List<Text> = [
+  `error {"reason":"bad_line","message":"the line is too long"}`,
+  "(closed)",
+]
+
+// Starts a merge whose first key has this many bytes, and returns the token for that key.
+fn token_for_key_of(size: Int) -> Text {
+  reply = send("first", [
+    by_text + `,"checkpoint_every":1}`,
+    "record 0 \{\"id\":\"{"a".repeat(size)}\"}",
+    `record 0 {"id":"b"}`,
+  ])
+  json.parse(reply[3].trim_prefix("checkpoint ")).at("token").text()
+}
+
+test "several callers can resume from one token at once, while its merge is still running"
+    with scenarios {
+  with_server(() => {
+    declaration = "{by_text},\"resume\":\"{token_for_key_of(1)}\"}"
+    replies = simulate(only: [], () => tasks.map_index(3, i => {
+      send("caller-{i}", [declaration, "record 0 \{\"id\":\"b{i}\"}"])
+        + send("caller-{i}", ["end 0"])
+    }))
+
+    for i, reply in replies {
+      expect reply == [
+        `ready {"allowance":64,"sent":1,"used":[1]}`,
+        "need 0 64",
+        "record 0 \{\"id\":\"b{i}\"}",
+        `done {"accepted":2,"sent":2}`,
+        "(closed)",
+      ]
+    }
+  })
+}
+
+test "a declaration may have 64 KiB, and any token besides" with scenarios {
+  with_server(() => {
+    resume = each("", ",\"resume\":\"{token_for_key_of(each(1, 90_000))}\"")
+    largest = by_text.pad_end(65_535)
+    expect send("a", ["{largest}{resume}}"])[0].starts_with("ready ")
+    expect send("b", ["{largest} {resume}}"]) == too_long
+  })
+}
+
+test "a long token is read as any other is" with scenarios {
+  with_server(() => {
+    token = token_for_key_of(90_000)
+    expect send("a", [by_text + `,"r\u0065sume":"` + token + `"}`])[0].starts_with("ready ")
+    expect send("b", ["{by_text},\"resume\":\"{token[1..]}\"}"])
+      == [`error {"reason":"bad_declaration","message":"the token is damaged"}`, "(closed)"]
+  })
+}
+
+test "a first line that can't fit is refused before it ends" with scenarios {
+  with_server(() => {
+    start = each(by_text.pad_end(70_000), by_text + `,"resume":"` + "A".repeat(3 << 20))
+    expect write_bytes("a", start, 1s).bytes() == too_long[0] + "\n"
   })
 }

@@ -2,6 +2,7 @@
 import net
 import tasks
 import server/listener
+import ./checkpoint
 import ./inbox { Inbox }
 import ./output { Output }
 import ./plan
@@ -72,7 +73,7 @@ fn run_merge(edit connection: listener.Connection, edit inbox: Inbox, edit outpu
   proved require output.lines.is_empty()
 
   connection.mark_idle()
-  agreed = wire.parse_declaration(connection.read_line(max_declaration_bytes))
+  agreed = wire.parse_declaration(read_first_line(edit connection))
   inbox = Inbox(wire.max_line_bytes(agreed))
   move_input(edit connection, edit inbox)
 
@@ -96,6 +97,23 @@ fn run_merge(edit connection: listener.Connection, edit inbox: Inbox, edit outpu
 
     if output.unsent.size >= output_batch_bytes { send(connection, edit inbox, edit output) }
   }
+}
+
+// A token doesn't count toward the declaration's size. A line that has none is refused as soon as
+// it's too long, without waiting for its end.
+fn read_first_line(edit connection: listener.Connection) -> List<u8> {
+  limit = max_declaration_bytes + wire.resume_field_bytes
+  line = connection.read_line(limit) catch :too_long {
+    if not wire.may_name_resume(connection.buffered()) { fail listener.EndReason.too_long }
+    connection.read_line(limit + checkpoint.max_token_bytes)
+  }
+
+  if line.size > max_declaration_bytes
+      and line.size - wire.resume_size(line) > max_declaration_bytes {
+    fail listener.EndReason.too_long
+  }
+
+  line
 }
 
 fn read_line(edit connection: listener.Connection, edit inbox: Inbox, _output: Output) -> List<u8> {
