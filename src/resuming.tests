@@ -210,3 +210,18 @@ test "a null counts as left out" {
   expect run(declare(1, `,"checkpoint_every":null,"resume":null`), [ids([1, 2])]).lines
     == run(declare(1, ""), [ids([1, 2])]).lines
 }
+
+// Callers keep their tokens, and a token holds a sort key's bytes and a plan's fingerprint. If this
+// fails, one of those has changed, and old tokens have to be converted or refused.
+test "a token from the first version that gave them still means the same" {
+  declaration =
+    `merge {"feeds":1,"key":[{"field":"name","ordering":"text","direction":"descending"},`
+      + `{"field":"id","ordering":"number"}],"duplicates":"combine",`
+      + `"version":{"field":"v","ordering":"number"},"rules":{"n":"sum"}`
+      + resuming(
+        "gptS9_6DlTx5oE_xQQFL-53_A4AAAAIxNQABWCA_EXriNniFU8d4F3SUlxTrqD89mWuRSLyZ5_hdtiQ5GG5QEko"
+      )
+      + "}"
+  expect run(declaration, [[`{"name":"a","id":15}`]]).lines[1].contains("out_of_order")
+  expect run(declaration, [[`{"name":"a","id":15.01}`]]).lines[2] == `done {"accepted":2,"sent":2}`
+}
