@@ -16,9 +16,10 @@ pub type Session {
   fingerprint: Fingerprint,
   merge: Merge,
   resolver: Resolver,
-  sent_count: Int,            // including any before the checkpoint that the merge resumed from
-  checkpointed_count: Int,    // what `sent_count` was at the last checkpoint, or at the start
-  open_key: SortKey? = none,  // the key that's being merged, if there are to be checkpoints
+  sent_count: Int,          // including any before the checkpoint that the merge resumed from
+  checkpointed_count: Int,  // what `sent_count` was at the last checkpoint, or at the start
+  // that of the last record to be merged, if there are to be checkpoints
+  latest_key: SortKey? = none,
 }
   // The plan never changes, and each record's key and version are read by it.
   claim every method { identical(@plan, old @plan) }
@@ -47,7 +48,7 @@ pub fn start(take agreed: Plan, edit output: Output) -> Session {
 
   resumed_from = checkpoint.declared_in(agreed)
   if resumed_from is some(place) {
-    output.add(:resumed(agreed.allowance, place.sent_count, place.used_counts))
+    output.add(:resumed(agreed.allowance, place))
   } else {
     output.add(:ready(agreed.allowance))
   }
@@ -177,7 +178,7 @@ pub fn Session.advance(edit self, edit output: Output) -> Progress {
       and @is_summary(line)
   }
 
-  if @open_key is some(key) and @merge.is_past(key) { @finish_key(key, edit output) }
+  if @latest_key is some(key) and @merge.is_past(key) { @finish_key(key, edit output) }
 
   step = @merge.next() else {
     if not @merge.is_finished() { return :waiting }
@@ -187,21 +188,19 @@ pub fn Session.advance(edit self, edit output: Output) -> Progress {
   }
 
   feed = step.entry.feed
-  if @plan.checkpoint_every is not none and @open_key is none { @open_key = step.entry.record.key }
+  if @plan.checkpoint_every is not none { @latest_key = step.entry.record.key }
   if @resolver.add(take step.entry, @plan) is some(entry) { @send(entry, edit output) }
   if step.has_granted { output.add(:need(feed, @merge.full_allowance)) }
   :moved
 }
 
-// Sends all that's left of the open key, and then a checkpoint if one is due.
-fn Session.finish_key(edit self, take key: SortKey, edit output: Output) {
-  @open_key = none
+// Sends all that's left of the latest key, and then a checkpoint if one is due.
+fn Session.finish_key(edit self, key: SortKey, edit output: Output) {
   if @resolver.finish_group() is some(entry) { @send(entry, edit output) }
   if not @is_checkpoint_due(key) { return }
 
   used_counts = @merge.feeds.map(feed => feed.used_count())
-  place = Checkpoint { sent_count: @sent_count, used_counts, key }
-  output.add(:checkpoint(place.sent_count, place.used_counts, place.token(@fingerprint)))
+  output.add(:checkpoint(Checkpoint { sent_count: @sent_count, used_counts, key }, @fingerprint))
   @checkpointed_count = @sent_count
 }
 

@@ -1,6 +1,7 @@
 // The lines of the protocol.
 import json
-import ./plan { Plan }
+import ./checkpoint { Checkpoint }
+import ./plan { Fingerprint, Plan }
 import ./record { Fault }
 
 const max_feed_digits = 4
@@ -95,11 +96,11 @@ fn parse_feed(digits: [u8], feed_count: Int) -> Int {
 // What the server may say. `stopped` names the offending record by its place in its feed.
 pub type Line =
   | ready(allowance: Int)
-  | resumed(allowance: Int, sent_count: Int, used_counts: [Int])  // in place of `ready`
+  | resumed(allowance: Int, place: Checkpoint)  // in place of `ready`
   | need(feed: Int, count: Int)
   | record(feed: Int, text: Str)
   | stopped(feed: Int, number: Int, bytes: [u8], fault: Fault)
-  | checkpoint(sent_count: Int, used_counts: [Int], token: Str)
+  | checkpoint(place: Checkpoint, fingerprint: Fingerprint)
   | done(accepted_count: Int, sent_count: Int)
   | incomplete(accepted_count: Int, sent_count: Int, stopped_feeds: [Int])
   | error(reason: ErrorReason, message: Str)
@@ -113,11 +114,12 @@ pub fn Line.text(self) -> Text {
 
   match self {
     :ready(allowance) => "ready {json.object().put("allowance", allowance).finish()}\n"
-    :resumed(allowance, sent, used) => "ready {json.object().put("allowance", allowance).put("sent", sent).ints("used", used).finish()}\n"
+    :resumed(allowance, place) =>
+      "ready {with_counts(json.object().put("allowance", allowance), place).finish()}\n"
     :need(feed, count) => "need {feed} {count}\n"
     :record(feed, text) => "record {feed} {text}\n"
     :stopped(feed, number, bytes, fault) => "stopped {feed} {stop_details(number, bytes, fault)}\n"
-    :checkpoint(sent, used, token) => "checkpoint {json.object().put("sent", sent).ints("used", used).text("token", token).finish()}\n"
+    :checkpoint(place, fingerprint) => "checkpoint {with_counts(json.object(), place).text("token", place.token(fingerprint)).finish()}\n"
     :done(accepted, sent) => "done {counts(accepted, sent).finish()}\n"
     :incomplete(accepted, sent, stopped) =>
       "incomplete {counts(accepted, sent).ints("stopped", stopped).finish()}\n"
@@ -137,4 +139,8 @@ fn stop_details(number: Int, bytes: [u8], fault: Fault) -> Text {
 
 fn counts(accepted: Int, sent: Int) -> json.Writer {
   json.object().put("accepted", accepted).put("sent", sent)
+}
+
+fn with_counts(take fields: json.Writer, place: Checkpoint) -> json.Writer {
+  fields.put("sent", place.sent_count).ints("used", place.used_counts)
 }
