@@ -43,6 +43,8 @@ pub fn Feed.may_send(self) -> Bool { @state is :open and @allowance > 0 }
 // How many of its records have gone out.
 pub fn Feed.used_count(self) -> Int { @accepted_count - @held_count }
 
+pub spec fn used_of(feed: Feed) -> Int { feed.accepted_count - feed.held_count }
+
 // Whether the feed's latest record is `entry`, or belongs after it.
 spec fn has_reached(feed: Feed, feed_number: Int, entry: Entry) -> Bool {
   latest = Record { key: feed.last_key, text: "" }
@@ -96,9 +98,49 @@ pub type Merge {
     @feeds[i].held_count == @held.items().count(entry => entry.feed == i)
   }
 
-  claim @feeds.sum(feed => feed.accepted_count) == @accepted.size
+  claim @feeds.sum(feed => feed.accepted_count) == skipped_total(@resumed_from) + @accepted.size
   claim every entry in @accepted {
     0 <= entry.feed < @feeds.size and entry.number <= @feeds[entry.feed].accepted_count
+  }
+
+  // A resumed merge accepts nothing that sorts at or before its checkpoint's key.
+  claim every method { @resumed_from == old @resumed_from }
+  claim if @resumed_from is some(place) {
+    place.used_counts.size == @feeds.size
+      and every entry in @accepted { entry.record.key > place.key }
+  }
+
+  // A feed's `last_key` is the greatest that it has had accepted.
+  claim every entry in @accepted { entry.record.key <= @feeds[entry.feed].last_key }
+  claim every i, feed in @feeds {
+    feed.last_key == []
+      or any entry in @accepted { entry.feed == i and entry.record.key == feed.last_key }
+  }
+
+  claim every feed in @feeds {
+    if feed.state is :stopped { @earliest_stop is some(stop) and stop <= feed.last_key }
+  }
+  claim if @earliest_stop is some(stop) {
+    any feed in @feeds { feed.state is :stopped and feed.last_key == stop }
+  }
+
+  // Each feed's records go out in turn, so those that have gone are just its first few.
+  claim every entry in @sent { entry.number <= used_of(@feeds[entry.feed]) }
+  claim every entry in @held.items() {
+    used_of(@feeds[entry.feed]) < entry.number <= @feeds[entry.feed].accepted_count
+  }
+  claim every i in 0..@feeds.size {
+    every number in used_of(@feeds[i]) + 1..@feeds[i].accepted_count + 1 {
+      @held.items().count(entry => entry.feed == i and entry.number == number) == 1
+    }
+  }
+  claim every a in @held.items() {
+    every b in @held.items() {
+      if a.feed == b.feed and a.number <= b.number { a.record.key <= b.record.key }
+    }
+  }
+  claim every i, feed in @feeds {
+    used_of(feed) == skipped_count(@resumed_from, i) + @sent.count(entry => entry.feed == i)
   }
 
   // Whenever the merge is waiting on a feed, that feed has permission to send.
@@ -121,11 +163,14 @@ pub fn Merge.new(
 
   claim result.sent == [] and result.accepted == []
   claim result.feeds.size == feed_count and result.full_allowance == allowance
-  claim every feed in result.feeds {
-    feed.is_awaited() and feed.allowance == allowance and feed.accepted_count == 0
+  claim result.resumed_from == resumed_from
+  claim every i, feed in result.feeds {
+    feed.is_awaited()
+      and feed.allowance == allowance
+      and feed.accepted_count == skipped_count(resumed_from, i)
   }
 
-  // A feed's first record can't be out of order.
+  // A feed's first record can't step backward.
   claim every feed in result.feeds { feed.last_key == [] }
 
   Merge {
@@ -144,13 +189,25 @@ pub fn skipped_count(resumed_from: Checkpoint?, feed: Int) -> Int {
   if resumed_from is some(place) { place.used_counts[feed] } else { 0 }
 }
 
+pub spec fn skipped_total(resumed_from: Checkpoint?) -> Int {
+  if resumed_from is some(place) { place.used_counts.sum() } else { 0 }
+}
+
+// Whether a key is one that a merge may still send, given where it was resumed from.
+pub spec fn is_after(key: [u8], resumed_from: Checkpoint?) -> Bool {
+  if resumed_from is some(place) { key > place.key }
+}
+
 pub type Verdict = accepted | stepped_backward | not_after_checkpoint
 
 // Takes a feed's next record, or stops the feed if the record is out of order.
 pub fn Merge.offer(edit self, feed: Int, take record: Record) -> Verdict {
   require 0 <= feed < @feeds.size and @feeds[feed].may_send()
 
-  // A record is refused just when it sorts before its feed's last one, and that stops the feed.
+  // A record is refused just when it sorts before its feed's last one, or not after the checkpoint
+  // that the merge resumed from, and that stops the feed.
+  claim (result is :accepted)
+    == (record.key >= (old @feeds)[feed].last_key and is_after(record.key, @resumed_from))
   claim (result is :stepped_backward) == (record.key < (old @feeds)[feed].last_key)
   claim @sent == old @sent
   claim every i, before in old @feeds {
@@ -240,7 +297,32 @@ pub fn Merge.next(edit self) -> Step? {
   }
 
   if @awaited_count > 0 { return none }
+  spec was_held = @held.items()
   entry = try @held.pop(comes_before)
+
+  // The feed's next record in turn is held too, and can't come after this one, so it is this one.
+  spec turn = used_of(@feeds[entry.feed]) + 1
+  prove entry.number == turn by {
+    prove was_held.has(entry)
+    prove every other in was_held { not comes_before(other, entry) }
+    prove was_held.count(other => other.feed == entry.feed and other.number == turn) == 1
+    prove any other in was_held { other.feed == entry.feed and other.number == turn }
+  }
+
+  prove every other in @held.items() { other.feed != entry.feed or other.number != turn } by {
+    prove was_held.count(one => one.feed == entry.feed and one.number == turn) == 1
+    prove @held.items().count(one => one.feed == entry.feed and one.number == turn) == 0
+  }
+
+  // An open feed has a record held, which this one doesn't come after.
+  prove every i, feed in @feeds {
+    if feed.state is :open { has_reached(feed, i, entry) }
+  } by {
+    prove feed.held_count > 0
+    prove any other in was_held { other.feed == i }
+    prove every other in was_held { may_precede(entry, other) }
+  }
+
   @sent = proof_only(@sent + [entry])
 
   edit source = @feeds[entry.feed]
@@ -252,13 +334,31 @@ pub fn Merge.next(edit self) -> Step? {
   Step { entry, has_granted }
 }
 
+// Whether the merge could go on, and all that's yet to go out sorts after `key`.
+pub spec fn Merge.has_passed(self, key: [u8]) -> Bool {
+  (every feed in @feeds { not feed.is_awaited() })
+    and @held.items().size > 0
+    and every entry in @held.items() { entry.record.key > key }
+}
+
+pub spec fn Merge.has_accepted_after(self, feed: Int, key: [u8]) -> Bool {
+  any entry in @accepted { entry.feed == feed and entry.record.key > key }
+}
+
 // Whether the next record is ready to go out, and sorts after `key`.
 pub fn Merge.is_past(self, key: [u8]) -> Bool {
+  claim result == @has_passed(key)
+
   @awaited_count == 0 and @held.peek() is some(next) and next.record.key > key
 }
 
 // Whether some feed was stopped before it had a record that sorts after `key`.
-pub fn Merge.has_stop_by(self, key: [u8]) -> Bool { @earliest_stop is some(stop) and stop <= key }
+pub fn Merge.has_stop_by(self, key: [u8]) -> Bool {
+  claim result
+    == any i, feed in @feeds { feed.state is :stopped and not @has_accepted_after(i, key) }
+
+  @earliest_stop is some(stop) and stop <= key
+}
 
 pub fn Merge.is_finished(self) -> Bool {
   // It's finished just when no feed is open and every accepted record has gone out.
