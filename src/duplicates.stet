@@ -123,7 +123,8 @@ pub spec fn Resolver.is_over(self, max_bytes: Int) -> Bool {
 // Takes the next merged record, and returns any that can now be sent.
 pub fn Resolver.add(edit self, take entry: Entry, agreed: Plan) -> Entry? {
   proved require if @taken.last() is some(last) {
-    may_precede(last, entry) and (@policy is :keep or @is_holding())
+    may_precede(last, entry)
+      and (@policy is :keep or @is_holding() or last.record.key < entry.record.key)
   }
 
   claim @policy == old @policy and @taken == old @taken + [entry]

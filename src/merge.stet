@@ -177,7 +177,7 @@ pub fn Merge.new(
     full_allowance: allowance,
     feeds: List.filled_by(feed_count, i => Feed {
       allowance,
-      accepted_count: skipped_count(resumed_from, i),
+      accepted_count: if resumed_from is some(place) { place.used_counts[i] } else { 0 },
     }),
     resumed_from,
     awaited_count: feed_count,
@@ -185,8 +185,12 @@ pub fn Merge.new(
 }
 
 // How many of a feed's records were used before the merge was resumed.
-pub fn skipped_count(resumed_from: Checkpoint?, feed: Int) -> Int {
-  if resumed_from is some(place) { place.used_counts[feed] } else { 0 }
+pub spec fn skipped_count(resumed_from: Checkpoint?, feed: Int) -> Int {
+  if resumed_from is some(place) and 0 <= feed < place.used_counts.size {
+    place.used_counts[feed]
+  } else {
+    0
+  }
 }
 
 pub spec fn skipped_total(resumed_from: Checkpoint?) -> Int {
@@ -210,6 +214,7 @@ pub fn Merge.offer(edit self, feed: Int, take record: Record) -> Verdict {
     == (record.key >= (old @feeds)[feed].last_key and is_after(record.key, @resumed_from))
   claim (result is :stepped_backward) == (record.key < (old @feeds)[feed].last_key)
   claim @sent == old @sent
+  claim if (old self).is_between_keys() { @is_between_keys() }
   claim every i, before in old @feeds {
     if i != feed { @feeds[i] == before }
   }
@@ -251,6 +256,7 @@ pub fn Merge.close(edit self, feed: Int, state: FeedState) {
   require 0 <= feed < @feeds.size and state is not :open
 
   claim @sent == old @sent and @accepted == old @accepted
+  claim if (old self).is_between_keys() { @is_between_keys() }
   claim every i, before in old @feeds {
     @feeds[i] == if i == feed and before.state is :open { Feed { ..before, state } } else { before }
   }
@@ -275,6 +281,10 @@ pub fn Merge.next(edit self) -> Step? {
   claim if result is none { identical(self, old self) }
   claim if result is some(step) {
     @sent == old @sent + [step.entry] and @accepted == old @accepted
+  }
+
+  claim if result is some(step) and (old @sent).last() is some(last) {
+    (last.record.key < step.entry.record.key) == (old self).has_passed(last.record.key)
   }
 
   claim every i, before in old @feeds {
@@ -334,11 +344,18 @@ pub fn Merge.next(edit self) -> Step? {
   Step { entry, has_granted }
 }
 
-// Whether the merge could go on, and all that's yet to go out sorts after `key`.
+// Whether there's more to go out, and all of it sorts after `key`, whatever the feeds send next.
 pub spec fn Merge.has_passed(self, key: [u8]) -> Bool {
-  (every feed in @feeds { not feed.is_awaited() })
-    and @held.items().size > 0
-    and every entry in @held.items() { entry.record.key > key }
+  @held.items().size > 0
+    and (every entry in @held.items() { entry.record.key > key })
+    and every feed in @feeds {
+      if feed.state is :open { feed.held_count > 0 and feed.last_key > key }
+    }
+}
+
+// Whether the merge has finished one key and reached another.
+pub spec fn Merge.is_between_keys(self) -> Bool {
+  @sent.last() is some(last) and @has_passed(last.record.key)
 }
 
 pub spec fn Merge.has_accepted_after(self, feed: Int, key: [u8]) -> Bool {

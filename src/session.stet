@@ -30,7 +30,11 @@ pub type Session {
   claim @plan.duplicates is :keep
     or @merge.sent.is_empty()
     or @resolver.is_holding()
+    or @merge.is_between_keys()
     or @merge.is_finished()
+
+  claim (@latest_key is none) == (@plan.checkpoint_every is none or @merge.sent.is_empty())
+  claim if @latest_key is some(key) { @merge.sent.last() is some(last) and last.record.key == key }
 
 // Starts or resumes a merge, and asks for every feed.
 pub fn start(take agreed: Plan, edit output: Output) -> Session {
@@ -54,7 +58,7 @@ pub fn start(take agreed: Plan, edit output: Output) -> Session {
   }
 
   for feed in 0..agreed.feeds {
-    invariant every line in output.lines { line is :ready(_) | :need(_, _) }
+    invariant every line in output.lines { line is :ready(_) | :resumed(_, _) | :need(_, _) }
     invariant every i in 0..agreed.feeds {
       asked_count(output.lines, i) == if i < feed { agreed.allowance } else { 0 }
     }
@@ -157,7 +161,7 @@ pub fn Session.advance(edit self, edit output: Output) -> Progress {
   // on.
   claim if succeeds and result is :waiting {
     @merge.feeds.any(feed => feed.is_awaited()) and every i, feed in @merge.feeds {
-      if feed.is_awaited() { asked_count(output.lines, i) > feed.accepted_count }
+      if feed.is_awaited() { asked_count(output.lines, i) > @received_count(i) }
     }
   }
 
@@ -196,6 +200,14 @@ pub fn Session.advance(edit self, edit output: Output) -> Progress {
 
 // Sends all that's left of the latest key, and then a checkpoint if one is due.
 fn Session.finish_key(edit self, key: SortKey, edit output: Output) {
+  proved require @has_told(output.lines)
+  proved require @latest_key == key and @merge.has_passed(key)
+  claim @has_told(output.lines)
+  claim identical(@merge, old @merge) and not @resolver.is_holding()
+  claim every i in 0..@merge.feeds.size {
+    asked_count(output.lines, i) == asked_count(old output.lines, i)
+  }
+
   if @resolver.finish_group() is some(entry) { @send(entry, edit output) }
   if not @is_checkpoint_due(key) { return }
 

@@ -19,11 +19,14 @@ spec fn Session.is_whole(self) -> Bool {
     and not @resolver.is_holding()
 }
 
+// How many of a feed's records have been accepted on this connection.
+spec fn Session.received_count(self, feed: Int) -> Int {
+  (@merge.feeds.get(feed)?.accepted_count else 0) - merge.skipped_count(@merge.resumed_from, feed)
+}
+
 // Each feed may send just what the caller has been asked for, and hasn't sent yet.
 spec fn Session.has_told_grants(self, lines: [Line]) -> Bool {
-  every i, feed in @merge.feeds {
-    asked_count(lines, i) == feed.accepted_count + feed.allowance
-  }
+  every i, feed in @merge.feeds { asked_count(lines, i) == @received_count(i) + feed.allowance }
 }
 
 // Each stopped feed has one `stopped` line, and no other feed has any. It names the record after
@@ -43,8 +46,8 @@ spec fn Session.has_told_stops(self, lines: [Line]) -> Bool {
 
 // The `record` lines are just what the policy for duplicates has let through, in order.
 spec fn Session.has_told_records(self, lines: [Line]) -> Bool {
-  @sent_count == @resolver.given.size
-    and record_lines(lines).size == @sent_count
+  @sent_count == (@merge.resumed_from?.sent_count else 0) + @resolver.given.size
+    and record_lines(lines).size == @resolver.given.size
     and every i, entry in @resolver.given {
       record_lines(lines)[i] is :record(feed, text)
         and feed == entry.feed
@@ -66,7 +69,9 @@ spec fn Session.has_judged(self, feed: Int, bytes: [u8], before: Session, lines:
   source = before.merge.feeds.get(feed) else return false
   number = source.accepted_count + 1
   parsed = valid_record(bytes, @plan)
-  if parsed is some(valid) and valid.key >= source.last_key {
+  if parsed is some(valid)
+      and valid.key >= source.last_key
+      and merge.is_after(valid.key, @merge.resumed_from) {
     @merge.accepted.last() is some(entry)
       and @merge.accepted == before.merge.accepted + [entry]
       and entry.feed == feed
@@ -89,11 +94,12 @@ fn valid_record(bytes: [u8], agreed: Plan) -> Record? {
 // Whether `line` has the right counts, and lists the stopped feeds if there are any.
 spec fn Session.is_summary(self, line: Line) -> Bool {
   stopped = range_list(0, @merge.feeds.size).filter(i => @merge.feeds[i].state is :stopped)
+  accepted_total = merge.skipped_total(@merge.resumed_from) + @merge.accepted.size
   match line {
-    :done(accepted, sent) => accepted == @merge.accepted.size
+    :done(accepted, sent) => accepted == accepted_total
       and sent == @sent_count
       and every feed in @merge.feeds { feed.state is not :stopped }
-    :incomplete(accepted, sent, listed) => accepted == @merge.accepted.size
+    :incomplete(accepted, sent, listed) => accepted == accepted_total
       and sent == @sent_count
       and not listed.is_empty()
       and listed == stopped
