@@ -28,6 +28,10 @@ pub fn Checkpoint.token(self, fingerprint: Fingerprint) -> Text {
 
 // The checkpoint that a merge is to resume from, if there is one.
 pub fn declared_in(agreed: Plan) -> Checkpoint? {
+  // A token is never ignored, and one that's accepted has a count for each feed.
+  claim if succeeds { (result is none) == (agreed.resume is none) }
+  claim if succeeds and result is some(place) { place.used_counts.size == agreed.feeds }
+
   contents = unpack(try agreed.resume)
     else fail MergeError { reason: :bad_declaration, message: "the token is damaged" }
 

@@ -47,3 +47,14 @@ pub proof fn done_means_nothing_is_missing(session: Session, lines: [Line]) {
     }
   }
 }
+
+// Whatever the caller sends after resuming, each `record` line is for a key after the checkpoint's.
+pub proof fn nothing_from_before_the_checkpoint(session: Session, lines: [Line], at: Int) {
+  require session.has_told(lines), 0 <= at < record_lines(lines).size
+  claim if session.merge.resumed_from is some(place) {
+    session.resolver.given.get(at) is some(entry)
+      and record_lines(lines)[at] is :record(_, text)
+      and text == entry.record.text
+      and entry.record.key > place.key
+  }
+}

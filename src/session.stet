@@ -25,6 +25,9 @@ pub type Session {
   claim every method { identical(@plan, old @plan) }
   claim every entry in @merge.accepted { entry.record.is_keyed_by(@plan) }
 
+  // Nor does the checkpoint that it was resumed from.
+  claim every method { @merge.resumed_from == old @merge.resumed_from }
+
   // The declared policy is applied to all that leaves the merge, and holds nothing back at the end.
   claim @resolver.policy == @plan.duplicates and @resolver.taken == @merge.sent
   claim @plan.duplicates is :keep
@@ -39,7 +42,7 @@ pub type Session {
 // Starts or resumes a merge, and asks for every feed.
 pub fn start(take agreed: Plan, edit output: Output) -> Session {
   proved require output.lines.is_empty()
-  claim if agreed.resume is none { succeeds }
+  claim if agreed.resume is none { succeeds and result.merge.resumed_from is none }
   claim if succeeds {
     result.has_told(output.lines) and identical(result.plan, agreed)
   }
@@ -48,6 +51,14 @@ pub fn start(take agreed: Plan, edit output: Output) -> Session {
     result.merge.accepted == []
       and result.merge.feeds.size == agreed.feeds
       and every feed in result.merge.feeds { feed.is_awaited() }
+  }
+
+  // It goes on from the token's checkpoint, and says so first.
+  claim if checkpoint.declared_in(agreed) returns some(place) {
+    succeeds
+      and result.merge.resumed_from == place
+      and output.lines.first() is some(:resumed(_, told_place))
+      and told_place == place
   }
 
   resumed_from = checkpoint.declared_in(agreed)
