@@ -115,6 +115,10 @@ pub fn Resolver.new(policy: Policy) -> Resolver {
 // Whether some record that it has taken is yet to be accounted for.
 pub spec fn Resolver.is_holding(self) -> Bool { @group is not none }
 
+pub spec fn Resolver.is_holding_key(self, key: [u8]) -> Bool {
+  @is_holding() and @taken.last() is some(last) and last.record.key == key
+}
+
 // Whether it's combining a record that has grown larger than this.
 pub spec fn Resolver.is_over(self, max_bytes: Int) -> Bool {
   @group?.combined is some(combined) and combined.size > max_bytes
@@ -133,6 +137,9 @@ pub fn Resolver.add(edit self, take entry: Entry, agreed: Plan) -> Entry? {
   }
 
   claim if @policy is :keep { succeeds and result == entry }
+  claim if succeeds and @policy is not :keep and result is some(resolved) {
+    (old self).is_holding_key(resolved.record.key)
+  }
 
   // One record is held for the latest key. A duplicate replaces it unless the duplicate is older,
   // and it's sent, unchanged, just when another key arrives.
@@ -175,6 +182,8 @@ pub fn Resolver.add(edit self, take entry: Entry, agreed: Plan) -> Entry? {
 pub fn Resolver.finish_group(edit self) -> Entry? {
   claim @policy == old @policy and @taken == old @taken and not @is_holding()
   claim @given == old @given + listed(result)
+  claim (result is not none) == (old self).is_holding()
+  claim if result is some(resolved) { (old self).is_holding_key(resolved.record.key) }
   claim if (old @group)?.combined is none { result == (old @group)?.newest }
   claim if @policy is :combine and result is some(resolved) { (old self).is_combined_as(resolved) }
 

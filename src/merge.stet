@@ -143,6 +143,13 @@ pub type Merge {
     used_of(feed) == skipped_count(@resumed_from, i) + @sent.count(entry => entry.feed == i)
   }
 
+  // Whatever arrives later, a checkpoint that was true stays true.
+  claim every method {
+    every place: Checkpoint {
+      if (old self).is_divided_by(place) { @is_divided_by(place) }
+    }
+  }
+
   // Whenever the merge is waiting on a feed, that feed has permission to send.
   claim every feed in @feeds {
     if feed.is_awaited() { feed.may_send() }
@@ -283,6 +290,12 @@ pub fn Merge.next(edit self) -> Step? {
     @sent == old @sent + [step.entry] and @accepted == old @accepted
   }
 
+  claim every place: Checkpoint {
+    if result is some(step) and (old self).is_divided_by(place) {
+      step.entry.record.key > place.key
+    }
+  }
+
   claim if result is some(step) and (old @sent).last() is some(last) {
     (last.record.key < step.entry.record.key) == (old self).has_passed(last.record.key)
   }
@@ -358,6 +371,19 @@ pub spec fn Merge.is_between_keys(self) -> Bool {
   @sent.last() is some(last) and @has_passed(last.record.key)
 }
 
+// Whether the records that the checkpoint counts as used are just those that sort at or before its
+// key. They have all gone out, and no open feed can add to them.
+pub spec fn Merge.is_divided_by(self, place: Checkpoint) -> Bool {
+  place.used_counts.size == @feeds.size
+    and (every entry in @accepted {
+      (entry.record.key <= place.key) == (entry.number <= place.used_counts[entry.feed])
+    })
+    and every i, feed in @feeds {
+      skipped_count(@resumed_from, i) <= place.used_counts[i] <= used_of(feed)
+        and if feed.state is :open { feed.last_key > place.key }
+    }
+}
+
 pub spec fn Merge.has_accepted_after(self, feed: Int, key: [u8]) -> Bool {
   any entry in @accepted { entry.feed == feed and entry.record.key > key }
 }
@@ -367,6 +393,17 @@ pub fn Merge.is_past(self, key: [u8]) -> Bool {
   claim result == @has_passed(key)
 
   @awaited_count == 0 and @held.peek() is some(next) and next.record.key > key
+}
+
+// Between two keys, what has gone out of each feed makes a true checkpoint.
+pub proof fn is_divided_between_keys(merge: Merge, place: Checkpoint) {
+  require merge.sent.last() is some(last) and last.record.key == place.key
+  require merge.has_passed(place.key), place.used_counts.size == merge.feeds.size
+  require every i, feed in merge.feeds { place.used_counts[i] == used_of(feed) }
+  claim merge.is_divided_by(place)
+
+  prove every entry in merge.sent { entry.record.key <= place.key }
+  prove every entry in merge.accepted { merge.sent.has(entry) or merge.held.items().has(entry) }
 }
 
 // Whether some feed was stopped before it had a record that sorts after `key`.

@@ -130,6 +130,21 @@ pub fn Session.receive(edit self, line: [u8], edit output: Output) {
 }
 
 fn Session.receive_record(edit self, feed: Int, bytes: [u8], edit output: Output) {
+  proved require 0 <= feed < @merge.feeds.size and @has_told(output.lines)
+  spec source = (old @merge.feeds)[feed]
+  claim fails == (source.state is not :stopped and not source.may_send())
+  claim if succeeds { @has_told(output.lines) }
+  claim @merge.feeds.size == old @merge.feeds.size and every i, before in old @merge.feeds {
+    @merge.feeds[i].state == before.state
+      or (before.state is :open and @merge.feeds[i].state is :stopped)
+  }
+
+  claim if source.may_send() {
+    @has_judged(feed, bytes, old self, output.lines)
+  } else {
+    @merge.accepted == old @merge.accepted and output.lines == old output.lines
+  }
+
   match @merge.feeds[feed].state {
     :stopped => return  // The caller may have sent this before it heard of the stop.
     :ended => fail MergeError { reason: :not_allowed, message: "feed {feed} has already ended" }
@@ -203,9 +218,24 @@ pub fn Session.advance(edit self, edit output: Output) -> Progress {
   }
 
   feed = step.entry.feed
+
+  // This record sorts after every checkpoint's key, since none of them counts it as used.
+  prove every line in output.lines {
+    if line is :checkpoint(place, _) { step.entry.record.key > place.key }
+  }
+
   if @plan.checkpoint_every is not none { @latest_key = step.entry.record.key }
   if @resolver.add(take step.entry, @plan) is some(entry) { @send(entry, edit output) }
+  prove @has_told_checkpoints(output.lines)
+  prove every i in 0..@merge.feeds.size {
+    asked_count(output.lines, i) == asked_count(old output.lines, i)
+  }
+
   if step.has_granted { output.add(:need(feed, @merge.full_allowance)) }
+  prove @has_told_grants(output.lines)
+  prove @has_told_stops(output.lines)
+  prove @has_told_records(output.lines)
+  prove @has_told_checkpoints(output.lines)
   :moved
 }
 
@@ -223,7 +253,9 @@ fn Session.finish_key(edit self, key: SortKey, edit output: Output) {
   if not @is_checkpoint_due(key) { return }
 
   used_counts = @merge.feeds.map(feed => feed.used_count())
-  output.add(:checkpoint(Checkpoint { sent_count: @sent_count, used_counts, key }, @fingerprint))
+  place = Checkpoint { sent_count: @sent_count, used_counts, key }
+  proof merge.is_divided_between_keys(@merge, place)
+  output.add(:checkpoint(place, @fingerprint))
   @checkpointed_count = @sent_count
 }
 

@@ -24,6 +24,9 @@ spec fn Session.received_count(self, feed: Int) -> Int {
   (@merge.feeds.get(feed)?.accepted_count else 0) - merge.skipped_count(@merge.resumed_from, feed)
 }
 
+// How many records of the result were sent before the merge was resumed.
+spec fn Session.skipped_sent_count(self) -> Int { @merge.resumed_from?.sent_count else 0 }
+
 // Each feed may send just what the caller has been asked for, and hasn't sent yet.
 spec fn Session.has_told_grants(self, lines: [Line]) -> Bool {
   every i, feed in @merge.feeds { asked_count(lines, i) == @received_count(i) + feed.allowance }
@@ -46,7 +49,7 @@ spec fn Session.has_told_stops(self, lines: [Line]) -> Bool {
 
 // The `record` lines are just what the policy for duplicates has let through, in order.
 spec fn Session.has_told_records(self, lines: [Line]) -> Bool {
-  @sent_count == (@merge.resumed_from?.sent_count else 0) + @resolver.given.size
+  @sent_count == @skipped_sent_count() + @resolver.given.size
     and record_lines(lines).size == @resolver.given.size
     and every i, entry in @resolver.given {
       record_lines(lines)[i] is :record(feed, text)
@@ -55,11 +58,36 @@ spec fn Session.has_told_records(self, lines: [Line]) -> Bool {
     }
 }
 
+// Each checkpoint counts the `record` lines before it, and the records of each feed up to its key.
+spec fn Session.has_told_checkpoints(self, lines: [Line]) -> Bool {
+  every at, line in lines {
+    if line is :checkpoint(place, fingerprint) {
+      fingerprint == @fingerprint
+        and place.sent_count == @skipped_sent_count() + record_lines(lines[..at]).size
+        and @merge.is_divided_by(place)
+        and @is_result_divided_by(place)
+    }
+  }
+}
+
+// Whether the records that the checkpoint counts as sent are just those of the result that sort at
+// or before its key. Nothing that's being held back could join them.
+spec fn Session.is_result_divided_by(self, place: Checkpoint) -> Bool {
+  place.sent_count <= @sent_count
+    and (every i, entry in @resolver.given {
+      (entry.record.key <= place.key) == (@skipped_sent_count() + i < place.sent_count)
+    })
+    and if @resolver.is_holding() {
+      @merge.sent.last() is some(last) and last.record.key > place.key
+    }
+}
+
 // Whether `lines` tell the truth about the merge so far. Every step keeps this, unless it fails.
 pub spec fn Session.has_told(self, lines: [Line]) -> Bool {
   @has_told_grants(lines)
     and @has_told_stops(lines)
     and @has_told_records(lines)
+    and @has_told_checkpoints(lines)
     and if lines.any(line => line is :done(_, _)) { @is_whole() }
 }
 
