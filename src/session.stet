@@ -44,7 +44,9 @@ pub fn start(take agreed: Plan, edit output: Output) -> Session {
   proved require output.lines.is_empty()
   claim if agreed.resume is none { succeeds and result.merge.resumed_from is none }
   claim if succeeds {
-    result.has_told(output.lines) and identical(result.plan, agreed)
+    result.has_told(output.lines)
+      and identical(result.plan, agreed)
+      and checkpoint_count(output.lines) == 0
   }
 
   claim if succeeds {
@@ -70,6 +72,7 @@ pub fn start(take agreed: Plan, edit output: Output) -> Session {
 
   for feed in 0..agreed.feeds {
     invariant every line in output.lines { line is :ready(_) | :resumed(_, _) | :need(_, _) }
+    invariant records_since_checkpoint(output.lines) == 0
     invariant every i in 0..agreed.feeds {
       asked_count(output.lines, i) == if i < feed { agreed.allowance } else { 0 }
     }
@@ -91,6 +94,8 @@ pub fn start(take agreed: Plan, edit output: Output) -> Session {
 pub fn Session.receive(edit self, line: [u8], edit output: Output) {
   proved require @has_told(output.lines)
   claim if succeeds { @has_told(output.lines) }
+
+  claim checkpoint_count(output.lines) == checkpoint_count(old output.lines)
 
   // A feed ends when the caller says so, and only then.
   claim if succeeds {
@@ -132,6 +137,7 @@ pub fn Session.receive(edit self, line: [u8], edit output: Output) {
 fn Session.receive_record(edit self, feed: Int, bytes: [u8], edit output: Output) {
   proved require 0 <= feed < @merge.feeds.size and @has_told(output.lines)
   spec source = (old @merge.feeds)[feed]
+  claim checkpoint_count(output.lines) == checkpoint_count(old output.lines)
   claim fails == (source.state is not :stopped and not source.may_send())
   claim if succeeds { @has_told(output.lines) }
   claim @merge.feeds.size == old @merge.feeds.size and every i, before in old @merge.feeds {
@@ -200,6 +206,11 @@ pub fn Session.advance(edit self, edit output: Output) -> Progress {
     feed.is_awaited() or asked_count(output.lines, i) == asked_count(old output.lines, i)
   }
 
+  // A checkpoint is sent just where one belongs, even if the next key then ends the merge.
+  claim checkpoint_count(output.lines)
+    == checkpoint_count(old output.lines)
+      + if (old self).owes_checkpoint(old output.lines) { 1 } else { 0 }
+
   // A merge that runs to its end says `done`, unless a feed was stopped.
   claim if succeeds and result is :finished {
     @merge.is_finished()
@@ -245,6 +256,14 @@ fn Session.finish_key(edit self, key: SortKey, edit output: Output) {
   proved require @latest_key == key and @merge.has_passed(key)
   claim @has_told(output.lines)
   claim identical(@merge, old @merge) and not @resolver.is_holding()
+  claim if (old self).owes_checkpoint(old output.lines) {
+    checkpoint_count(output.lines) == checkpoint_count(old output.lines) + 1
+      and output.lines.last() is some(:checkpoint(place, _))
+      and place.key == key
+  } else {
+    checkpoint_count(output.lines) == checkpoint_count(old output.lines)
+  }
+
   claim every i in 0..@merge.feeds.size {
     asked_count(output.lines, i) == asked_count(old output.lines, i)
   }

@@ -12,6 +12,27 @@ spec fn stop_count(lines: [Line], feed: Int) -> Int {
 
 spec fn record_lines(lines: [Line]) -> [Line] { lines.filter(line => line is :record(_, _)) }
 
+spec fn checkpoint_count(lines: [Line]) -> Int { lines.count(line => line is :checkpoint(_, _)) }
+
+// How many `record` lines there have been since the last checkpoint, or since `ready`.
+spec fn records_since_checkpoint(lines: [Line]) -> Int {
+  last = lines.last() else return 0
+  if last is :checkpoint(_, _) { return 0 }
+  records_since_checkpoint(lines[..lines.size - 1]) + if last is :record(_, _) { 1 } else { 0 }
+}
+
+// Whether a checkpoint belongs here: between two keys, after enough records, counting any that's
+// still to be sent for the finished key, and where each stopped feed has got beyond that key.
+spec fn Session.owes_checkpoint(self, lines: [Line]) -> Bool {
+  @plan.checkpoint_every is some(interval)
+    and @merge.sent.last() is some(last)
+    and @merge.has_passed(last.record.key)
+    and records_since_checkpoint(lines) + (if @resolver.is_holding() { 1 } else { 0 }) >= interval
+    and every i, feed in @merge.feeds {
+      if feed.state is :stopped { @merge.has_accepted_after(i, last.record.key) }
+    }
+}
+
 // Whether every feed has been ended by the caller, and all of its records have been dealt with.
 spec fn Session.is_whole(self) -> Bool {
   (every feed in @merge.feeds { feed.state is :ended })
@@ -88,6 +109,7 @@ pub spec fn Session.has_told(self, lines: [Line]) -> Bool {
     and @has_told_stops(lines)
     and @has_told_records(lines)
     and @has_told_checkpoints(lines)
+    and @sent_count - @checkpointed_count == records_since_checkpoint(lines)
     and if lines.any(line => line is :done(_, _)) { @is_whole() }
 }
 

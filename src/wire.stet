@@ -109,6 +109,7 @@ pub fn Line.text(self) -> Text {
   claim if self is :need(feed, count) { result == "need {feed} {count}\n" }
   claim if self is :record(feed, text) { result == "record {feed} {text}\n" }
   claim if self is :stopped(feed, _, _, _) { result.starts_with("stopped {feed} ") }
+  claim result.starts_with("checkpoint") == (self is :checkpoint(_, _))
   claim result.starts_with("done") == (self is :done(_, _))
   claim result.starts_with("incomplete") == (self is :incomplete(_, _, _))
 
