@@ -401,9 +401,6 @@ pub proof fn is_divided_between_keys(merge: Merge, place: Checkpoint) {
   require merge.has_passed(place.key), place.used_counts.size == merge.feeds.size
   require every i, feed in merge.feeds { place.used_counts[i] == used_of(feed) }
   claim merge.is_divided_by(place)
-
-  prove every entry in merge.sent { entry.record.key <= place.key }
-  prove every entry in merge.accepted { merge.sent.has(entry) or merge.held.items().has(entry) }
 }
 
 // Whether some feed was stopped before it had a record that sorts after `key`.

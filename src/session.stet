@@ -243,6 +243,8 @@ pub fn Session.advance(edit self, edit output: Output) -> Progress {
   }
 
   if step.has_granted { output.add(:need(feed, @merge.full_allowance)) }
+
+  // The parts of `has_told` are much quicker to prove one at a time.
   prove @has_told_grants(output.lines)
   prove @has_told_stops(output.lines)
   prove @has_told_records(output.lines)
