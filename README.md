@@ -2,7 +2,8 @@
 
 A TCP server that merges many sorted feeds of JSON records into one, such as the exports of a dozen
 database shards. It asks for just the feed that it needs next, holds only a little of each, and
-streams the result back. Records with equal keys are kept, reduced to the newest, or combined.
+streams the result back. Records with equal keys are kept, reduced to the newest, or combined. A merge
+that breaks can be resumed from a checkpoint.
 
     stet build
     tmp/main --listen 127.0.0.1:7400
@@ -52,9 +53,10 @@ for F again until all N have arrived.
 
 | The server sends | Meaning |
 |-|-|
-| `ready {"allowance":N}` | The declaration is accepted. |
+| `ready {"allowance":N}` | The declaration is accepted. If it resumes a merge, the checkpoint's `sent` and `used` are there too. |
 | `need F N` | The merge is waiting on feed F, which may send N more records. If it crossed with your `end F`, ignore it. |
 | `record F JSON` | The next record of the result, from feed F. Unless it was combined, it's exactly as it was sent. |
+| `checkpoint {"sent":S,"used":[U0,U1,…],"token":"…"}` | The result's S records so far were made from exactly the first U records of each feed. Only if you ask for these. |
 | `stopped F {"record":K,"reason":…,"message":…,"text":…}` | Feed F is stopped at its record K, whose first 1,024 bytes are in `text`. Its earlier records still count, and the rest are ignored. The other feeds carry on. |
 | `done {"accepted":…,"sent":…}` | The last line: every feed ended, and the result is whole. |
 | `incomplete {"accepted":…,"sent":…,"stopped":[F,…]}` | The last line, if any feed was stopped. |
@@ -77,6 +79,8 @@ for F again until all N have arrived.
 | `rules` | `{}` | A rule for each field that you name. Only with `combine`, and not for a field of the key. |
 | `allowance` | 64 | How many records to ask for at a time, from 1 to 1,024. Raise it on a slow link. |
 | `max_record_bytes` | 65,536 | The largest record, sent or combined, up to 1 MiB. |
+| `checkpoint_every` | none | The fewest records between checkpoints, from 1 to 1,000,000,000. |
+| `resume` | none | The token of a checkpoint to go on from. |
 
 The server lowers the allowance until all feeds' together are at most 65,536 records, and 32 MiB of
 the largest ones. It refuses a merge if not even 1 fits, so for over 512 feeds, lower
@@ -99,6 +103,74 @@ none is declared, the one that's later in that order is newer.
 - `combine` sends one record with all of their fields, under the newest one's feed number. A field's
   rule is `"newest"` (the default), `"oldest"`, `"min"`, `"max"` or `"sum"`. Every rule skips absent
   and null values. `min` and `max` take numbers or text, and sums are exact.
+
+### Checkpoints and resuming
+A checkpoint goes where the merge has finished one key, the checkpoint's, and reached another. It's
+at the first such place after `checkpoint_every` records, counted from the last checkpoint or from
+`ready`. It's left out if a stopped feed has no accepted record that sorts after its key, since
+mending that feed could change what was sent. The allowance and timing make no difference.
+
+To resume, keep the result's first S records, and drop any that came after them. Declare the merge
+again with the token as `resume`, on this server or any other. Every feed is asked for, even one
+that had ended, so send each from its record U+1. Record numbers and counts go on from there.
+
+Here feed 0 was stopped at its third record, after a checkpoint:
+
+```text
+> merge {"feeds":2,"key":[{"field":"id","ordering":"number"}],"checkpoint_every":2}
+< ready {"allowance":64}
+< need 0 64
+< need 1 64
+> record 0 {"id":1}
+> record 0 {"id":3}
+> record 0 {"id":"six"}
+< stopped 0 {"record":3,"reason":"bad_value","message":"id has to be a number","text":"{\"id\":\"six\"}"}
+> record 1 {"id":2}
+> record 1 {"id":5}
+> end 1
+< record 0 {"id":1}
+< record 1 {"id":2}
+< checkpoint {"sent":2,"used":[1,1],"token":"gptS9_6DlTx5oE_xQgEBRwOAAAABMgACWCA3lVMt_BOgpKw634Si6YpGvzGFAVFmAATE_vjTzYs0jWrhLUk"}
+< record 0 {"id":3}
+< record 1 {"id":5}
+< incomplete {"accepted":4,"sent":4,"stopped":[0]}
+```
+
+Keep the first two records, mend the bad one, and send each feed from its second:
+
+```bash
+exec 3<>/dev/tcp/127.0.0.1/7400
+cat >&3 <<'END'
+merge {"feeds":2,"key":[{"field":"id","ordering":"number"}],"resume":"gptS9_6DlTx5oE_xQgEBRwOAAAABMgACWCA3lVMt_BOgpKw634Si6YpGvzGFAVFmAATE_vjTzYs0jWrhLUk"}
+record 0 {"id":3}
+record 0 {"id":6}
+end 0
+record 1 {"id":5}
+end 1
+END
+cat <&3
+```
+```text
+ready {"allowance":64,"sent":2,"used":[1,1]}
+need 0 64
+need 1 64
+record 0 {"id":3}
+record 1 {"id":5}
+record 0 {"id":6}
+done {"accepted":5,"sent":5}
+```
+
+**The server can't tell if you skip too many records, or have changed those already used.** It will
+still say `done`. If you skip too few, that feed is stopped as `out_of_order`, since its first record
+has to sort strictly after the checkpoint's key.
+
+- `feeds`, `key`, `duplicates`, `version` and `rules` must mean what they did, however they're
+  spelled. `allowance`, `max_record_bytes` and `checkpoint_every` may change or be left out.
+- Otherwise the `bad_declaration`'s message begins with `mismatch`. For a token that has been cut or
+  changed, it's `the token is damaged`.
+- A token can be used any number of times. It holds the checkpoint's key, unencrypted, and doesn't
+  resist forgery. With the longest key it has about 1.4 MB, none of which counts toward the
+  declaration's 64 KiB.
 
 ## What's proved, and what's tested
 These are proved for any declaration and any lines from the caller, in any interleaving, up to the
@@ -123,12 +195,30 @@ point where an `error` ends the merge. src/promises.stet has the main ones from 
 
 **Stops and the last line**
 - A record that a feed may send is accepted if it's valid and doesn't sort before that feed's last
-  one. Otherwise the feed is stopped, with one `stopped` line for that record and its number, whose
-  reason is `out_of_order` just if the record was valid. Neither it nor a later record of that feed
-  is merged. Which records are valid is only tested, apart from the limit on their size.
+  one, nor at or before the key that the merge resumed from. Otherwise the feed is stopped, with one
+  `stopped` line for that record and its number, whose reason is `out_of_order` just if the record
+  was valid. Neither it nor a later record of that feed is merged. Which records are valid is only
+  tested, apart from the limit on their size.
 - `done` is said only when the caller has ended every feed, none was stopped, and every accepted
   record has been sent or resolved as a duplicate. A merge that runs to its end says `done`, or else
   `incomplete` with the stopped feeds, and the counts are right.
+
+**Checkpoints and resuming**
+- A checkpoint is sent just where the rules above put one.
+- Its `sent` counts the result's records so far, and its `used` those of each feed that have been
+  merged. Both cover just the records that sort at or before its key, whatever arrives later.
+- A resumed merge's `ready`, record numbers and counts go on from the checkpoint that it read from
+  the token. Whatever the caller sends, it's sent no record at or before that checkpoint's key.
+- That a token gives its checkpoint back, and is refused if it's damaged or doesn't match, is only
+  tested. So is that the result up to a checkpoint, followed by the resumed one, equals an unbroken
+  merge's.
+
+**Writing to the connection**
+- Each batch of lines is written once, and is cleared only when the socket has taken all of it. Each
+  write starts at the byte where the last one stopped, however slowly the caller reads.
+- Nothing else is written while the merge runs, and none of its lines follows a write that failed.
+  The `error` for a timeout, a shutdown or closed input is written afterward. That it never comes
+  partway through a line is only tested.
 
 **Allowances**
 - An open feed may send exactly as many records as its `need` lines add up to. Whenever the merge is
@@ -146,14 +236,16 @@ digits are digits is checked on every call, as is that a feed had permission for
 merged.
 
 The rest is only tested: reading a declaration, splitting the input into lines, the JSON inside the
-`ready`, `stopped`, `done`, `incomplete` and `error` lines, writing to the socket, and errors,
-timeouts and shutdown.
+`ready`, `checkpoint`, `stopped`, `done`, `incomplete` and `error` lines, and errors, timeouts and
+shutdown.
 - src/model.tests compares drawn conversations with a plain model, including bad and oversized
-  records, and callers that send `end` unasked.
+  records, and callers that send `end` unasked. It resumes from every checkpoint, and compares the
+  joined result with the model's unbroken one.
+- src/resuming.tests has worked examples of checkpoints, and src/checkpoint.tests damages tokens.
 - src/main.tests covers connections, timeouts and input that's split anywhere.
 - src/talk.tests draws callers that send and read at any pace while the output is backed up.
 - test/run.stet runs the built server at its largest sizes, and test/sharing.stet checks that long
-  combining lets another merge run.
+  combining lets another merge run. test/resume.stet resumes from the largest tokens after a restart.
 
 On loopback, one merge of a dozen feeds moved about 700,000 records of 100 bytes a second. The worst
 input that was tried took 150 MB.
