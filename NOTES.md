@@ -1,7 +1,9 @@
 # Notes
 
 ## Open questions about the spec
-None.
+- Should a checkpoint's `used` cover blank records that come after a feed's last merged record? The
+  ticket on blanks doesn't mention checkpoints. For now it doesn't, so they're sent again after a
+  resume. That way a caller who skips too few lines always repeats a real record, and is stopped.
 
 ## Rules that must always hold
 1. My output is in the order that I declared, with ties settled by feed number, however the feeds'
@@ -22,6 +24,10 @@ None.
 10. Whatever I send after resuming, I'm sent no record that sorts at or before the checkpoint's key.
 11. Until the connection ends, the server's lines reach me whole, once each and in order, however
     slowly I read.
+12. A blank record is never in the result, and one that's passed over doesn't change any record that
+    is.
+13. If I send every line of my export, the record number in a `stopped` line or an error is that
+    record's line in the file, even after a resume.
 
 ## Other rules
 - One connection carries one merge, and all of its feeds.
@@ -31,6 +37,11 @@ None.
   it's the later in the merged order: the higher feed number, and then the later record of that feed.
 - A record is a `bad_record` if an object in its first 100 levels repeats a name, if it begins with
   a byte-order mark, or if it has half of a surrogate pair anywhere.
+- A record is blank if it's empty, or only spaces, tabs and CRs. It's passed over in silence, unless
+  it's over `max_record_bytes`. It takes a record number and one of its feed's allowance, but isn't
+  counted in `accepted` or `sent`, and order is judged against the last record that wasn't blank.
+- If a blank uses the last of an allowance while the merge is waiting on that feed, the feed is asked
+  again at once. A stopped feed's blanks are ignored, like the rest of its records.
 - A CR between a record's tokens is passed on, so a caller has to split the output at LF alone.
 - A number in quotes isn't a number, and a number isn't text. Either is a `bad_value` in a key or a
   version of the other ordering.
@@ -50,10 +61,12 @@ None.
 - A checkpoint goes at the first place where the merge has finished one key and reached another, and
   has sent `checkpoint_every` records since the last checkpoint or `ready`. So none follows the last
   key. It's left out if a stopped feed has no accepted record that sorts after its key.
+- A checkpoint's `used` is the number of each feed's last merged record, so it counts the blanks
+  before that record, and none after it.
 - A token works on any server, any number of times, if `feeds`, `key`, `duplicates`, `version` and
   `rules` mean what they did. A rule of `"newest"` means the same as no rule.
-- After a resume, a feed whose first record doesn't sort strictly after the checkpoint's key is
-  stopped as `out_of_order`. Record numbers and counts go on from the checkpoint.
+- After a resume, a feed is stopped as `out_of_order` unless its first record that isn't blank sorts
+  strictly after the checkpoint's key. Record numbers and counts go on from the checkpoint.
 - A `checkpoint_every` or a `resume` that's null counts as left out, as a `version` does.
 - A declaration may have up to 64 KiB, not counting the token or the `,"resume":""` around it. It's
   refused if it has an unknown field, or names a field twice in the key.
