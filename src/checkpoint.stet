@@ -8,10 +8,15 @@ import ./sort_key { SortKey }
 import ./wire { MergeError }
 
 // The result's first `sent_count` records were made from the first `used_counts` of each feed.
-// Those are the records that sort at or before `key`.
-pub data Checkpoint { sent_count: Int, used_counts: List<Int>, key: SortKey }
+// Of those, `blank_count` were blank, and the rest are the records that sort at or before `key`.
+pub data Checkpoint { sent_count: Int, used_counts: List<Int>, key: SortKey, blank_count: Int = 0 }
 
 data Contents is Bytes { fingerprint: Fingerprint, checkpoint: Checkpoint }
+
+// A `blank_count` of 0 is left out, so that such a token is the same as an older server's, and
+// works on one. These are only written, and are read back as Contents.
+data ShortCheckpoint { sent_count: Int, used_counts: List<Int>, key: SortKey }
+data ShortContents is Bytes { fingerprint: Fingerprint, checkpoint: ShortCheckpoint }
 
 const checksum_bytes = 4
 
@@ -21,7 +26,13 @@ pub const max_token_bytes = 2 * plan.max_record_limit
 
 // No JSON writer has a reason to escape a character of URL-safe base64.
 pub fn Checkpoint.token(self, fingerprint: Fingerprint) -> Text {
-  var packed = bytes.encode(Contents { fingerprint, checkpoint: self })
+  var packed = if @blank_count == 0 {
+    short = ShortCheckpoint { sent_count: @sent_count, used_counts: @used_counts, key: @key }
+    bytes.encode(ShortContents { fingerprint, checkpoint: short })
+  } else {
+    bytes.encode(Contents { fingerprint, checkpoint: self })
+  }
+
   packed.put_le32(crc.crc32(0, packed))
   codec.base64_url(packed)
 }

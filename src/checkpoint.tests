@@ -8,8 +8,9 @@ test "a token needs no escapes, and gives its checkpoint back" (
   sent_count: Int,
   used: [Int; 2],
   key: SortKey,
+  blank_count: Int,
 ) {
-  checkpoint = Checkpoint { sent_count, used_counts: used, key }
+  checkpoint = Checkpoint { sent_count, used_counts: used, key, blank_count: each(0, blank_count) }
   token = checkpoint.token(two_feeds.fingerprint())
   expect token.bytes.all(byte => ' ' <= byte <= '~') and json.quote(token) == "\"{token}\""
   expect read_back(token) == checkpoint
@@ -38,7 +39,8 @@ fn is_called_damaged(token: Str) -> Bool {
 test "a token that's cut short, added to or changed anywhere is refused as damaged" {
   // Base64 has three ways to end, depending on the size.
   key = List.filled(each(6, 7, 8), u8(3))
-  token = Checkpoint { sent_count: 5, used_counts: [3, 2], key }.token(two_feeds.fingerprint())
+  checkpoint = Checkpoint { sent_count: 5, used_counts: [3, 2], key, blank_count: each(0, 1) }
+  token = checkpoint.token(two_feeds.fingerprint())
   for at in 0..token.size {
     expect is_called_damaged(token[..at]) and is_called_damaged(token[at + 1..])
   }
@@ -56,6 +58,7 @@ test "a token that's cut short, added to or changed anywhere is refused as damag
 test "the largest counts and the longest key fit in a token that may be given back" {
   used_counts = List.filled(plan.max_feeds, Int.max_value())
   key = List.filled(plan.max_record_limit + 32 * 8, u8(255))
-  token = Checkpoint { sent_count: Int.max_value(), used_counts, key }.token([255; 32])
+  most = Int.max_value()
+  token = Checkpoint { sent_count: most, used_counts, key, blank_count: most }.token([255; 32])
   expect token.size <= max_token_bytes
 }

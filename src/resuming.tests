@@ -225,3 +225,8 @@ test "a token from the first version that gave them still means the same" {
   expect run(declaration, [[`{"name":"a","id":15}`]]).lines[1].contains("out_of_order")
   expect run(declaration, [[`{"name":"a","id":15.01}`]]).lines[2] == `done {"accepted":2,"sent":2}`
 }
+
+test "without blanks, a token is just what it was before they were passed over" {
+  expect run_ties("").tokens[0]
+    == "gptS9_6DlTx5oE_xQgEBRwOAAAABMgACWCA3lVMt_BOgpKw634Si6YpGvzGFAVFmAATE_vjTzYs0jWrhLUk"
+}
