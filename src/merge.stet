@@ -28,33 +28,32 @@ pub spec fn may_precede(a: Entry, b: Entry) -> Bool {
 
 pub type FeedState = open | ended | stopped
 
+// In a resumed merge, `record_count`, `last_number` and `used_count` start at the checkpoint's.
 pub data Feed {
   state: FeedState = :open,
-  allowance: Int,           // how many more records it may send
-  held_count: Int = 0,      // how many of its records haven't gone out yet
-  accepted_count: Int = 0,  // including any before the checkpoint that the merge resumed from
-  last_key: SortKey = [],   // No key is less than the empty one.
+  allowance: Int,          // how many more records it may send
+  held_count: Int = 0,     // how many of its accepted records haven't gone out yet
+  record_count: Int,       // how many records it has had, apart from one that stopped it
+  last_number: Int,        // the number of the last that was accepted
+  used_count: Int,         // the number of the last that has gone out
+  last_key: SortKey = [],  // No key is less than the empty one.
 }
 
 pub fn Feed.is_awaited(self) -> Bool { @state is :open and @held_count == 0 }
 
 pub fn Feed.may_send(self) -> Bool { @state is :open and @allowance > 0 }
 
-// How many of its records have gone out.
-pub fn Feed.used_count(self) -> Int { @accepted_count - @held_count }
-
-pub spec fn used_of(feed: Feed) -> Int { feed.accepted_count - feed.held_count }
-
 // Whether the feed's latest record is `entry`, or belongs after it.
 spec fn has_reached(feed: Feed, feed_number: Int, entry: Entry) -> Bool {
   latest = Record { key: feed.last_key, text: "" }
-  may_precede(entry, Entry { feed: feed_number, number: feed.accepted_count, record: latest })
+  may_precede(entry, Entry { feed: feed_number, number: feed.last_number, record: latest })
 }
 
 pub type Merge {
   pub readonly full_allowance: Allowance,
   pub readonly feeds: List<Feed>,
   pub readonly resumed_from: Checkpoint?,
+  pub readonly merged_count: Int,  // how many records have gone out, even before that checkpoint
   held: Heap<Entry> = Heap(),
   awaited_count: Int,
   earliest_stop: SortKey? = none,  // the least `last_key` of any stopped feed
@@ -84,7 +83,9 @@ pub type Merge {
   claim every method {
     @feeds.size == old @feeds.size and every i, before in old @feeds {
       if before.state is :stopped {
-        @feeds[i].state is :stopped and @feeds[i].accepted_count == before.accepted_count
+        @feeds[i].state is :stopped
+          and @feeds[i].record_count == before.record_count
+          and @feeds[i].last_number == before.last_number
       }
     }
   }
@@ -98,9 +99,19 @@ pub type Merge {
     @feeds[i].held_count == @held.items().count(entry => entry.feed == i)
   }
 
-  claim @feeds.sum(feed => feed.accepted_count) == skipped_total(@resumed_from) + @accepted.size
+  claim @merged_count == skipped_total(@resumed_from) + @sent.size
   claim every entry in @accepted {
-    0 <= entry.feed < @feeds.size and entry.number <= @feeds[entry.feed].accepted_count
+    0 <= entry.feed < @feeds.size and entry.number <= @feeds[entry.feed].last_number
+  }
+  claim every i, feed in @feeds {
+    skipped_count(@resumed_from, i) <= feed.used_count <= feed.last_number <= feed.record_count
+  }
+
+  // Each of a feed's numbers belongs to just one record.
+  claim every i, feed in @feeds {
+    every number in skipped_count(@resumed_from, i) + 1..feed.record_count + 1 {
+      @accepted.count(entry => entry.feed == i and entry.number == number) == 1
+    }
   }
 
   // A resumed merge accepts nothing that sorts at or before its checkpoint's key.
@@ -110,11 +121,12 @@ pub type Merge {
       and every entry in @accepted { entry.record.key > place.key }
   }
 
-  // A feed's `last_key` is the greatest that it has had accepted.
+  // A feed's `last_key` is the greatest that it has had accepted, and `last_number` goes with it.
   claim every entry in @accepted { entry.record.key <= @feeds[entry.feed].last_key }
   claim every i, feed in @feeds {
-    feed.last_key == []
-      or any entry in @accepted { entry.feed == i and entry.record.key == feed.last_key }
+    feed.last_key == [] or any entry in @accepted {
+      entry.feed == i and entry.number == feed.last_number and entry.record.key == feed.last_key
+    }
   }
 
   claim every feed in @feeds {
@@ -125,14 +137,9 @@ pub type Merge {
   }
 
   // Each feed's records go out in turn, so those that have gone are just its first few.
-  claim every entry in @sent { entry.number <= used_of(@feeds[entry.feed]) }
+  claim every entry in @sent { entry.number <= @feeds[entry.feed].used_count }
   claim every entry in @held.items() {
-    used_of(@feeds[entry.feed]) < entry.number <= @feeds[entry.feed].accepted_count
-  }
-  claim every i in 0..@feeds.size {
-    every number in used_of(@feeds[i]) + 1..@feeds[i].accepted_count + 1 {
-      @held.items().count(entry => entry.feed == i and entry.number == number) == 1
-    }
+    @feeds[entry.feed].used_count < entry.number <= @feeds[entry.feed].last_number
   }
   claim every a in @held.items() {
     every b in @held.items() {
@@ -140,7 +147,8 @@ pub type Merge {
     }
   }
   claim every i, feed in @feeds {
-    used_of(feed) == skipped_count(@resumed_from, i) + @sent.count(entry => entry.feed == i)
+    feed.used_count == skipped_count(@resumed_from, i)
+      or any entry in @sent { entry.feed == i and entry.number == feed.used_count }
   }
 
   // Whatever arrives later, a checkpoint that was true stays true.
@@ -174,7 +182,7 @@ pub fn Merge.new(
   claim every i, feed in result.feeds {
     feed.is_awaited()
       and feed.allowance == allowance
-      and feed.accepted_count == skipped_count(resumed_from, i)
+      and feed.record_count == skipped_count(resumed_from, i)
   }
 
   // A feed's first record can't step backward.
@@ -182,10 +190,11 @@ pub fn Merge.new(
 
   Merge {
     full_allowance: allowance,
-    feeds: List.filled_by(feed_count, i => Feed {
-      allowance,
-      accepted_count: if resumed_from is some(place) { place.used_counts[i] } else { 0 },
+    feeds: List.filled_by(feed_count, i => {
+      used_count = if resumed_from is some(place) { place.used_counts[i] } else { 0 }
+      Feed { allowance, record_count: used_count, last_number: used_count, used_count }
     }),
+    merged_count: resumed_from.map(place => place.used_counts.sum() - place.blank_count) else 0,
     resumed_from,
     awaited_count: feed_count,
   }
@@ -200,8 +209,9 @@ pub spec fn skipped_count(resumed_from: Checkpoint?, feed: Int) -> Int {
   }
 }
 
+// How many records were accepted before the merge was resumed.
 pub spec fn skipped_total(resumed_from: Checkpoint?) -> Int {
-  if resumed_from is some(place) { place.used_counts.sum() } else { 0 }
+  if resumed_from is some(place) { place.used_counts.sum() - place.blank_count } else { 0 }
 }
 
 // Whether a key is one that a merge may still send, given where it was resumed from.
@@ -227,8 +237,9 @@ pub fn Merge.offer(edit self, feed: Int, take record: Record) -> Verdict {
   }
 
   claim if result is :accepted {
-    @accepted == old @accepted + [Entry { feed, number: @feeds[feed].accepted_count, record }]
-      and @feeds[feed].accepted_count == (old @feeds)[feed].accepted_count + 1
+    @accepted == old @accepted + [Entry { feed, number: @feeds[feed].record_count, record }]
+      and @feeds[feed].record_count == (old @feeds)[feed].record_count + 1
+      and @feeds[feed].last_number == @feeds[feed].record_count
       and @feeds[feed].last_key == record.key
       and @feeds[feed].state is :open
       and @feeds[feed].allowance == (old @feeds)[feed].allowance - 1
@@ -250,9 +261,10 @@ pub fn Merge.offer(edit self, feed: Int, take record: Record) -> Verdict {
   if source.is_awaited() { @awaited_count -= 1 }
   source.allowance -= 1
   source.held_count += 1
-  source.accepted_count += 1
+  source.record_count += 1
+  source.last_number = source.record_count
   source.last_key = record.key
-  entry = Entry { feed, number: source.accepted_count, record }
+  entry = Entry { feed, number: source.last_number, record }
   @accepted = proof_only(@accepted + [entry])
   @held.push(entry, comes_before)
   :accepted
@@ -303,7 +315,8 @@ pub fn Merge.next(edit self) -> Step? {
   claim every i, before in old @feeds {
     @feeds[i].state == before.state
       and @feeds[i].last_key == before.last_key
-      and @feeds[i].accepted_count == before.accepted_count
+      and @feeds[i].last_number == before.last_number
+      and @feeds[i].record_count == before.record_count
   }
 
   // Only the feed that has just run dry is given an allowance, and the caller is told of it.
@@ -323,18 +336,15 @@ pub fn Merge.next(edit self) -> Step? {
   spec was_held = @held.items()
   entry = try @held.pop(comes_before)
 
-  // The feed's next record in turn is held too, and can't come after this one, so it is this one.
-  spec turn = used_of(@feeds[entry.feed]) + 1
-  prove entry.number == turn by {
+  // None of the feed's other held records comes before this one, or has its number.
+  prove every other in @held.items() {
+    other.feed != entry.feed or other.number > entry.number
+  } by {
     prove was_held.has(entry)
-    prove every other in was_held { not comes_before(other, entry) }
-    prove was_held.count(other => other.feed == entry.feed and other.number == turn) == 1
-    prove any other in was_held { other.feed == entry.feed and other.number == turn }
-  }
-
-  prove every other in @held.items() { other.feed != entry.feed or other.number != turn } by {
-    prove was_held.count(one => one.feed == entry.feed and one.number == turn) == 1
-    prove @held.items().count(one => one.feed == entry.feed and one.number == turn) == 0
+    prove every one in was_held { not comes_before(one, entry) }
+    prove @accepted.count(one => one.feed == entry.feed and one.number == entry.number) <= 1
+    prove was_held.count(one => one.feed == entry.feed and one.number == entry.number) == 1
+    prove @held.items().count(one => one.feed == entry.feed and one.number == entry.number) == 0
   }
 
   // An open feed has a record held, which this one doesn't come after.
@@ -347,8 +357,10 @@ pub fn Merge.next(edit self) -> Step? {
   }
 
   @sent = proof_only(@sent + [entry])
+  @merged_count += 1
 
   edit source = @feeds[entry.feed]
+  source.used_count = entry.number
   source.held_count -= 1
   if source.is_awaited() { @awaited_count += 1 }
 
@@ -379,7 +391,7 @@ pub spec fn Merge.is_divided_by(self, place: Checkpoint) -> Bool {
       (entry.record.key <= place.key) == (entry.number <= place.used_counts[entry.feed])
     })
     and every i, feed in @feeds {
-      skipped_count(@resumed_from, i) <= place.used_counts[i] <= used_of(feed)
+      skipped_count(@resumed_from, i) <= place.used_counts[i] <= feed.used_count
         and if feed.state is :open { feed.last_key > place.key }
     }
 }
@@ -399,7 +411,7 @@ pub fn Merge.is_past(self, key: [u8]) -> Bool {
 pub proof fn is_divided_between_keys(merge: Merge, place: Checkpoint) {
   require merge.sent.last() is some(last) and last.record.key == place.key
   require merge.has_passed(place.key), place.used_counts.size == merge.feeds.size
-  require every i, feed in merge.feeds { place.used_counts[i] == used_of(feed) }
+  require every i, feed in merge.feeds { place.used_counts[i] == feed.used_count }
   claim merge.is_divided_by(place)
 }
 

@@ -58,3 +58,11 @@ test "a feed that steps backward is stopped, and its earlier records still go ou
   expect merge.drain() == ["4 from 0"]
   expect merge.is_finished()
 }
+
+test "a resumed merge goes on with its record numbers, and leaves blanks out of its count" {
+  var merge =
+    Merge(2, 2, Checkpoint { sent_count: 4, used_counts: [5, 2], key: [3], blank_count: 3 })
+  expect merge.send(0, 4) == :accepted and merge.send(1, 9) == :accepted
+  expect merge.next()?.entry.number == 6
+  expect merge.feeds.map(feed => feed.used_count) == [6, 2] and merge.merged_count == 5
+}

@@ -159,7 +159,7 @@ fn Session.receive_record(edit self, feed: Int, bytes: [u8], edit output: Output
     }
   }
 
-  number = @merge.feeds[feed].accepted_count + 1
+  number = @merge.feeds[feed].record_count + 1
   parsed = record.parse(bytes, @plan) catch fault {
     @merge.close(feed, :stopped)
     return output.add(:stopped(feed, number, bytes, fault))
@@ -167,7 +167,7 @@ fn Session.receive_record(edit self, feed: Int, bytes: [u8], edit output: Output
 
   message: Text = match @merge.offer(feed, parsed) {
     :accepted => return
-    :stepped_backward => "it sorts before record {number - 1}"
+    :stepped_backward => "it sorts before record {@merge.feeds[feed].last_number}"
     :not_after_checkpoint => "it doesn't sort after the checkpoint's key"
   }
 
@@ -273,8 +273,9 @@ fn Session.finish_key(edit self, key: SortKey, edit output: Output) {
   if @resolver.finish_group() is some(entry) { @send(entry, edit output) }
   if not @is_checkpoint_due(key) { return }
 
-  used_counts = @merge.feeds.map(feed => feed.used_count())
-  place = Checkpoint { sent_count: @sent_count, used_counts, key }
+  used_counts = @merge.feeds.map(feed => feed.used_count)
+  blank_count = used_counts.sum() - @merge.merged_count
+  place = Checkpoint { sent_count: @sent_count, used_counts, key, blank_count }
   proof merge.is_divided_between_keys(@merge, place)
   output.add(:checkpoint(place, @fingerprint))
   @checkpointed_count = @sent_count
@@ -294,6 +295,7 @@ fn Session.send(edit self, entry: Entry, edit output: Output) {
 }
 
 fn Session.summarize(self, edit output: Output) {
+  proved require @merge.is_finished()
   claim output.lines.last() is some(line)
     and output.lines == old output.lines + [line]
     and @is_summary(line)
@@ -303,7 +305,7 @@ fn Session.summarize(self, edit output: Output) {
     if feed.state is :stopped { stopped_feeds.push(number) }
   }
 
-  accepted_count = @merge.feeds.sum(feed => feed.accepted_count)
+  accepted_count = @merge.merged_count  // They have all gone out by now.
   if stopped_feeds.is_empty() {
     output.add(:done(accepted_count, @sent_count))
   } else {

@@ -40,9 +40,9 @@ spec fn Session.is_whole(self) -> Bool {
     and not @resolver.is_holding()
 }
 
-// How many of a feed's records have been accepted on this connection.
+// How many of a feed's records have been taken on this connection.
 spec fn Session.received_count(self, feed: Int) -> Int {
-  (@merge.feeds.get(feed)?.accepted_count else 0) - merge.skipped_count(@merge.resumed_from, feed)
+  (@merge.feeds.get(feed)?.record_count else 0) - merge.skipped_count(@merge.resumed_from, feed)
 }
 
 // How many records of the result were sent before the merge was resumed.
@@ -54,7 +54,7 @@ spec fn Session.has_told_grants(self, lines: [Line]) -> Bool {
 }
 
 // Each stopped feed has one `stopped` line, and no other feed has any. It names the record after
-// the last that was accepted.
+// the last that was taken.
 spec fn Session.has_told_stops(self, lines: [Line]) -> Bool {
   (every i, feed in @merge.feeds {
     stop_count(lines, i) == if feed.state is :stopped { 1 } else { 0 }
@@ -63,7 +63,7 @@ spec fn Session.has_told_stops(self, lines: [Line]) -> Bool {
       if line is :stopped(i, number, _, _) {
         @merge.feeds.get(i) is some(feed)
           and feed.state is :stopped
-          and number == feed.accepted_count + 1
+          and number == feed.record_count + 1
       }
     }
 }
@@ -117,7 +117,7 @@ pub spec fn Session.has_told(self, lines: [Line]) -> Bool {
 // the feed and been named in the last line.
 spec fn Session.has_judged(self, feed: Int, bytes: [u8], before: Session, lines: [Line]) -> Bool {
   source = before.merge.feeds.get(feed) else return false
-  number = source.accepted_count + 1
+  number = source.record_count + 1
   parsed = valid_record(bytes, @plan)
   if parsed is some(valid)
       and valid.key >= source.last_key
