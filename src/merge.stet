@@ -2,7 +2,7 @@
 //
 // A record can only go out while every open feed has one held here, since a feed with none might
 // yet send something earlier. The merge is then "waiting on" that feed. A feed gets a new allowance
-// at just one moment: when the merge starts to wait on it, and it has used up the last one.
+// just when the merge is waiting on it, and it has used up the last one.
 import ./checkpoint { Checkpoint }
 import ./plan { Allowance, FeedCount }
 import ./record { Record }
@@ -33,7 +33,7 @@ pub data Feed {
   state: FeedState = :open,
   allowance: Int,          // how many more records it may send
   held_count: Int = 0,     // how many of its accepted records haven't gone out yet
-  record_count: Int,       // how many records it has had, apart from one that stopped it
+  record_count: Int,       // how many it has had, blank or not, apart from one that stopped it
   last_number: Int,        // the number of the last that was accepted
   used_count: Int,         // the number of the last that has gone out
   last_key: SortKey = [],  // No key is less than the empty one.
@@ -43,7 +43,14 @@ pub fn Feed.is_awaited(self) -> Bool { @state is :open and @held_count == 0 }
 
 pub fn Feed.may_send(self) -> Bool { @state is :open and @allowance > 0 }
 
-// Whether the feed's latest record is `entry`, or belongs after it.
+// Gives the feed a full allowance if the merge can't go on without one, and returns whether it did.
+fn Feed.grant_if_needed(edit self, full_allowance: Allowance) -> Bool {
+  is_needed = @is_awaited() and @allowance == 0
+  if is_needed { @allowance = full_allowance }
+  is_needed
+}
+
+// Whether the feed's last accepted record is `entry`, or belongs after it.
 spec fn has_reached(feed: Feed, feed_number: Int, entry: Entry) -> Bool {
   latest = Record { key: feed.last_key, text: "" }
   may_precede(entry, Entry { feed: feed_number, number: feed.last_number, record: latest })
@@ -270,6 +277,17 @@ pub fn Merge.offer(edit self, feed: Int, take record: Record) -> Verdict {
   :accepted
 }
 
+// Takes a feed's next record, which is blank. Returns true if the feed has been given a full
+// allowance, and has to be told.
+pub fn Merge.pass_over(edit self, feed: Int) -> Bool {
+  require 0 <= feed < @feeds.size and @feeds[feed].may_send()
+
+  edit source = @feeds[feed]
+  source.allowance -= 1
+  source.record_count += 1
+  source.grant_if_needed(@full_allowance)
+}
+
 // Ends or stops a feed. Its held records still go out. A feed that's already closed stays as it is.
 pub fn Merge.close(edit self, feed: Int, state: FeedState) {
   require 0 <= feed < @feeds.size and state is not :open
@@ -363,10 +381,7 @@ pub fn Merge.next(edit self) -> Step? {
   source.used_count = entry.number
   source.held_count -= 1
   if source.is_awaited() { @awaited_count += 1 }
-
-  has_granted = source.is_awaited() and source.allowance == 0
-  if has_granted { source.allowance = @full_allowance }
-  Step { entry, has_granted }
+  Step { entry, has_granted: source.grant_if_needed(@full_allowance) }
 }
 
 // Whether there's more to go out, and all of it sorts after `key`, whatever the feeds send next.

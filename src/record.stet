@@ -30,6 +30,14 @@ pub data Fault { reason: StopReason, message: Text }
 // `from_request` refuses a byte-order mark, which would otherwise be passed on in the output.
 const json_options: json.Options = json.Options { from_request: true, keep_deeper_raw: true }
 
+const blank_bytes = ascii_set(" \t\r")
+
+// Whether a record is blank, and is to be passed over. One that's too large never is, since only
+// its start may have been kept.
+pub fn is_passed_over(bytes: [u8], agreed: Plan) -> Bool {
+  bytes.size <= agreed.max_record_bytes and bytes.skip(0, blank_bytes) == bytes.size
+}
+
 pub fn parse(bytes: [u8], agreed: Plan) -> Record {
   claim if succeeds { result.text == bytes and result.is_keyed_by(agreed) }
   claim (fails Fault { reason: :too_large, .. }) == (bytes.size > agreed.max_record_bytes)

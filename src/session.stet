@@ -159,6 +159,11 @@ fn Session.receive_record(edit self, feed: Int, bytes: [u8], edit output: Output
     }
   }
 
+  if record.is_passed_over(bytes, @plan) {
+    if @merge.pass_over(feed) { output.add(:need(feed, @merge.full_allowance)) }
+    return
+  }
+
   number = @merge.feeds[feed].record_count + 1
   parsed = record.parse(bytes, @plan) catch fault {
     @merge.close(feed, :stopped)

@@ -47,7 +47,9 @@ test "a feed that steps backward is stopped, and the others carry on" {
 
 test "a record that can't be sorted stops its feed" {
   (text, reason) = each(
-    ("", "bad_record"),
+    ("\u{c}", "bad_record"),
+    (" \u{b}", "bad_record"),
+    ("\u{0}", "bad_record"),
     ("[1]", "bad_record"),
     (`{"id":1`, "bad_record"),
     (`{"id":1,"id":2}`, "bad_record"),

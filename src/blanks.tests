@@ -1,0 +1,120 @@
+// Merges with blank records, through the real main, since a record's line is cut and loses its CR
+// on the way in.
+import server/scenarios { write_bytes }
+import ./main
+
+// Declares feeds that are sorted by id, with more settings such as `,"allowance":1`, and sends the
+// lines all at once. Returns the server's lines after `ready`.
+fn converse(feeds: Int, settings: Str, lines: [Text]) -> List<Text> {
+  declaration =
+    "merge \{\"feeds\":{feeds},\"key\":[\{\"field\":\"id\",\"ordering\":\"number\"}]{settings}}"
+  var heard = List<Text>()
+  scenarios.run(main.main, settings: ["--listen", "127.0.0.1:8090"], () => {
+    reply = write_bytes("a", "{declaration}\n{lines.join("\n")}\n", 1s)
+    heard = reply.bytes().utf8_lossy().lines()[1..].map(line => "{line}")
+  })
+
+  heard
+}
+
+// Sends each feed and then its `end`. Requests are left out of what's returned.
+fn merge(settings: Str, feeds: [List<Text>]) -> List<Text> {
+  var lines = List<Text>()
+  for feed, records in feeds {
+    for text in records { lines.push("record {feed} {text}") }
+    lines.push("end {feed}")
+  }
+
+  converse(feeds.size, settings, lines).filter(line => not line.starts_with("need "))
+}
+
+fn id(number: Int) -> Text { "\{\"id\":{number}}" }
+
+test "blanks are passed over, and aren't counted" with scenarios {
+  expect merge("", [[id(1), "", id(2), ""]])
+    == [`record 0 {"id":1}`, `record 0 {"id":2}`, `done {"accepted":2,"sent":2}`]
+}
+
+test "blanks don't come between records that are combined" with scenarios {
+  expect merge(`,"duplicates":"combine","rules":{"n":"sum"}`, [
+    ["", `{"id":1,"n":1}`, "   \t", `{"id":1,"n":2}`],
+    [`{"id":1,"n":4}`, "\r"],
+  ]) == [`record 1 {"id":1,"n":7}`, `done {"accepted":3,"sent":1}`]
+}
+
+test "a blank isn't a duplicate of a record whose key is missing" with scenarios {
+  expect merge(`,"duplicates":"newest"`, [[id(4), `{}`], ["", ""]])
+    == [`record 0 {"id":4}`, `record 0 {}`, `done {"accepted":2,"sent":2}`]
+}
+
+test "order is judged against the last record that wasn't blank" with scenarios {
+  expect merge("", [[id(5), "", "", id(3), id(7)]]) == [
+    `record 0 {"id":5}`,
+    `stopped 0 {"record":4,"reason":"out_of_order","message":"it sorts before record 1","text":"{\"id\":3}"}`,
+    `incomplete {"accepted":1,"sent":1,"stopped":[0]}`,
+  ]
+}
+
+test "a blank may be too large, and a null or a no-break space isn't blank" with scenarios {
+  heard = merge(`,"max_record_bytes":10`, [
+    [" ".repeat(10), id(1), " ".repeat(11), id(4)],
+    ["", id(2), "null"],
+    [id(3), "\u{a0}"],
+  ])
+  expect heard.map(line => "{line.cut_text(`,"message"`).0}") == [
+    `stopped 0 {"record":3,"reason":"too_large"`,
+    `stopped 1 {"record":3,"reason":"bad_record"`,
+    `record 0 {"id":1}`,
+    `record 1 {"id":2}`,
+    `record 2 {"id":3}`,
+    `stopped 2 {"record":2,"reason":"bad_record"`,
+    `incomplete {"accepted":3,"sent":3,"stopped":[0,1,2]}`,
+  ]
+}
+
+test "a record isn't taken for a blank because only its leading spaces were kept" with scenarios {
+  heard = merge("", [[" ".repeat(200_000) + id(1)]])
+  expect heard[0].starts_with(`stopped 0 {"record":1,"reason":"too_large"`)
+}
+
+test "an error's record number counts blanks" with scenarios {
+  records: List<Text> = [`{"id":2,"a":"xxxxxxxxxx"}`, "", `{"id":2,"b":"yyyyyyyyyy"}`]
+  expect merge(`,"duplicates":"combine","max_record_bytes":30`, [records]) == [
+    `error {"reason":"combined_too_large","message":"record 3 of feed 0 takes its combined record over 30 bytes"}`,
+  ]
+}
+
+test "a blank uses one of the allowance, and needs permission" with scenarios {
+  (second, third, problem) = each(
+    ("record 0 ", `record 0 {"id":2}`, "used up its allowance"),
+    (`record 0 {"id":2}`, "record 0 ", "used up its allowance"),
+    ("end 0", "record 0 ", "already ended"),
+  )
+
+  expect converse(2, `,"allowance":2`, [`record 0 {"id":1}`, second, third]) == [
+    "need 0 2",
+    "need 1 2",
+    "error \{\"reason\":\"not_allowed\",\"message\":\"feed 0 has {problem}\"}",
+  ]
+}
+
+test "a feed whose allowance went on blanks is asked again, once it's waited on" with scenarios {
+  expect converse(2, `,"allowance":2`, ["record 0 ", "record 0 \r \r"])
+    == ["need 0 2", "need 1 2", "need 0 2"]
+}
+
+test "a feed that has a record held isn't asked again until that has gone out" with scenarios {
+  expect converse(2, `,"allowance":2`, [`record 0 {"id":1}`, "record 0 ", "end 1"])
+    == ["need 0 2", "need 1 2", `record 0 {"id":1}`, "need 0 2"]
+}
+
+test "a stopped feed's blanks are ignored" with scenarios {
+  heard = converse(2, `,"allowance":1`, ["record 0 x", "record 0 ", "record 0 ", "end 1"])
+  expect heard[3..] == [`incomplete {"accepted":0,"sent":0,"stopped":[0]}`]
+}
+
+test "an empty line takes no number, and a record needs the space after its feed" with scenarios {
+  heard = converse(2, "", ["", "\r", "record 0 x", each("record 1", "record 1\r", " ")])
+  expect heard[2].starts_with(`stopped 0 {"record":1,`)
+  expect heard[3].starts_with(`error {"reason":"bad_line"`)
+}
