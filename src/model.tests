@@ -39,13 +39,35 @@ type Flaw =
   | quoted_id
   | quoted_version
   | quoted_sum
+  | spaces_past_limit
 
-// A row as the caller sends it.
-data Sent { row: Row, flaw: Flaw? = none }
+type Blank = empty | mixed | spaces_to_limit
+
+// A row as the caller sends it. If it's blank, only the row's feed matters.
+data Sent { row: Row, flaw: Flaw? = none, blank: Blank? = none }
+
+// A blank, and its place among all the feeds' records.
+data Gap { place: u8, feed: FeedNumber, blank: Blank }
+
+fn with_gaps(take input: List<Sent>, gaps: [Gap]) -> List<Sent> {
+  for gap in gaps {
+    row = Row { feed: gap.feed, name: none, id: none, version: none, amount: none }
+    input.insert(Int(gap.place) % (input.size + 1), Sent { row, blank: gap.blank })
+  }
+
+  input
+}
+
+table Blank.text(self) -> Text {
+  :empty           => ""
+  :mixed           => "\r \t"
+  :spaces_to_limit => " ".repeat(max_record_bytes)
+}
 
 fn unflawed(rows: [Row]) -> List<Sent> { rows.map(row => Sent { row }) }
 
 fn Sent.json(self) -> Text {
+  if @blank is some(blank) { return blank.text() }
   whole = json_for([@row])
   match @flaw {
     none => whole
@@ -57,13 +79,14 @@ fn Sent.json(self) -> Text {
     some(:quoted_id) => `{"id":"1"}`
     some(:quoted_version) => `{"version":"1"}`
     some(:quoted_sum) => `{"sum":"1"}`
+    some(:spaces_past_limit) => " ".repeat(max_record_bytes + 1)
   }
 }
 
 // Why a record stops its feed, if it does.
 fn Setup.stop_reason(self, sent: Sent, previous: Row?) -> Text? {
   match sent.flaw {
-    some(:padded_past_limit) => "too_large"
+    some(:padded_past_limit | :spaces_past_limit) => "too_large"
     some(:cut_short | :in_a_list | :repeated_name) => "bad_record"
     some(:quoted_id | :quoted_version | :quoted_sum) => "bad_value"
     none | some(:padded_to_limit) => {
@@ -144,8 +167,9 @@ fn line_for(group: [Sent]) -> Text {
   "record {newest.row.feed} {text}"
 }
 
-// What a `stopped` line says, apart from its message.
-data Stop { feed: Int, number: Int, reason: Text, text: Text }
+// What a `stopped` line says. Of its message, there's just any record that it's said to sort
+// before.
+data Stop { feed: Int, number: Int, reason: Text, text: Text, before: Int? }
 
 // What a `checkpoint` line says, apart from its token.
 data Mark is Json { sent: Int, used: List<Int> }
@@ -165,8 +189,11 @@ fn model(setup: Setup, input: [Sent]) -> Heard {
   for feed in 0..3 {
     own = input.filter(sent => sent.row.feed == feed)
     for i, sent in own {
-      if setup.stop_reason(sent, own.get(i - 1)?.row) is some(reason) {
-        heard.stops.push(Stop { feed, number: i + 1, reason, text: sent.json() })
+      if sent.blank is not none { continue }
+      previous = own[..i].find_last_where(earlier => earlier.blank is none)
+      if setup.stop_reason(sent, previous.map(at => own[at].row)) is some(reason) {
+        before = if reason == "out_of_order" { previous.map(at => Int(at) + 1) } else { none }
+        heard.stops.push(Stop { feed, number: i + 1, reason, text: sent.json(), before })
         stopped.push(feed)
         break
       }
@@ -192,7 +219,8 @@ fn model(setup: Setup, input: [Sent]) -> Heard {
         and heard.records.size - (heard.marks.last()?.sent else 0) >= interval
         and stopped.all(feed => later.any(sent => sent.row.feed == feed)) {
       used = List.filled_by(3, feed => {
-        Int(accepted.count(sent => sent.row.feed == feed and setup.rank(sent.row) <= key))
+        count = accepted.count(sent => sent.row.feed == feed and setup.rank(sent.row) <= key)
+        lines_for(count, input.filter(sent => sent.row.feed == feed))
       })
 
       heard.marks.push(Mark { sent: heard.records.size, used })
@@ -207,6 +235,13 @@ fn model(setup: Setup, input: [Sent]) -> Heard {
   }
 
   heard
+}
+
+// The fewest of a feed's lines that have this many records that aren't blank.
+fn lines_for(count: Int, own: [Sent]) -> Int {
+  var lines = 0
+  while own[..lines].count(sent => sent.blank is none) < count { lines += 1 }
+  lines
 }
 
 // One feed of the caller. It goes on sending after it has been stopped, as if it hadn't heard yet.
@@ -285,7 +320,11 @@ fn hear(line: Str, setup: Setup, edit sources: List<Source>, edit heard: Heard) 
         and not source.is_stopped
         and source.sent_count == source.asked_count
       expect whole_number(count) == setup.allowance
-      if setup.policy is :keep { expect source.returned_count == source.sent_count }
+      if setup.policy is :keep {
+        expect source.returned_count
+          == source.records[..source.sent_count].count(sent => sent.blank is none)
+      }
+
       source.asked_count += whole_number(count)
     }
     ["record", feed, ..] => {
@@ -305,6 +344,7 @@ fn hear(line: Str, setup: Setup, edit sources: List<Source>, edit heard: Heard) 
         number: details.at("record").int(),
         reason: details.at("reason").text(),
         text: details.at("text").text(),
+        before: details.at("message").text().strip_prefix("it sorts before record ")?.to_int(),
       })
     }
     else => heard.summary = line
@@ -343,6 +383,26 @@ test "a bad or oversized record stops its feed where the model says" (
   expect converse(setup, input, choices) == model(setup, input)
 }
 
+test "blanks change no record or count, and every stop names its line" (
+  setup: Setup,
+  rows: [Row; 8],
+  flaw: (u8, Flaw)?,
+  late_rows: [Row; 2],
+  gaps: List<Gap>,
+  choices: List<u8>,
+) {
+  plain = flawed(setup, rows, if flaw is some(one) { [one] } else { [] }) + unflawed(late_rows)
+  input = with_gaps(plain, gaps)
+  heard = converse(setup, input, choices)
+  expect heard == model(setup, input)
+
+  without = converse(setup, plain, choices)
+  expect heard.records == without.records and heard.summary == without.summary
+  for stop in heard.stops {
+    expect input.filter(sent => sent.row.feed == stop.feed)[stop.number - 1].json() == stop.text
+  }
+}
+
 // Sorts the rows, and puts each flaw at its place among them.
 fn flawed(setup: Setup, rows: [Row], flaws: [(u8, Flaw)]) -> List<Sent> {
   var input = unflawed(rows.sorted_by(row => setup.rank(row)))
@@ -365,12 +425,14 @@ test "resuming from any checkpoint gives the rest of the unbroken merge, even on
   rows: [Row; 12],
   flaw: (u8, Flaw)?,
   late_row: Row?,
+  gaps: [Gap; 6]?,
   is_mended: Bool,
   choices: List<u8>,
 ) {
   setup = Setup { ..drawn, checkpoint_every: interval }
   var input = flawed(setup, rows, if flaw is some(one) { [one] } else { [] })
   if late_row is some(row) { input.push(Sent { row }) }
+  if gaps is some(six) { input = with_gaps(input, six) }
   (first, tokens) = converse_for_tokens(setup, input, choices)
   expect first == model(setup, input)
 

@@ -230,3 +230,41 @@ test "without blanks, a token is just what it was before they were passed over" 
   expect run_ties("").tokens[0]
     == "gptS9_6DlTx5oE_xQgEBRwOAAAABMgACWCA3lVMt_BOgpKw634Si6YpGvzGFAVFmAATE_vjTzYs0jWrhLUk"
 }
+
+const gappy: List<Text> = ["", `{"id":1}`, "", `{"id":2}`, "", "", `{"id":3}`, "", `{"id":0}`]
+
+test "a checkpoint counts lines up to each feed's last merged record, whatever the allowance" {
+  settings = ",\"checkpoint_every\":1,\"allowance\":{each(1, 2, 64)}"
+  heard = run(declare(2, settings), [copy gappy[..8], ["", ""]])
+  expect heard.lines[1..] == [
+    `{"id":1}`,
+    `checkpoint {"sent":1,"used":[2,0]}`,
+    `{"id":2}`,
+    `checkpoint {"sent":2,"used":[4,0]}`,
+    `{"id":3}`,
+    `done {"accepted":3,"sent":3}`,
+  ]
+  expect heard.tokens == run(declare(2, `,"checkpoint_every":1`), [copy gappy[..8], []]).tokens
+}
+
+test "after each resume, record numbers still count blanks, and accepted still doesn't" {
+  settings = `,"checkpoint_every":1`
+  first = run(declare(1, settings), [gappy])
+  second = run(declare(1, settings + resuming(first.tokens[0])), [copy gappy[2..]])
+  expect second.tokens == first.tokens[1..]
+  expect run(declare(1, resuming(second.tokens[0])), [copy gappy[4..]]).lines == [
+    `ready {"allowance":64,"sent":2,"used":[4]}`,
+    `{"id":3}`,
+    `stopped 0 {"record":9,"reason":"out_of_order","message":"it sorts before record 7","text":"{\"id\":0}"}`,
+    `incomplete {"accepted":3,"sent":3,"stopped":[0]}`,
+  ]
+}
+
+test "a feed that's resumed too early is stopped, even if it begins with a blank" {
+  token = run(declare(1, `,"checkpoint_every":1`), [gappy]).tokens[1]
+  expect run(declare(1, resuming(token)), [copy gappy[2..]]).lines[1..] == [
+    `stopped 0 {"record":6,"reason":"out_of_order",`
+      + `"message":"it doesn't sort after the checkpoint's key","text":"{\"id\":2}"}`,
+    `incomplete {"accepted":2,"sent":2,"stopped":[0]}`,
+  ]
+}
