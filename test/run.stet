@@ -8,7 +8,8 @@ import tasks
 import server/listener
 
 // Feed F has the ids F, F + feeds, F + 2 * feeds and so on, so the output's ids count up from 0.
-data Load { feeds: Int, records_per_feed: Int, record_bytes: Int, allowance: Int }
+// Before each of those records there are `gap` blanks of the same size.
+data Load { feeds: Int, records_per_feed: Int, record_bytes: Int, allowance: Int, gap: Int = 0 }
 
 fn Load.declaration(self) -> Text {
   "merge \{\"feeds\":{@feeds},\"key\":[\{\"field\":\"id\",\"ordering\":\"number\"}],"
@@ -59,8 +60,17 @@ fn check_merge(port: net.Port, load: Load) {
 fn next_batch(load: Load, feed: Int, edit sent_count: Int) -> Text {
   var batch = ""
   for _ in 0..load.allowance {
-    if sent_count == load.records_per_feed { return batch + "end {feed}\n" }
-    batch.add("record {feed} {load.record(sent_count * load.feeds + feed)}\n")
+    index = sent_count / (load.gap + 1)
+    if index == load.records_per_feed { return batch + "end {feed}\n" }
+
+    is_blank = sent_count % (load.gap + 1) < load.gap
+    text = if is_blank {
+      " ".repeat(load.record_bytes)
+    } else {
+      load.record(index * load.feeds + feed)
+    }
+
+    batch.add("record {feed} {text}\n")
     sent_count += 1
   }
 
@@ -112,6 +122,23 @@ fn main() {
 
   // The largest records. The output fills the socket while the caller is still writing.
   check_merge(port, Load { feeds: 1, records_per_feed: 100, record_bytes: 1 << 20, allowance: 32 })
+
+  // Whole allowances of blanks: the largest ones, and then on the most feeds.
+  check_merge(port, Load {
+    feeds: 1,
+    records_per_feed: 2,
+    record_bytes: 1 << 20,
+    allowance: 32,
+    gap: 70,
+  })
+
+  check_merge(port, Load {
+    feeds: 4096,
+    records_per_feed: 2,
+    record_bytes: 512,
+    allowance: 16,
+    gap: 35,
+  })
 
   _ = tasks.map_index(8, i => {
     check_merge(port, Load {
