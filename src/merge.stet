@@ -11,6 +11,9 @@ import ./sort_key { SortKey }
 // An accepted record, with its feed and its place in that feed, counting from 1.
 pub data Entry { feed: Int, number: Int, record: Record }
 
+// A record that was passed over, in the same terms.
+pub data Blank { feed: Int, number: Int }
+
 // The order of the output.
 pub fn comes_before(a: Entry, b: Entry) -> Bool {
   if a.record.key != b.record.key { return a.record.key < b.record.key }
@@ -66,6 +69,7 @@ pub type Merge {
   earliest_stop: SortKey? = none,  // the least `last_key` of any stopped feed
   pub readonly accepted: ProofOnly<List<Entry>> = proof_only([]),  // all that `offer` has accepted
   pub readonly sent: ProofOnly<List<Entry>> = proof_only([]),  // all that `next` has returned
+  pub readonly blanks: ProofOnly<List<Blank>> = proof_only([]),  // all that have been passed over
 }
   // The output is in order.
   claim every i in 1..@sent.size { may_precede(@sent[i - 1], @sent[i]) }
@@ -108,17 +112,23 @@ pub type Merge {
 
   claim @merged_count == skipped_total(@resumed_from) + @sent.size
   claim every entry in @accepted {
-    0 <= entry.feed < @feeds.size and entry.number <= @feeds[entry.feed].last_number
+    0 <= entry.feed < @feeds.size
+      and skipped_count(@resumed_from, entry.feed) < entry.number <= @feeds[entry.feed].last_number
   }
   claim every i, feed in @feeds {
     skipped_count(@resumed_from, i) <= feed.used_count <= feed.last_number <= feed.record_count
   }
 
-  // Each of a feed's numbers belongs to just one record.
+  // Each of a feed's numbers belongs to just one record, which was either accepted or blank.
   claim every i, feed in @feeds {
     every number in skipped_count(@resumed_from, i) + 1..feed.record_count + 1 {
-      @accepted.count(entry => entry.feed == i and entry.number == number) == 1
+      @accepted.count(entry => entry.feed == i and entry.number == number)
+          + @blanks.count(blank => blank.feed == i and blank.number == number)
+        == 1
     }
+  }
+  claim every blank in @blanks {
+    0 <= blank.feed < @feeds.size and blank.number <= @feeds[blank.feed].record_count
   }
 
   // A resumed merge accepts nothing that sorts at or before its checkpoint's key.
@@ -183,7 +193,7 @@ pub fn Merge.new(
 ) -> Merge {
   require if resumed_from is some(place) { place.used_counts.size == feed_count }
 
-  claim result.sent == [] and result.accepted == []
+  claim result.sent == [] and result.accepted == [] and result.blanks == []
   claim result.feeds.size == feed_count and result.full_allowance == allowance
   claim result.resumed_from == resumed_from
   claim every i, feed in result.feeds {
@@ -237,7 +247,7 @@ pub fn Merge.offer(edit self, feed: Int, take record: Record) -> Verdict {
   claim (result is :accepted)
     == (record.key >= (old @feeds)[feed].last_key and is_after(record.key, @resumed_from))
   claim (result is :stepped_backward) == (record.key < (old @feeds)[feed].last_key)
-  claim @sent == old @sent
+  claim @sent == old @sent and @blanks == old @blanks
   claim if (old self).is_between_keys() { @is_between_keys() }
   claim every i, before in old @feeds {
     if i != feed { @feeds[i] == before }
@@ -282,9 +292,26 @@ pub fn Merge.offer(edit self, feed: Int, take record: Record) -> Verdict {
 pub fn Merge.pass_over(edit self, feed: Int) -> Bool {
   require 0 <= feed < @feeds.size and @feeds[feed].may_send()
 
+  claim @sent == old @sent and @accepted == old @accepted
+  claim @blanks == old @blanks + [Blank { feed, number: @feeds[feed].record_count }]
+  claim if (old self).is_between_keys() { @is_between_keys() }
+  claim every i, before in old @feeds {
+    if i != feed { @feeds[i] == before }
+  }
+
+  // It takes a number and one of the allowance, and nothing else about the feed changes.
+  spec was = (old @feeds)[feed]
+  claim result == (was.is_awaited() and was.allowance == 1)
+  claim @feeds[feed] == Feed {
+    ..was,
+    record_count: was.record_count + 1,
+    allowance: if result { @full_allowance } else { was.allowance - 1 },
+  }
+
   edit source = @feeds[feed]
   source.allowance -= 1
   source.record_count += 1
+  @blanks = proof_only(@blanks + [Blank { feed, number: source.record_count }])
   source.grant_if_needed(@full_allowance)
 }
 
@@ -292,7 +319,7 @@ pub fn Merge.pass_over(edit self, feed: Int) -> Bool {
 pub fn Merge.close(edit self, feed: Int, state: FeedState) {
   require 0 <= feed < @feeds.size and state is not :open
 
-  claim @sent == old @sent and @accepted == old @accepted
+  claim @sent == old @sent and @accepted == old @accepted and @blanks == old @blanks
   claim if (old self).is_between_keys() { @is_between_keys() }
   claim every i, before in old @feeds {
     @feeds[i] == if i == feed and before.state is :open { Feed { ..before, state } } else { before }
@@ -317,7 +344,7 @@ pub fn Merge.next(edit self) -> Step? {
     == ((old self).is_finished() or (old @feeds).any(feed => feed.is_awaited()))
   claim if result is none { identical(self, old self) }
   claim if result is some(step) {
-    @sent == old @sent + [step.entry] and @accepted == old @accepted
+    @sent == old @sent + [step.entry] and @accepted == old @accepted and @blanks == old @blanks
   }
 
   claim every place: Checkpoint {
@@ -361,6 +388,12 @@ pub fn Merge.next(edit self) -> Step? {
     prove was_held.has(entry)
     prove every one in was_held { not comes_before(one, entry) }
     prove @accepted.count(one => one.feed == entry.feed and one.number == entry.number) <= 1
+    counts_add_up(
+      @sent,
+      was_held,
+      @accepted,
+      one => one.feed == entry.feed and one.number == entry.number,
+    )
     prove was_held.count(one => one.feed == entry.feed and one.number == entry.number) == 1
     prove @held.items().count(one => one.feed == entry.feed and one.number == entry.number) == 0
   }
@@ -398,12 +431,19 @@ pub spec fn Merge.is_between_keys(self) -> Bool {
   @sent.last() is some(last) and @has_passed(last.record.key)
 }
 
-// Whether the records that the checkpoint counts as used are just those that sort at or before its
-// key. They have all gone out, and no open feed can add to them.
+// Whether the accepted records that the checkpoint counts as used are just those that sort at or
+// before its key. They have all gone out, and no open feed can add to them. Each feed's count ends
+// at one of them, and `blank_count` makes up the rest.
 pub spec fn Merge.is_divided_by(self, place: Checkpoint) -> Bool {
   place.used_counts.size == @feeds.size
     and (every entry in @accepted {
       (entry.record.key <= place.key) == (entry.number <= place.used_counts[entry.feed])
+    })
+    and place.used_counts.sum() - place.blank_count
+      == skipped_total(@resumed_from) + @accepted.count(entry => entry.record.key <= place.key)
+    and (every i, used in place.used_counts {
+      used == skipped_count(@resumed_from, i)
+        or any entry in @accepted { entry.feed == i and entry.number == used }
     })
     and every i, feed in @feeds {
       skipped_count(@resumed_from, i) <= place.used_counts[i] <= feed.used_count
@@ -427,7 +467,27 @@ pub proof fn is_divided_between_keys(merge: Merge, place: Checkpoint) {
   require merge.sent.last() is some(last) and last.record.key == place.key
   require merge.has_passed(place.key), place.used_counts.size == merge.feeds.size
   require every i, feed in merge.feeds { place.used_counts[i] == feed.used_count }
+  require place.blank_count == place.used_counts.sum() - merge.merged_count
   claim merge.is_divided_by(place)
+
+  prove every entry in merge.sent { entry.record.key <= place.key }
+  prove merge.sent.count(entry => entry.record.key <= place.key) == merge.sent.size
+  prove merge.held.items().count(entry => entry.record.key <= place.key) == 0
+
+  counts_add_up(
+    merge.sent,
+    merge.held.items(),
+    merge.accepted,
+    entry => entry.record.key <= place.key,
+  )
+}
+
+proof fn counts_add_up(sent: [Entry], held: [Entry], accepted: [Entry], test: fn(Entry) -> Bool) {
+  require is_permutation(sent + held, accepted)
+  claim accepted.count(test) == sent.count(test) + held.count(test)
+
+  permutation_filter(sent + held, accepted, test)
+  count_join(sent, held, test)
 }
 
 // Whether some feed was stopped before it had a record that sorts after `key`.

@@ -34,6 +34,20 @@ pub proof fn nothing_from_a_stop_on(session: Session, lines: [Line], line: Line)
   }
 }
 
+// No record that has been merged has the number of one that was passed over, and none is blank.
+pub proof fn no_blank_is_merged(session: Session, entry: Entry) {
+  require session.merge.sent.has(entry)
+  claim not is_blank(entry.record.text)
+  claim every blank in session.merge.blanks {
+    blank.feed != entry.feed or blank.number != entry.number
+  }
+
+  spec (feed, number) = (entry.feed, entry.number)
+  prove session.merge.accepted.has(entry)
+  prove session.merge.accepted.count(one => one.feed == feed and one.number == number) >= 1
+  prove session.merge.blanks.count(one => one.feed == feed and one.number == number) == 0
+}
+
 // After `done`, no feed was stopped, and each accepted record was sent, or else a newer duplicate
 // was sent for it.
 pub proof fn done_means_nothing_is_missing(session: Session, lines: [Line]) {

@@ -25,7 +25,10 @@ pub type Session {
   claim every method { identical(@plan, old @plan) }
   claim every entry in @merge.accepted { entry.record.is_keyed_by(@plan) }
 
-  // Nor does the checkpoint that it was resumed from.
+  // No blank is ever accepted.
+  claim every entry in @merge.accepted { not is_blank(entry.record.text) }
+
+  // The checkpoint that it was resumed from never changes.
   claim every method { @merge.resumed_from == old @merge.resumed_from }
 
   // The declared policy is applied to all that leaves the merge, and holds nothing back at the end.
@@ -52,7 +55,9 @@ pub fn start(take agreed: Plan, edit output: Output) -> Session {
   claim if succeeds {
     result.merge.accepted == []
       and result.merge.feeds.size == agreed.feeds
-      and every feed in result.merge.feeds { feed.is_awaited() }
+      and every i, feed in result.merge.feeds {
+        feed.is_awaited() and result.received_count(i) == 0
+      }
   }
 
   // It goes on from the token's checkpoint, and says so first.
@@ -109,14 +114,39 @@ pub fn Session.receive(edit self, line: [u8], edit output: Output) {
     }
   }
 
-  // A record that a feed may send is never ignored, and no other line adds one.
+  // A record that a feed may send is ignored only if it's blank, and no other line adds one.
   claim if succeeds {
     if wire.parse_command(line, @merge.feeds.size) is :record(feed, bytes)
         and (old @merge.feeds)[feed].state is not :stopped {
-      (old @merge.feeds)[feed].may_send() and @has_judged(feed, bytes, old self, output.lines)
+      (old @merge.feeds)[feed].may_send()
+        and if is_blank(bytes) and bytes.size <= @plan.max_record_bytes {
+          @has_passed_over(feed, old self, output.lines, old output.lines)
+        } else {
+          @has_judged(feed, bytes, old self, output.lines)
+        }
     } else {
       @merge.accepted == old @merge.accepted and output.lines == old output.lines
     }
+  }
+
+  // Until it's stopped, a feed's records are numbered by its `record` lines, blank or not.
+  claim if succeeds {
+    every i, before in old @merge.feeds {
+      @merge.feeds[i].record_count
+        == before.record_count
+          + if wire.parse_command(line, @merge.feeds.size) is :record(feed, _)
+              and feed == i
+              and @merge.feeds[i].state is not :stopped {
+                1
+              } else {
+                0
+              }
+    }
+  }
+
+  // The caller is asked for no feed that the merge isn't waiting on.
+  claim every i, feed in @merge.feeds {
+    feed.is_awaited() or asked_count(output.lines, i) == asked_count(old output.lines, i)
   }
 
   // The merge only ends here for a line that isn't a command, or a record that wasn't asked for.
@@ -145,10 +175,22 @@ fn Session.receive_record(edit self, feed: Int, bytes: [u8], edit output: Output
       or (before.state is :open and @merge.feeds[i].state is :stopped)
   }
 
-  claim if source.may_send() {
-    @has_judged(feed, bytes, old self, output.lines)
-  } else {
+  claim if not source.may_send() {
     @merge.accepted == old @merge.accepted and output.lines == old output.lines
+  } else if is_blank(bytes) and bytes.size <= @plan.max_record_bytes {
+    @has_passed_over(feed, old self, output.lines, old output.lines)
+  } else {
+    @has_judged(feed, bytes, old self, output.lines)
+  }
+
+  claim every i, before in old @merge.feeds {
+    @merge.feeds[i].record_count
+      == before.record_count
+        + if succeeds and i == feed and @merge.feeds[i].state is not :stopped { 1 } else { 0 }
+  }
+
+  claim every i, other in @merge.feeds {
+    other.is_awaited() or asked_count(output.lines, i) == asked_count(old output.lines, i)
   }
 
   match @merge.feeds[feed].state {
@@ -204,7 +246,9 @@ pub fn Session.advance(edit self, edit output: Output) -> Progress {
 
   // Only the caller's lines end a feed, or add a record.
   claim @merge.accepted == old @merge.accepted
-  claim every i, before in old @merge.feeds { @merge.feeds[i].state == before.state }
+  claim every i, before in old @merge.feeds {
+    @merge.feeds[i].state == before.state and @merge.feeds[i].record_count == before.record_count
+  }
 
   // The caller is asked for no feed that the merge isn't waiting on.
   claim every i, feed in @merge.feeds {

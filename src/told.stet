@@ -40,7 +40,7 @@ spec fn Session.is_whole(self) -> Bool {
     and not @resolver.is_holding()
 }
 
-// How many of a feed's records have been taken on this connection.
+// How many of a feed's records have been accepted or passed over on this connection.
 spec fn Session.received_count(self, feed: Int) -> Int {
   (@merge.feeds.get(feed)?.record_count else 0) - merge.skipped_count(@merge.resumed_from, feed)
 }
@@ -54,7 +54,7 @@ spec fn Session.has_told_grants(self, lines: [Line]) -> Bool {
 }
 
 // Each stopped feed has one `stopped` line, and no other feed has any. It names the record after
-// the last that was taken.
+// the last that was accepted or passed over.
 spec fn Session.has_told_stops(self, lines: [Line]) -> Bool {
   (every i, feed in @merge.feeds {
     stop_count(lines, i) == if feed.state is :stopped { 1 } else { 0 }
@@ -111,6 +111,31 @@ pub spec fn Session.has_told(self, lines: [Line]) -> Bool {
     and @has_told_checkpoints(lines)
     and @sent_count - @checkpointed_count == records_since_checkpoint(lines)
     and if lines.any(line => line is :done(_, _)) { @is_whole() }
+}
+
+spec fn is_blank(bytes: [u8]) -> Bool {
+  every byte in bytes { byte is ' ' | '\t' | '\r' }
+}
+
+// Whether nothing that decides the result has changed, and the caller has been told nothing but
+// perhaps to send more of this feed.
+spec fn Session.has_passed_over(
+  self,
+  feed: Int,
+  before: Session,
+  lines: [Line],
+  earlier: [Line],
+) -> Bool {
+  @merge.accepted == before.merge.accepted
+    and @merge.sent == before.merge.sent
+    and identical(@resolver, before.resolver)
+    and @merge.feeds.size == before.merge.feeds.size
+    and (every i, was in before.merge.feeds {
+      @merge.feeds[i].state == was.state
+        and @merge.feeds[i].last_key == was.last_key
+        and @merge.feeds[i].last_number == was.last_number
+    })
+    and (lines == earlier or lines == earlier + [:need(feed, @merge.full_allowance)])
 }
 
 // Whether the feed's next record has been accepted, if it's valid and in order, or else has stopped
