@@ -485,9 +485,6 @@ pub proof fn is_divided_between_keys(merge: Merge, place: Checkpoint) {
 proof fn counts_add_up(sent: [Entry], held: [Entry], accepted: [Entry], test: fn(Entry) -> Bool) {
   require is_permutation(sent + held, accepted)
   claim accepted.count(test) == sent.count(test) + held.count(test)
-
-  permutation_filter(sent + held, accepted, test)
-  count_join(sent, held, test)
 }
 
 // Whether some feed was stopped before it had a record that sorts after `key`.

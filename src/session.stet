@@ -328,6 +328,9 @@ fn Session.finish_key(edit self, key: SortKey, edit output: Output) {
   proof merge.is_divided_between_keys(@merge, place)
   output.add(:checkpoint(place, @fingerprint))
   @checkpointed_count = @sent_count
+
+  // As in `advance`, this part of `has_told` is quicker to prove by itself.
+  prove @has_told_checkpoints(output.lines)
 }
 
 // If a feed was stopped by this key, mending it could change what has been sent. Timing makes no
