@@ -47,7 +47,7 @@ for F again until all N have arrived.
 | The caller sends | Meaning |
 |-|-|
 | `merge DECLARATION` | The first line. See below. |
-| `record F JSON` | Feed F's next record, a JSON object. It uses one of F's allowance. |
+| `record F JSON` | Feed F's next record, a JSON object or a blank. It uses one of F's allowance. |
 | `end F` | Feed F has no more. It needs no allowance, and may be repeated. |
 | an empty line | Nothing. A caller that neither sends nor reads for a minute is dropped, so send this while a shard, or whatever takes the result, is slow. |
 
@@ -56,7 +56,7 @@ for F again until all N have arrived.
 | `ready {"allowance":N}` | The declaration is accepted. If it resumes a merge, the checkpoint's `sent` and `used` are there too. |
 | `need F N` | The merge is waiting on feed F, which may send N more records. If it crossed with your `end F`, ignore it. |
 | `record F JSON` | The next record of the result, from feed F. Unless it was combined, it's exactly as it was sent. |
-| `checkpoint {"sent":S,"used":[U0,U1,…],"token":"…"}` | The result's S records so far were made from exactly the first U records of each feed. Only if you ask for these. |
+| `checkpoint {"sent":S,"used":[U0,U1,…],"token":"…"}` | The result's S records so far were made from exactly the first U records of each feed, counting blanks. Only if you ask for these. |
 | `stopped F {"record":K,"reason":…,"message":…,"text":…}` | Feed F is stopped at its record K, whose first 1,024 bytes are in `text`. Its earlier records still count, and the rest are ignored. The other feeds carry on. |
 | `done {"accepted":…,"sent":…}` | The last line: every feed ended, and the result is whole. |
 | `incomplete {"accepted":…,"sent":…,"stopped":[F,…]}` | The last line, if any feed was stopped. |
@@ -68,6 +68,19 @@ for F again until all N have arrived.
   `bad_value` (a field doesn't suit the key, the version or its rule).
 - An error is `bad_declaration`, `bad_line`, `not_allowed` (a record beyond the allowance, or after
   `end`), `combined_too_large`, `busy`, `idle`, `shutting_down` or `closed`.
+
+### Blank records
+A record is blank if what follows `record F ` is empty, or only spaces, tabs and CRs. The server
+passes over it without a word, under every policy. So you can send every line of an export, and the
+record number in a `stopped` line or an error is that record's line in the file.
+
+- A blank takes a record number and one of its feed's allowance, but isn't counted in `accepted` or
+  `sent`. If blanks use up the allowance, you're asked again once the merge is waiting on that feed.
+- It has no key. The next record's order is judged against the feed's last one that wasn't blank.
+- Like any record, it's `not_allowed` beyond the allowance or after `end F`, and `too_large` if it's
+  over `max_record_bytes`.
+- It needs the space after the feed's number. `record F` alone is a `bad_line`, and a wholly empty
+  line is only a keep-alive.
 
 ### The declaration
 | Field | Default | Meaning |
@@ -113,6 +126,8 @@ mending that feed could change what was sent. The allowance and timing make no d
 To resume, keep the result's first S records, and drop any that came after them. Declare the merge
 again with the token as `resume`, on this server or any other. Every feed is asked for, even one
 that had ended, so send each from its record U+1. Record numbers and counts go on from there.
+U is the number of the feed's last merged record, so it counts the blanks before that one and none
+after it. If you send every line of a file, skip its first U lines.
 
 Here feed 0 was stopped at its third record, after a checkpoint:
 
@@ -162,7 +177,7 @@ done {"accepted":5,"sent":5}
 
 **The server can't tell if you skip too many records, or have changed those already used.** It will
 still say `done`. If you skip too few, that feed is stopped as `out_of_order`, since its first record
-has to sort strictly after the checkpoint's key.
+that isn't blank has to sort strictly after the checkpoint's key.
 
 - `feeds`, `key`, `duplicates`, `version` and `rules` must mean what they did, however they're
   spelled. `allowance`, `max_record_bytes` and `checkpoint_every` may change or be left out.
@@ -193,20 +208,30 @@ point where an `error` ends the merge. src/promises.stet has the main ones from 
   tested, and so is that a combined record's text still has its key.
 - Combining ends the merge just when a duplicate takes its record over `max_record_bytes`.
 
+**Blanks and record numbers**
+- A record that a feed may send is passed over just if it's blank and fits `max_record_bytes`. That
+  changes no accepted record, nothing that's held for a duplicate, and no feed's state or last key.
+  The server says nothing but perhaps `need`. No blank is ever merged, or counted as accepted. That
+  a whole result is the same with and without its blanks is only tested.
+- Until a feed is stopped, each of its `record` lines takes the next number, blank or not, and no
+  other line takes one. A `stopped` line has its record's number. The numbers inside the messages
+  of `out_of_order` and `combined_too_large` are only tested.
+
 **Stops and the last line**
-- A record that a feed may send is accepted if it's valid and doesn't sort before that feed's last
-  one, nor at or before the key that the merge resumed from. Otherwise the feed is stopped, with one
-  `stopped` line for that record and its number, whose reason is `out_of_order` just if the record
-  was valid. Neither it nor a later record of that feed is merged. Which records are valid is only
-  tested, apart from the limit on their size.
+- Any other record that a feed may send is accepted if it's valid and doesn't sort before that feed's
+  last accepted one, nor at or before the key that the merge resumed from. Otherwise the feed is
+  stopped, with one `stopped` line for that record and its number, whose reason is `out_of_order`
+  just if the record was valid. Neither it nor a later record of that feed is merged. Which records
+  are valid is only tested, apart from the limit on their size.
 - `done` is said only when the caller has ended every feed, none was stopped, and every accepted
   record has been sent or resolved as a duplicate. A merge that runs to its end says `done`, or else
   `incomplete` with the stopped feeds, and the counts are right.
 
 **Checkpoints and resuming**
 - A checkpoint is sent just where the rules above put one.
-- Its `sent` counts the result's records so far, and its `used` those of each feed that have been
-  merged. Both cover just the records that sort at or before its key, whatever arrives later.
+- Its `sent` counts the result's records so far, and its `used` has the number of each feed's last
+  merged record. Blanks aside, both cover just the records that sort at or before its key, whatever
+  arrives later. The count of accepted records that it carries over is of just those.
 - A resumed merge's `ready`, record numbers and counts go on from the checkpoint that it read from
   the token. Whatever the caller sends, it's sent no record at or before that checkpoint's key.
 - That a token gives its checkpoint back, and is refused if it's damaged or doesn't match, is only
@@ -238,9 +263,10 @@ merged.
 The rest is only tested: reading a declaration, splitting the input into lines, the JSON inside the
 `ready`, `checkpoint`, `stopped`, `done`, `incomplete` and `error` lines, and errors, timeouts and
 shutdown.
-- src/model.tests compares drawn conversations with a plain model, including bad and oversized
-  records, and callers that send `end` unasked. It resumes from every checkpoint, and compares the
-  joined result with the model's unbroken one.
+- src/model.tests compares drawn conversations with a plain model, including blank, bad and
+  oversized records, and callers that send `end` unasked. It resumes from every checkpoint, and
+  compares the joined result with the model's unbroken one.
+- src/blanks.tests has worked examples of blank records.
 - src/resuming.tests has worked examples of checkpoints, and src/checkpoint.tests damages tokens.
 - src/main.tests covers connections, timeouts and input that's split anywhere.
 - src/talk.tests draws callers that send and read at any pace while the output is backed up.
