@@ -188,19 +188,27 @@ that isn't blank has to sort strictly after the checkpoint's key.
   declaration's 64 KiB.
 
 ## What's proved, and what's tested
-These are proved for any declaration and any lines from the caller, in any interleaving, up to the
-point where an `error` ends the merge. src/promises.stet has the main ones from the caller's side.
+The rules below are proved for any declaration and any lines from the caller, in any interleaving,
+until the merge finishes or an `error` ends it. Lines that come after that are never looked at.
+src/promises.stet has the main rules from the caller's side.
+
+They all rely on these jobs, which are only tested:
+- **On the way in:** reading the declaration, splitting the input into lines, cutting an oversized
+  line short, and handing each line to the merge once and in order.
+- **On the way out:** writing the JSON in the `ready`, `checkpoint`, `stopped`, `done`, `incomplete`
+  and `error` lines. So a proof about a count or a record number covers working it out, and not
+  printing it.
 
 **Order**
 - Records are merged in the declared order of their JSON values, with ties settled by feed number.
   That covers direction, numbers by their exact value, text by its UTF-8 bytes, the place of a
   missing value and later parts of the key. src/order.stet states that order.
 - Two records count as duplicates just when every part of their keys is equal.
-- The merge loses, repeats and invents no record.
+- The merge loses and repeats no accepted record, and invents none.
 
 **Duplicates**
 - Under `keep`, the `record` lines are the merged records, as they were sent.
-- Under `newest` and `combine`, they have each key once, in order, under the feed number of that
+- Under `newest` and `combine`, the result has each key once, in order, under the feed number of that
   key's newest record. Under `newest`, the text is that record's, unchanged.
 - Under `combine`, a key's only record is unchanged, and otherwise all of its records are combined,
   in the merged order. Of the values that a field is given, it keeps the one that its rule picks, or
@@ -209,29 +217,33 @@ point where an `error` ends the merge. src/promises.stet has the main ones from 
 - Combining ends the merge just when a duplicate takes its record over `max_record_bytes`.
 
 **Blanks and record numbers**
-- A record that a feed may send is passed over just if it's blank and fits `max_record_bytes`. That
-  changes no accepted record, nothing that's held for a duplicate, and no feed's state or last key.
-  The server says nothing but perhaps `need`. No blank is ever merged, or counted as accepted. That
-  a whole result is the same with and without its blanks is only tested.
+- No blank is ever merged, or counted as accepted.
+- Of the records that a feed may send, only blanks that fit `max_record_bytes` are passed over, and
+  they always are. Passing one over changes no other record, ends or stops no feed, and doesn't
+  affect whether the next record is in order. The server says nothing but perhaps `need`. That a
+  whole result is the same with and without its blanks is only tested.
 - Until a feed is stopped, each of its `record` lines takes the next number, blank or not, and no
   other line takes one. A `stopped` line has its record's number. The numbers inside the messages
   of `out_of_order` and `combined_too_large` are only tested.
 
 **Stops and the last line**
-- Any other record that a feed may send is accepted if it's valid and doesn't sort before that feed's
-  last accepted one, nor at or before the key that the merge resumed from. Otherwise the feed is
-  stopped, with one `stopped` line for that record and its number, whose reason is `out_of_order`
-  just if the record was valid. Neither it nor a later record of that feed is merged. Which records
-  are valid is only tested, apart from the limit on their size.
+- Apart from those blanks, a record that a feed may send is accepted if it's valid and in order. It's
+  in order unless it sorts before its feed's last accepted record, or at or before the key that the
+  merge resumed from. Which records are valid is only tested, apart from the limit on their size.
+- A record that's invalid or out of order stops its feed, and one `stopped` line names it. The reason
+  is `out_of_order` just if the record was valid. Neither it nor a later record of that feed is merged.
 - `done` is said only when the caller has ended every feed, none was stopped, and every accepted
   record has been sent or resolved as a duplicate. A merge that runs to its end says `done`, or else
-  `incomplete` with the stopped feeds, and the counts are right.
+  `incomplete` with the stopped feeds, and the counts are right. After a resume, `done` doesn't show
+  that you skipped the right records.
 
 **Checkpoints and resuming**
-- A checkpoint is sent just where the rules above put one.
+- A checkpoint is sent just where [the protocol](#checkpoints-and-resuming) puts one.
 - Its `sent` counts the result's records so far, and its `used` has the number of each feed's last
-  merged record. Blanks aside, both cover just the records that sort at or before its key, whatever
-  arrives later. The count of accepted records that it carries over is of just those.
+  merged record.
+- It covers exactly the accepted records that sort at or before its key, and a resume's `accepted`
+  starts from their count. If a record that belongs among them arrives later, it stops its feed, and
+  the checkpoint doesn't cover it.
 - A resumed merge's `ready`, record numbers and counts go on from the checkpoint that it read from
   the token. Whatever the caller sends, it's sent no record at or before that checkpoint's key.
 - That a token gives its checkpoint back, and is refused if it's damaged or doesn't match, is only
@@ -239,8 +251,8 @@ point where an `error` ends the merge. src/promises.stet has the main ones from 
   merge's.
 
 **Writing to the connection**
-- Each batch of lines is written once, and is cleared only when the socket has taken all of it. Each
-  write starts at the byte where the last one stopped, however slowly the caller reads.
+- The server writes its lines in order, and skips or repeats no byte, however slowly the caller
+  reads. That it goes on to write the last of them, once the merge is over, is only tested.
 - Nothing else is written while the merge runs, and none of its lines follows a write that failed.
   The `error` for a timeout, a shutdown or closed input is written afterward. That it never comes
   partway through a line is only tested.
@@ -248,21 +260,20 @@ point where an `error` ends the merge. src/promises.stet has the main ones from 
 **Allowances**
 - An open feed may send exactly as many records as its `need` lines add up to. Whenever the merge is
   waiting on a feed, that feed has been asked for more than it has sent, and no other feed is asked.
-- The server reads a further line only once it has written out all that it has to say, or if that
-  line has already arrived.
-- All that the caller has been asked for fits the limit on unread input, even if the records are
-  oversized. That the server goes on reading while it waits to write is only tested.
+- The server never waits for the caller's next line until it has written all that it has to say,
+  including every `need`.
+- The server's room for input fits a whole allowance and an `end` from every feed, even if the
+  records are oversized. Empty lines take some of that room too, and the proof doesn't count them.
+  That the server goes on reading while it waits to write is only tested.
 - The merge never holds more than one allowance of a feed, apart from the latest key's duplicates
   and the connection's buffers. An accepted declaration fits the two limits on allowances.
 
 The proofs take a record's values from Stet's JSON parser, and rely on its libraries for big numbers
-and connections. They don't say that the server never panics, or how long it takes. That a number's
-digits are digits is checked on every call, as is that a feed had permission for a record that's
-merged.
+and connections. They don't say that the server never panics, or how long it takes. Two things that
+they assume are checked on every call: that the parser's numbers are made of digits, and that a feed
+had permission for a record that's merged.
 
-The rest is only tested: reading a declaration, splitting the input into lines, the JSON inside the
-`ready`, `checkpoint`, `stopped`, `done`, `incomplete` and `error` lines, and errors, timeouts and
-shutdown.
+The rest, including errors, timeouts and shutdown, is only tested.
 - src/model.tests compares drawn conversations with a plain model, including blank, bad and
   oversized records, and callers that send `end` unasked. It resumes from every checkpoint, and
   compares the joined result with the model's unbroken one.
