@@ -47,3 +47,45 @@ counted as a bug. The key is `id` as a number, and a bare number is a record wit
 8. **Some sound data ends a feed or a merge,** though the caller is told. A byte-order mark stops an
    export at its first line. `combined_too_large` ends the merge even if a later duplicate would have
    made the record fit.
+
+## 2027-01-06, a second review, of 76c0a44
+**No bug found.** This one looked where the first didn't, again on the built server:
+- JSON, against Python's parser. 40,000 records with odd escapes, numbers and nesting around 100
+  levels kept their values through `combine`, and none grew. Of 120,000 mutated records, just the
+  invalid ones were refused.
+- Slow output: 300 merges of about 20 MB, eight at once, with uneven reading and empty lines, were
+  right to the byte. Callers that sent empty lines and read nothing for seven minutes got their whole
+  result. So did finished ones that left it unread for two minutes on a full server.
+- Tokens to and from the server before blanks (fe2a265), 540 altered tokens with a right checksum,
+  and declarations at the edge of 64 KiB, whole or in pieces, with a token or without. Nothing panicked.
+- Shapes that might be slow: two million duplicates of one key, 4,000 rules, one huge value among
+  300,000 small ones, and a checkpoint after every record of 4,096 feeds. None took over 5 s.
+- 12,000 abandoned merges, 400 finished callers that never close, a 3 GB line and a server paused for
+  70 s did no harm. 32 merges of 1 MiB keys at once took 3.5 GB, and a small one beside them 0.1 s.
+
+### For the owner to decide
+These were all seen, and are in addition to the eight above. None is counted as a bug, since each
+follows the documented rules or could fairly be wanted.
+
+9. **A misnamed version or rule gives wrong values, and `done`.** With the version declared as `V`,
+   feed 0's `{"id":1,"v":9}` loses to feed 1's `{"id":1,"v":2}`. With the rule `"hit":"sum"`, `hits`
+   of 2 and 3 give 3. Unlike in case 1, the counts are right, so nothing shows the mistake. Should the
+   caller be told of a declared field that no record had?
+10. **A resume with the shards in another order can keep a stale record, and say `done`.** Under
+    `newest` with no version, feed 0 has 1, `{"id":2,"s":"old"}`, and feed 1 has 1, `{"id":2,"s":"new"}`.
+    Resume after key 1 with the feeds swapped, and the result has `old`. A token doesn't know which
+    shard a feed was. Should feeds have names?
+11. **After `out_of_order`, the latest checkpoint may be useless.** With `checkpoint_every` 1, feed 0
+    has 1, 999, 3, where 999 is a slip for 2, and feed 1 has 4, 5, 6. The stop names the 3, and
+    checkpoints follow at 1, 4, 5 and 6. With the file mended, only the first resumes to `done`, and
+    the others stop feed 0 again. A caller that keeps only its latest token has to start over. Should
+    checkpoints be left out from the offending record's key on?
+12. **Numbers and times in quotes are compared as text, with no warning.** `max` of `"9.50"` and
+    `"10.00"` is `"9.50"`, and many exports quote their decimals. As a text version,
+    `2027-01-06T10:00:00Z` beats the later `2027-01-06T10:00:00.5Z`. Both end in `done`. Should `min`
+    and `max` declare an ordering, as a key does, and should README.md warn about times?
+13. **An older server calls a sound token damaged.** The checkpoint after 1, blank, 2 is refused by
+    fe2a265 with `the token is damaged`, though README.md says "this server or any other". It matters
+    only in a rollback, or with mixed versions. The older server's token works on this one.
+14. **An empty line before the declaration is a `bad_line`.** So a caller can't begin its keep-alives
+    as soon as it connects, while it opens its shards.
