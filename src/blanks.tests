@@ -1,34 +1,7 @@
 // Merges with blank records, through the real main, since a record's line is cut and loses its CR
 // on the way in.
-import server/scenarios { write_bytes }
-import ./main
-
-// Declares feeds that are sorted by id, with more settings such as `,"allowance":1`, and sends the
-// lines all at once. Returns the server's lines after `ready`.
-fn converse(feeds: Int, settings: Str, lines: [Text]) -> List<Text> {
-  declaration =
-    "merge \{\"feeds\":{feeds},\"key\":[\{\"field\":\"id\",\"ordering\":\"number\"}]{settings}}"
-  var heard = List<Text>()
-  scenarios.run(main.main, settings: ["--listen", "127.0.0.1:8090"], () => {
-    reply = write_bytes("a", "{declaration}\n{lines.join("\n")}\n", 1s)
-    heard = reply.bytes().utf8_lossy().lines()[1..].map(line => "{line}")
-  })
-
-  heard
-}
-
-// Sends each feed and then its `end`. Requests are left out of what's returned.
-fn merge(settings: Str, feeds: [List<Text>]) -> List<Text> {
-  var lines = List<Text>()
-  for feed, records in feeds {
-    for text in records { lines.push("record {feed} {text}") }
-    lines.push("end {feed}")
-  }
-
-  converse(feeds.size, settings, lines).filter(line => not line.starts_with("need "))
-}
-
-fn id(number: Int) -> Text { "\{\"id\":{number}}" }
+import server/scenarios
+import ./caller { converse, id, merge }
 
 test "blanks are passed over, and aren't counted" with scenarios {
   expect merge("", [[id(1), "", id(2), ""]])
