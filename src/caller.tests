@@ -1,4 +1,5 @@
 // A caller for worked examples, which sends all of its lines at once to the real main.
+import json
 import server/scenarios { write_bytes }
 import ./main
 
@@ -28,3 +29,11 @@ pub fn merge(settings: Str, feeds: [List<Text>]) -> List<Text> {
 }
 
 pub fn id(number: Int) -> Text { "\{\"id\":{number}}" }
+
+pub fn ids(numbers: [Int]) -> List<Text> { numbers.map(number => id(number)) }
+
+// The setting that resumes from the first checkpoint among these lines.
+pub fn resuming_first(heard: [Text]) -> Text {
+  line = heard.first_where(one => one.starts_with("checkpoint ")) else panic("no checkpoint")
+  ",\"resume\":{json.parse(line.trim_prefix("checkpoint ")).at("token").json()}"
+}
