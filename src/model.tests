@@ -12,7 +12,15 @@ type FeedNumber = Int where 0 <= it < 3
 type Allowance = Int where 1 <= it <= 3
 type Interval = Int where 1 <= it <= 4
 
-data Row { feed: FeedNumber, name: Name?, id: Small?, version: Small?, amount: i8? }
+data Row {
+  feed: FeedNumber,
+  name: Name?,
+  id: Small?,
+  version: Small?,
+  amount: i8?,
+  omits_nulls: Bool = false,
+}
+
 data Order { direction: Direction, missing: MissingPlace }
 
 // A caller that `ends_early` may send `end` unasked, once it has sent a feed's last record.
@@ -68,14 +76,14 @@ fn unflawed(rows: [Row]) -> List<Sent> { rows.map(row => Sent { row }) }
 
 fn Sent.json(self) -> Text {
   if @blank is some(blank) { return blank.text() }
-  whole = json_for([@row])
+  whole = with_only(@row.fields(), json_for([@row]))
   match @flaw {
     none => whole
     some(:padded_to_limit) => whole.pad_end(max_record_bytes)
     some(:padded_past_limit) => whole.pad_end(max_record_bytes + 1)
     some(:cut_short) => whole[..whole.size - 1]
     some(:in_a_list) => "[{whole}]"
-    some(:repeated_name) => whole.replace(`"min"`, `"max"`)
+    some(:repeated_name) => json_for([@row]).replace(`"min"`, `"max"`)
     some(:quoted_id) => `{"id":"1"}`
     some(:quoted_version) => `{"version":"1"}`
     some(:quoted_sum) => `{"sum":"1"}`
@@ -137,10 +145,20 @@ fn Setup.declaration(self, resume: Text?) -> Text {
   }
 
   if @policy is :combine {
-    fields = fields.raw("rules", `{"oldest":"oldest","min":"min","max":"max","sum":"sum"}`)
+    fields = fields.raw(
+      "rules",
+      `{"newest":"newest","oldest":"oldest","min":"min","max":"max","sum":"sum"}`,
+    )
   }
 
   fields.finish()
+}
+
+fn Setup.declared_fields(self) -> List<Text> {
+  var fields: List<Text> = ["name", "id"]
+  if @has_version and @policy is not :keep { fields.push("version") }
+  if @policy is :combine { fields += ["oldest", "min", "max", "sum"] }
+  fields.sorted()
 }
 
 // The record for some duplicates, given from oldest to newest, or for one row. Each row's amount is
@@ -160,11 +178,29 @@ fn json_for(rows: [Row]) -> Text {
     .finish()
 }
 
-// A record that isn't combined with another is exactly as it was sent.
-fn line_for(group: [Sent]) -> Text {
-  newest = group[group.size - 1]
-  text = if group.size == 1 { newest.json() } else { json_for(group.map(sent => sent.row)) }
-  "record {newest.row.feed} {text}"
+fn Row.fields(self) -> List<Text> {
+  json.parse(json_for([self])).root().entries().filter_map(member => {
+    if member.value.has_value() or not @omits_nulls { "{member.name}" } else { none }
+  })
+}
+
+// The record with just these fields, in the order in which they're first listed.
+fn with_only(fields: [Text], record: Str) -> Text {
+  document = json.parse(record)
+  var kept = json.object()
+  for field in fields { kept = kept.raw(field, document.at(field).json()) }
+  kept.finish()
+}
+
+fn Sent.line(self) -> Text { "record {@row.feed} {@json()}" }
+
+// Takes the same duplicates in the merged order, and from oldest to newest. A record that isn't
+// combined with another is exactly as it was sent.
+fn combined_line(group: [Sent], by_age: [Sent]) -> Text {
+  newest = by_age[by_age.size - 1]
+  if group.size == 1 { return newest.line() }
+  fields = group.flat_map(sent => sent.row.fields())
+  "record {newest.row.feed} {with_only(fields, json_for(by_age.map(sent => sent.row)))}"
 }
 
 // What a `stopped` line says. Of its message, there's just any record that it's said to sort
@@ -207,9 +243,9 @@ fn model(setup: Setup, input: [Sent]) -> Heard {
   for group in accepted.chunks_by(sent => setup.rank(sent.row)) {
     by_age = group.sorted_by(sent => if setup.has_version { sent.row.version else -100 } else { 0 })
     match setup.policy {
-      :keep => for sent in group { heard.records.push(line_for([sent])) }
-      :newest => heard.records.push(line_for(by_age.last_items(1)))
-      :combine => heard.records.push(line_for(by_age))
+      :keep => for sent in group { heard.records.push(sent.line()) }
+      :newest => heard.records.push(by_age[by_age.size - 1].line())
+      :combine => heard.records.push(combined_line(group, by_age))
     }
 
     key = setup.rank(group[0].row)
@@ -227,11 +263,17 @@ fn model(setup: Setup, input: [Sent]) -> Heard {
     }
   }
 
+  unseen = setup.declared_fields().filter(field => {
+    not accepted.is_empty() and not accepted.any(sent => sent.row.fields().has(field))
+  })
+
   counts = json.object().put("accepted", accepted.size).put("sent", heard.records.size)
-  heard.summary = if stopped.is_empty() {
-    "done {counts.finish()}"
-  } else {
+  heard.summary = if not unseen.is_empty() {
+    "incomplete {counts.ints("stopped", stopped).texts("unseen", unseen).finish()}"
+  } else if not stopped.is_empty() {
     "incomplete {counts.ints("stopped", stopped).finish()}"
+  } else {
+    "done {counts.finish()}"
   }
 
   heard
@@ -265,7 +307,7 @@ fn Source.next_line(edit self, feed: Int) -> Text {
   }
 
   @sent_count += 1
-  line_for([sent])
+  sent.line()
 }
 
 // Plays that caller. `choices` picks which of the feeds that may send goes next.
@@ -473,5 +515,41 @@ test "whatever is sent after resuming, nothing at or before the checkpoint's key
     for stop in rest.stops {
       expect stop.number == mark.used[stop.feed] + 1 and stop.reason == "out_of_order"
     }
+  }
+}
+
+// The row without its nulls, and without any value that `pattern` lacks.
+fn Row.thinned(self, pattern: Row) -> Row {
+  Row {
+    feed: @feed,
+    name: if pattern.name is none { none } else { @name },
+    id: if pattern.id is none { none } else { @id },
+    version: if pattern.version is none { none } else { @version },
+    amount: if pattern.amount is none { none } else { @amount },
+    omits_nulls: true,
+  }
+}
+
+test "a field that few records have, or none, is unseen just when the model says, even after a resume" (
+  drawn: Setup,
+  rows: [Row; 6],
+  pattern: Row,
+  rare_row: Row,
+  flaw: (u8, Flaw)?,
+  choices: List<u8>,
+) {
+  setup = Setup { ..drawn, checkpoint_every: 1 }
+  thin_rows = rows.map(row => row.thinned(pattern))
+  input = flawed(setup, thin_rows + [rare_row], if flaw is some(one) { [one] } else { [] })
+  (first, tokens) = converse_for_tokens(setup, input, choices)
+  expect first == model(setup, input)
+
+  for i, mark in first.marks {
+    (rest, later_tokens) = converse_for_tokens(setup, mark.unused(input), choices, tokens[i])
+    expect rest.summary == first.summary and later_tokens == tokens[i + 1..]
+
+    // With nothing more sent, only the records that the checkpoint covers count.
+    expect converse(setup, [], choices, tokens[i]).summary
+      == model(setup, input[..mark.used.sum()]).summary
   }
 }
