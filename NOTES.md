@@ -28,11 +28,20 @@
     is.
 13. If I send every line of my export, the record number in a `stopped` line or an error is that
     record's line in the file, even after a resume.
+14. I'm never told `done` while a declared field is unseen, and resuming doesn't change which are,
+    unless the token is from before fields were watched.
 
 ## Other rules
 - One connection carries one merge, and all of its feeds.
 - When a feed is stopped, the others carry on, and the merge ends with `incomplete`. So `newest` may
   then send a stale record, and `combine` a short sum, for a key that the stopped feed had.
+- A declared field is a part of the key, the version, or a field with a rule other than `newest`.
+  It's unseen if some record was accepted, and no accepted record has it at its top level, even as
+  null. A merge with any ends in `incomplete`, which lists them in code point order, but its records
+  are the same.
+- A resumed merge has seen the fields of its own records, and of those that its checkpoint covers,
+  but not of any that had only arrived. A token from before fields were watched has seen them all,
+  and so has every checkpoint that's descended from it.
 - The newest record is the one with the greatest version. Without one, or between equal versions,
   it's the later in the merged order: the higher feed number, and then the later record of that feed.
 - A record is a `bad_record` if an object in its first 100 levels repeats a name, if it begins with
@@ -63,8 +72,9 @@
   key. It's left out if a stopped feed has no accepted record that sorts after its key.
 - A checkpoint's `used` is the number of each feed's last merged record, so it counts the blanks
   before that record, and none after it.
-- A token works on any server, any number of times, if `feeds`, `key`, `duplicates`, `version` and
-  `rules` mean what they did. A rule of `"newest"` means the same as no rule.
+- A token works any number of times, on any server of the version that gave it or a later one, if
+  `feeds`, `key`, `duplicates`, `version` and `rules` mean what they did. A rule of `"newest"` means
+  the same as no rule.
 - After a resume, a feed is stopped as `out_of_order` unless its first record that isn't blank sorts
   strictly after the checkpoint's key. Record numbers and counts go on from the checkpoint.
 - A `checkpoint_every` or a `resume` that's null counts as left out, as a `version` does.

@@ -58,8 +58,8 @@ for F again until all N have arrived.
 | `record F JSON` | The next record of the result, from feed F. Unless it was combined, it's exactly as it was sent. |
 | `checkpoint {"sent":S,"used":[U0,U1,…],"token":"…"}` | The result's S records so far were made from exactly the first U records of each feed, counting blanks. Only if you ask for these. |
 | `stopped F {"record":K,"reason":…,"message":…,"text":…}` | Feed F is stopped at its record K, whose first 1,024 bytes are in `text`. Its earlier records still count, and the rest are ignored. The other feeds carry on. |
-| `done {"accepted":…,"sent":…}` | The last line: every feed ended, and the result is whole. |
-| `incomplete {"accepted":…,"sent":…,"stopped":[F,…]}` | The last line, if any feed was stopped. |
+| `done {"accepted":…,"sent":…}` | The last line: every feed ended, no declared field is [unseen](#unseen-fields), and the result is whole. |
+| `incomplete {"accepted":…,"sent":…,"stopped":[F,…],"unseen":[NAME,…]}` | The last line, if any feed was stopped or any declared field is unseen. `stopped` may be empty, and `unseen` is left out if it would be. |
 | `error {"reason":…,"message":…}` | The last line, if the merge can't go on. |
 
 **The result is whole only if its last line is `done`.**
@@ -117,6 +117,19 @@ none is declared, the one that's later in that order is newer.
   rule is `"newest"` (the default), `"oldest"`, `"min"`, `"max"` or `"sum"`. Every rule skips absent
   and null values. `min` and `max` take numbers or text, and sums are exact.
 
+### Unseen fields
+A declared field is a part of the key, the version, or a field with a rule other than `newest`. It's
+*unseen* if some record was accepted, and no accepted record of any feed has it at its top level,
+even as null. Its name is then probably wrong, so records may have been taken for duplicates, or
+given wrong values. The result's records are sent as usual, but the last line is `incomplete`, and
+`unseen` lists each such name once, in code point order.
+
+- A name that's wrong in only some records or feeds isn't caught.
+- A field that's rightly absent from all of them is still unseen. Leave it out of the declaration, or
+  give one record a null for it.
+- A resumed merge counts its own records, and those that its checkpoint covers. A token from a server
+  that didn't watch for unseen fields counts as having seen them all.
+
 ### Checkpoints and resuming
 A checkpoint goes where the merge has finished one key, the checkpoint's, and reached another. It's
 at the first such place after `checkpoint_every` records, counted from the last checkpoint or from
@@ -124,7 +137,7 @@ at the first such place after `checkpoint_every` records, counted from the last 
 mending that feed could change what was sent. The allowance and timing make no difference.
 
 To resume, keep the result's first S records, and drop any that came after them. Declare the merge
-again with the token as `resume`, on this server or any other. Every feed is asked for, even one
+again with the token as `resume`, on this server or another. Every feed is asked for, even one
 that had ended, so send each from its record U+1. Record numbers and counts go on from there.
 U is the number of the feed's last merged record, so it counts the blanks before that one and none
 after it. If you send every line of a file, skip its first U lines.
@@ -183,6 +196,7 @@ that isn't blank has to sort strictly after the checkpoint's key.
   spelled. `allowance`, `max_record_bytes` and `checkpoint_every` may change or be left out.
 - Otherwise the `bad_declaration`'s message begins with `mismatch`. For a token that has been cut or
   changed, it's `the token is damaged`.
+- A token needs the version of the server that gave it, or a later one.
 - A token can be used any number of times. It holds the checkpoint's key, unencrypted, and doesn't
   resist forgery. With the longest key it has about 1.4 MB, none of which counts toward the
   declaration's 64 KiB.

@@ -5,32 +5,45 @@ import codec
 import crc
 import ./plan { Fingerprint, Plan }
 import ./sort_key { SortKey }
+import ./watch { FieldBits }
 import ./wire { MergeError }
 
 // The result's first `sent_count` records were made from the first `used_counts` of each feed.
 // Of those, `blank_count` were blank, and the rest are the records that sort at or before `key`.
-pub data Checkpoint { sent_count: Int, used_counts: List<Int>, key: SortKey, blank_count: Int = 0 }
+pub data Checkpoint {
+  sent_count: Int,
+  used_counts: List<Int>,
+  key: SortKey,
+  blank_count: Int = 0,
+  unseen: FieldBits = [],  // the declared fields that none of those records had
+}
 
 data Contents is Bytes { fingerprint: Fingerprint, checkpoint: Checkpoint }
 
-// A `blank_count` of 0 is left out, so that such a token is the same as an older server's, and
-// works on one. These are only written, and are read back as Contents.
+// An empty `unseen` is left out, and then so is a `blank_count` of 0, so that such a token is the
+// same as an older server's. These are only written, and are read back as Contents.
+data SeenCheckpoint { sent_count: Int, used_counts: List<Int>, key: SortKey, blank_count: Int }
+data SeenContents is Bytes { fingerprint: Fingerprint, checkpoint: SeenCheckpoint }
 data ShortCheckpoint { sent_count: Int, used_counts: List<Int>, key: SortKey }
 data ShortContents is Bytes { fingerprint: Fingerprint, checkpoint: ShortCheckpoint }
 
 const checksum_bytes = 4
 
-// A key is at most a few bytes a part larger than its record, the counts take under 40 KB, and
+// A key is at most a few bytes a part larger than its record, the rest takes under 40 KB, and
 // base64 adds a third.
 pub const max_token_bytes = 2 * plan.max_record_limit
 
 // No JSON writer has a reason to escape a character of URL-safe base64.
 pub fn Checkpoint.token(self, fingerprint: Fingerprint) -> Text {
-  var packed = if @blank_count == 0 {
-    short = ShortCheckpoint { sent_count: @sent_count, used_counts: @used_counts, key: @key }
-    bytes.encode(ShortContents { fingerprint, checkpoint: short })
-  } else {
+  Checkpoint { sent_count, used_counts, key, blank_count, unseen } = self
+  var packed = if not unseen.is_empty() {
     bytes.encode(Contents { fingerprint, checkpoint: self })
+  } else if blank_count != 0 {
+    seen = SeenCheckpoint { sent_count, used_counts, key, blank_count }
+    bytes.encode(SeenContents { fingerprint, checkpoint: seen })
+  } else {
+    short = ShortCheckpoint { sent_count, used_counts, key }
+    bytes.encode(ShortContents { fingerprint, checkpoint: short })
   }
 
   packed.put_le32(crc.crc32(0, packed))
@@ -47,7 +60,8 @@ pub fn declared_in(agreed: Plan) -> Checkpoint? {
     else fail MergeError { reason: :bad_declaration, message: "the token is damaged" }
 
   if contents.fingerprint != agreed.fingerprint()
-      or contents.checkpoint.used_counts.size != agreed.feeds {
+      or contents.checkpoint.used_counts.size != agreed.feeds
+      or not watch.are_declared(contents.checkpoint.unseen, agreed) {
     fail MergeError {
       reason: :bad_declaration,
       message: "mismatch: the token was given for other feeds, key, duplicates, version or rules",

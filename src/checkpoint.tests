@@ -1,3 +1,4 @@
+import bitset { BitSet }
 import json
 
 const two_feeds: Plan = Plan { feeds: 2, key: [plan.KeyPart { field: "id", ordering: :number }] }
@@ -10,18 +11,29 @@ test "a token needs no escapes, and gives its checkpoint back" (
   key: SortKey,
   blank_count: Int,
 ) {
-  checkpoint = Checkpoint { sent_count, used_counts: used, key, blank_count: each(0, blank_count) }
+  checkpoint = Checkpoint {
+    sent_count,
+    used_counts: used,
+    key,
+    blank_count: each(0, blank_count),
+    unseen: each([], [1]),
+  }
+
   token = checkpoint.token(two_feeds.fingerprint())
   expect token.bytes.all(byte => ' ' <= byte <= '~') and json.quote(token) == "\"{token}\""
   expect read_back(token) == checkpoint
 }
 
-test "a token with another fingerprint, or the wrong number of counts, is refused as a mismatch" (
+test "a token with another fingerprint, or other feeds or fields, is refused as a mismatch" (
   checkpoint: Checkpoint,
   other: Fingerprint,
 ) {
   given = each(other, two_feeds.fingerprint())
-  if given == two_feeds.fingerprint() and checkpoint.used_counts.size == 2 { return }
+  has_only_id = BitSet.of_words(checkpoint.unseen).list() is [] | [0]
+  if given == two_feeds.fingerprint() and checkpoint.used_counts.size == 2 and has_only_id {
+    return
+  }
+
   expect read_back(checkpoint.token(given)) fails MergeError {
     reason: :bad_declaration,
     message: "mismatch: the token was given for other feeds, key, duplicates, version or rules",
@@ -39,7 +51,8 @@ fn is_called_damaged(token: Str) -> Bool {
 test "a token that's cut short, added to or changed anywhere is refused as damaged" {
   // Base64 has three ways to end, depending on the size.
   key = List.filled(each(6, 7, 8), u8(3))
-  checkpoint = Checkpoint { sent_count: 5, used_counts: [3, 2], key, blank_count: each(0, 1) }
+  (blank_count, unseen): (Int, FieldBits) = each((0, []), (1, []), (0, [1]))
+  checkpoint = Checkpoint { sent_count: 5, used_counts: [3, 2], key, blank_count, unseen }
   token = checkpoint.token(two_feeds.fingerprint())
   for at in 0..token.size {
     expect is_called_damaged(token[..at]) and is_called_damaged(token[at + 1..])
@@ -59,6 +72,10 @@ test "the largest counts and the longest key fit in a token that may be given ba
   used_counts = List.filled(plan.max_feeds, Int.max_value())
   key = List.filled(plan.max_record_limit + 32 * 8, u8(255))
   most = Int.max_value()
-  token = Checkpoint { sent_count: most, used_counts, key, blank_count: most }.token([255; 32])
+
+  // A declaration has fewer fields than bytes.
+  unseen = List.filled((64 << 10) / 64, u64.max_value())
+  token =
+    Checkpoint { sent_count: most, used_counts, key, blank_count: most, unseen }.token([255; 32])
   expect token.size <= max_token_bytes
 }

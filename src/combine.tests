@@ -1,3 +1,5 @@
+import ./watch { Watch }
+
 fn declare(rules: Str) -> Plan {
   plan.parse(
     `{"feeds":1,"key":[{"field":"id","ordering":"number"}],"duplicates":"combine",`
@@ -10,7 +12,10 @@ fn declare(rules: Str) -> Plan {
 fn combine_all(rules: Str, records: [Str]) -> Text {
   agreed = declare(rules)
   var combined = Combined()
-  for text in records { combined.add(record.parse(text, agreed), agreed) }
+  for text in records {
+    combined.add(record.parse(text, agreed, Watch(agreed)), agreed)
+  }
+
   expect combined.size == combined.text().size
   combined.text()
 }
@@ -48,10 +53,8 @@ test "a sum of just one value is written like any other" {
 
 test "a value that doesn't suit its rule is refused on the way in" {
   text = each(`{"a":true}`, `{"b":"1"}`, `{"b":1e400}`, `{"b":1e9999999999}`)
-  expect record.parse(text, declare(`{"a":"min","b":"sum"}`)) fails record.Fault {
-    reason: :bad_value,
-    ..,
-  }
+  agreed = declare(`{"a":"min","b":"sum"}`)
+  expect record.parse(text, agreed, Watch(agreed)) fails record.Fault { reason: :bad_value, .. }
 }
 
 test "odd names and values survive" {

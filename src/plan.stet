@@ -53,6 +53,21 @@ pub data Plan is Json {
 
 pub fn Plan.rule_for(self, field: Str) -> Rule { @rules.get(field) else :newest }
 
+// The fields that some record has to have, each once, in code point order. Tokens refer to a field
+// by its place here.
+pub fn Plan.declared_fields(self) -> List<Text> {
+  var fields = @key.map(part => part.field) + @ruled_fields()
+  if @version is some(version) { fields.push(version.field) }
+  fields.sort()
+  fields.dedup()
+  fields
+}
+
+// A rule of `newest` means the same as none.
+fn Plan.ruled_fields(self) -> List<Text> {
+  @rules.keys().filter(field => @rule_for(field) is not :newest)
+}
+
 // All that decides a merge's result, in a form that doesn't depend on how it was spelled.
 data Terms is Json {
   feeds: FeedCount,
@@ -66,8 +81,7 @@ pub type Fingerprint = [u8; 32]
 
 // Callers keep this in their tokens, so a change to how it's made would have those refused.
 pub fn Plan.fingerprint(self) -> Fingerprint {
-  fields = @rules.keys().filter(field => @rule_for(field) is not :newest).sorted()
-  rules = fields.map(field => (field, @rule_for(field)))
+  rules = @ruled_fields().sorted().map(field => (field, @rule_for(field)))
   terms = Terms { feeds: @feeds, key: @key, duplicates: @duplicates, version: @version, rules }
   sha256.sha256(json.encode(terms))
 }

@@ -3,9 +3,15 @@ import json
 import ./number
 import ./plan { Plan }
 import ./sort_key { BadValue, SortKey }
+import ./watch { FieldNumber, Watch }
 
 // `text` is the record's JSON, exactly as it was sent.
-pub data Record { key: SortKey, version: SortKey = [], text: Text }
+pub data Record {
+  key: SortKey,
+  version: SortKey = [],
+  text: Text,
+  new_fields: List<FieldNumber> = [],  // those of its fields that were unseen when it arrived
+}
 
 // Whether the key and the version are those of the record's own text.
 pub spec fn Record.is_keyed_by(self, agreed: Plan) -> Bool {
@@ -38,7 +44,7 @@ pub fn is_passed_over(bytes: [u8], agreed: Plan) -> Bool {
   bytes.size <= agreed.max_record_bytes and bytes.skip(0, blank_bytes) == bytes.size
 }
 
-pub fn parse(bytes: [u8], agreed: Plan) -> Record {
+pub fn parse(bytes: [u8], agreed: Plan, watched: Watch) -> Record {
   claim if succeeds { result.text == bytes and result.is_keyed_by(agreed) }
   claim (fails Fault { reason: :too_large, .. }) == (bytes.size > agreed.max_record_bytes)
   claim never fails Fault { reason: :out_of_order, .. }
@@ -49,16 +55,16 @@ pub fn parse(bytes: [u8], agreed: Plan) -> Record {
 
   text = bytes.utf8() else fail Fault { reason: :bad_record, message: "it isn't UTF-8" }
   document = parse_object(text)
-  read_values(document.root(), text, agreed) catch e {
+  read_values(document.root(), text, agreed, watched) catch e {
     fail Fault { reason: :bad_value, message: e.message }
   }
 }
 
-fn read_values(fields: json.Node, text: Str, agreed: Plan) -> Record {
+fn read_values(fields: json.Node, text: Str, agreed: Plan, watched: Watch) -> Record {
   key = sort_key.of(fields, agreed.key)
   version = sort_key.version_of(fields, agreed.version)
   if not agreed.rules.is_empty() { check_rules(fields, agreed) }
-  Record { key, version, text }
+  Record { key, version, text, new_fields: watched.find_in(fields) }
 }
 
 // This is checked on the way in, while the record can still be named and its feed stopped.

@@ -7,6 +7,7 @@ import ./output { Output }
 import ./plan { Fingerprint, Plan }
 import ./record { Fault, Record }
 import ./sort_key { SortKey }
+import ./watch { Watch }
 import ./wire { Line, MergeError }
 
 part told, promises
@@ -16,6 +17,7 @@ pub type Session {
   fingerprint: Fingerprint,
   merge: Merge,
   resolver: Resolver,
+  watch: Watch,
   sent_count: Int,          // including any before the checkpoint that the merge resumed from
   checkpointed_count: Int,  // what `sent_count` was at the last checkpoint, or at the start
   // that of the last record to be merged, if there are to be checkpoints
@@ -87,6 +89,7 @@ pub fn start(take agreed: Plan, edit output: Output) -> Session {
 
   sent_count = resumed_from?.sent_count else 0
   Session {
+    watch: Watch(agreed, resumed_from?.unseen),
     merge: Merge(agreed.feeds, agreed.allowance, resumed_from),
     sent_count,
     checkpointed_count: sent_count,
@@ -207,7 +210,7 @@ fn Session.receive_record(edit self, feed: Int, bytes: [u8], edit output: Output
   }
 
   number = @merge.feeds[feed].record_count + 1
-  parsed = record.parse(bytes, @plan) catch fault {
+  parsed = record.parse(bytes, @plan, @watch) catch fault {
     @merge.close(feed, :stopped)
     return output.add(:stopped(feed, number, bytes, fault))
   }
@@ -260,7 +263,7 @@ pub fn Session.advance(edit self, edit output: Output) -> Progress {
     == checkpoint_count(old output.lines)
       + if (old self).owes_checkpoint(old output.lines) { 1 } else { 0 }
 
-  // A merge that runs to its end says `done`, unless a feed was stopped.
+  // A merge that runs to its end says `done`, unless a feed was stopped or a field is unseen.
   claim if succeeds and result is :finished {
     @merge.is_finished()
       and not @resolver.is_holding()
@@ -284,6 +287,7 @@ pub fn Session.advance(edit self, edit output: Output) -> Progress {
     if line is :checkpoint(place, _) { step.entry.record.key > place.key }
   }
 
+  @watch.mark_seen(step.entry.record.new_fields)
   if @plan.checkpoint_every is not none { @latest_key = step.entry.record.key }
   if @resolver.add(take step.entry, @plan) is some(entry) { @send(entry, edit output) }
   prove @has_told_checkpoints(output.lines)
@@ -324,7 +328,14 @@ fn Session.finish_key(edit self, key: SortKey, edit output: Output) {
 
   used_counts = @merge.feeds.map(feed => feed.used_count)
   blank_count = used_counts.sum() - @merge.merged_count
-  place = Checkpoint { sent_count: @sent_count, used_counts, key, blank_count }
+  place = Checkpoint {
+    sent_count: @sent_count,
+    used_counts,
+    key,
+    blank_count,
+    unseen: @watch.unseen_bits(),
+  }
+
   proof merge.is_divided_between_keys(@merge, place)
   output.add(:checkpoint(place, @fingerprint))
   @checkpointed_count = @sent_count
@@ -358,9 +369,10 @@ fn Session.summarize(self, edit output: Output) {
   }
 
   accepted_count = @merge.merged_count  // They have all gone out by now.
-  if stopped_feeds.is_empty() {
+  unseen_fields: List<Text> = if accepted_count == 0 { [] } else { @watch.unseen_names() }
+  if stopped_feeds.is_empty() and unseen_fields.is_empty() {
     output.add(:done(accepted_count, @sent_count))
   } else {
-    output.add(:incomplete(accepted_count, @sent_count, stopped_feeds))
+    output.add(:incomplete(accepted_count, @sent_count, stopped_feeds, unseen_fields))
   }
 }

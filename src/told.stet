@@ -143,7 +143,7 @@ spec fn Session.has_passed_over(
 spec fn Session.has_judged(self, feed: Int, bytes: [u8], before: Session, lines: [Line]) -> Bool {
   source = before.merge.feeds.get(feed) else return false
   number = source.record_count + 1
-  parsed = valid_record(bytes, @plan)
+  parsed = valid_record(bytes, @plan, before.watch)
   if parsed is some(valid)
       and valid.key >= source.last_key
       and merge.is_after(valid.key, @merge.resumed_from) {
@@ -162,8 +162,8 @@ spec fn Session.has_judged(self, feed: Int, bytes: [u8], before: Session, lines:
   }
 }
 
-fn valid_record(bytes: [u8], agreed: Plan) -> Record? {
-  record.parse(bytes, agreed) catch _ { none }
+fn valid_record(bytes: [u8], agreed: Plan, watched: Watch) -> Record? {
+  record.parse(bytes, agreed, watched) catch _ { none }
 }
 
 // Whether `line` has the right counts, and lists the stopped feeds if there are any.
@@ -174,9 +174,9 @@ spec fn Session.is_summary(self, line: Line) -> Bool {
     :done(accepted, sent) => accepted == accepted_total
       and sent == @sent_count
       and every feed in @merge.feeds { feed.state is not :stopped }
-    :incomplete(accepted, sent, listed) => accepted == accepted_total
+    :incomplete(accepted, sent, listed, unseen) => accepted == accepted_total
       and sent == @sent_count
-      and not listed.is_empty()
+      and not (listed.is_empty() and unseen.is_empty())
       and listed == stopped
     else => false
   }

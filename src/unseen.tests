@@ -75,3 +75,23 @@ test "a token from before fields were watched counts as having seen them all" wi
   expect merge("{by_version},\"resume\":\"{token}\"", [ids([2, 3])])
     == two_and_three(`done {"accepted":3,"sent":3}`)
 }
+
+// Callers keep their tokens, and a token has each unseen field by its number. If this fails, the
+// numbering has changed, and old tokens have to be converted or refused.
+test "a token keeps its unseen fields among many, in whatever order the rules are written"
+    with scenarios {
+  rules = List.filled_by(130, i => "\"f{i.zero_pad(3)}\":\"max\"")
+  fields = List.filled_by(130, i => i).filter(i => i != 0 and i != 64 and i != 129)
+  record = "\{\"id\":1,{fields.map(i => "\"f{i.zero_pad(3)}\":0").join(",")}}"
+  first = merge(
+    ",\"duplicates\":\"combine\",\"checkpoint_every\":1,\"rules\":\{{rules.join(",")}}",
+    [[record, id(2)]],
+  )
+  resume = resuming_first(first)
+  expect resume
+    == `,"resume":"gptS9_6F1w6VPHmgrM9P8QBBAUcDgAAAATEAQwEBAgFYIBqjmWVPOoIKQdeePJViwWzISfyr91TIXHTPzldTWPmACawx_w"`
+
+  settings = ",\"duplicates\":\"combine\",\"rules\":\{{rules.reversed().join(",")}}"
+  expect merge(settings + resume, [[`{"id":2,"f064":null}`]]).last()
+    == `incomplete {"accepted":2,"sent":2,"stopped":[],"unseen":["f000","f129"]}`
+}

@@ -102,7 +102,7 @@ pub type Line =
   | stopped(feed: Int, number: Int, bytes: [u8], fault: Fault)
   | checkpoint(place: Checkpoint, fingerprint: Fingerprint)
   | done(accepted_count: Int, sent_count: Int)
-  | incomplete(accepted_count: Int, sent_count: Int, stopped_feeds: [Int])
+  | incomplete(accepted_count: Int, sent_count: Int, stopped_feeds: [Int], unseen_fields: [Text])
   | error(reason: ErrorReason, message: Str)
 
 pub fn Line.text(self) -> Text {
@@ -111,7 +111,7 @@ pub fn Line.text(self) -> Text {
   claim if self is :stopped(feed, _, _, _) { result.starts_with("stopped {feed} ") }
   claim result.starts_with("checkpoint") == (self is :checkpoint(_, _))
   claim result.starts_with("done") == (self is :done(_, _))
-  claim result.starts_with("incomplete") == (self is :incomplete(_, _, _))
+  claim result.starts_with("incomplete") == (self is :incomplete(_, _, _, _))
 
   match self {
     :ready(allowance) => "ready {json.object().put("allowance", allowance).finish()}\n"
@@ -122,8 +122,8 @@ pub fn Line.text(self) -> Text {
     :stopped(feed, number, bytes, fault) => "stopped {feed} {stop_details(number, bytes, fault)}\n"
     :checkpoint(place, fingerprint) => "checkpoint {with_counts(json.object(), place).text("token", place.token(fingerprint)).finish()}\n"
     :done(accepted, sent) => "done {counts(accepted, sent).finish()}\n"
-    :incomplete(accepted, sent, stopped) =>
-      "incomplete {counts(accepted, sent).ints("stopped", stopped).finish()}\n"
+    :incomplete(accepted, sent, stopped, unseen) =>
+      "incomplete {with_causes(counts(accepted, sent), stopped, unseen).finish()}\n"
     :error(reason, message) =>
       "error {json.object().text("reason", reason.name).text("message", message).finish()}\n"
   }
@@ -144,4 +144,9 @@ fn counts(accepted: Int, sent: Int) -> json.Writer {
 
 fn with_counts(take fields: json.Writer, place: Checkpoint) -> json.Writer {
   fields.put("sent", place.sent_count).ints("used", place.used_counts)
+}
+
+fn with_causes(take fields: json.Writer, stopped: [Int], unseen: [Text]) -> json.Writer {
+  with_stops = fields.ints("stopped", stopped)
+  if unseen.is_empty() { with_stops } else { with_stops.texts("unseen", unseen) }
 }

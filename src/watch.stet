@@ -1,0 +1,49 @@
+// Watches for declared fields that no record has, since such a field is probably misnamed.
+//
+// A record's fields are found when it arrives, while it's parsed anyway. They only count as seen
+// once it's merged, so that a checkpoint knows of just the records that it covers.
+import bitset { BitSet }
+import json
+import ./plan { Plan }
+
+// A field's place in `Plan.declared_fields`.
+pub type FieldNumber = Int
+
+// Some of those fields, as the words of a BitSet.
+pub type FieldBits = List<u64>
+
+pub fn are_declared(fields: FieldBits, agreed: Plan) -> Bool {
+  BitSet.of_words(fields).first_from(agreed.declared_fields().size) is none
+}
+
+pub type Watch { pub readonly fields: Set<Text>, pub readonly unseen: BitSet }
+
+// A resumed merge passes what its checkpoint hadn't seen.
+pub fn Watch.new(agreed: Plan, resumed: FieldBits? = none) -> Watch {
+  fields = Set.of(agreed.declared_fields())
+  unseen = if resumed is some(bits) {
+    BitSet.of_words(bits)
+  } else {
+    BitSet().complement(fields.size)
+  }
+
+  Watch { fields, unseen }
+}
+
+// Which of the unseen fields a record has. There may be thousands, so it goes by the record's own.
+pub fn Watch.find_in(self, record: json.Node) -> List<FieldNumber> {
+  if @unseen.is_empty() { return [] }
+
+  members = record.as_object() else panic("the record was found to be an object")
+  members.filter_map(member => {
+    if @fields.position(member.name) is some(field) and @unseen.has(field) { field } else { none }
+  })
+}
+
+pub fn Watch.mark_seen(edit self, fields: [FieldNumber]) {
+  for field in fields { @unseen.remove(field) }
+}
+
+pub fn Watch.unseen_bits(self) -> FieldBits { copy @unseen.key() }
+
+pub fn Watch.unseen_names(self) -> List<Text> { @unseen.list().map(field => @fields.key_at(field)) }
