@@ -1,0 +1,74 @@
+// Feeds that step backward in a merge with checkpoints.
+import server/scenarios
+import ./caller { converse, id, ids, merge, resuming_first }
+
+fn without_tokens(heard: [Text]) -> List<Text> {
+  heard.map(line => {
+    (start, token) = line.cut_text(`,"token":`)
+    if token is none { line } else { "{start}}" }
+  })
+}
+
+// Feed 0's stop at this record and id, which sorts before the record before it.
+fn stop(number: Int, offending_id: Int, last_field: Str = "") -> Text {
+  "stopped 0 \{\"record\":{number},\"reason\":\"out_of_order\","
+    + "\"message\":\"it sorts before record {number - 1}\","
+    + "\"text\":\"\{\\\"id\\\":{offending_id}}\"{last_field}}"
+}
+
+const behind = `,"behind_checkpoint":true`
+const every_two = `,"checkpoint_every":2`
+const every_one = `,"checkpoint_every":1`
+
+fn ending_with(last: Text) -> List<Text> { [id(1), "", id(3), id(5), last] }
+
+test "a stop warns if its record sorts at or before a checkpoint that was sent" with scenarios {
+  (last, warning) = each((2, behind), (3, behind), (4, ""))
+  expect without_tokens(merge(every_two, [ending_with(id(last))])) == [
+    `record 0 {"id":1}`,
+    `record 0 {"id":3}`,
+    `checkpoint {"sent":2,"used":[3]}`,
+    `record 0 {"id":5}`,
+    stop(5, last, warning),
+    `incomplete {"accepted":3,"sent":3,"stopped":[0]}`,
+  ]
+}
+
+test "a stop warns of the checkpoint that was resumed from, even if no more were asked for"
+    with scenarios {
+  (last, warning) = each((2, behind), (3, behind), (4, ""))
+  resume = resuming_first(merge(every_two, [ending_with(id(2))]))
+  expect merge(resume, [ids([5, last])]) == [
+    `record 0 {"id":5}`,
+    stop(5, last, warning),
+    `incomplete {"accepted":3,"sent":3,"stopped":[0]}`,
+  ]
+}
+
+test "only a record that's out of order is said to be behind a checkpoint" with scenarios {
+  settings = every_two + `,"duplicates":"combine","rules":{"n":"sum"}`
+  heard = merge(settings, [ending_with(`{"id":2,"n":"x"}`)])
+  expect heard[2].starts_with("checkpoint ") and heard[3].contains(`"reason":"bad_value"`)
+  expect not heard[3].contains("behind_checkpoint")
+}
+
+test "a record that arrives after the checkpoints have passed it gets the warning" with scenarios {
+  lines = ids([1, 999]).map(text => "record 0 {text}")
+    + ids([4, 5, 6]).map(text => "record 1 {text}")
+    + ["end 1", "record 0 {id(3)}"]
+  expect without_tokens(converse(2, every_one, lines)) == [
+    "need 0 64",
+    "need 1 64",
+    `record 0 {"id":1}`,
+    `checkpoint {"sent":1,"used":[1,0]}`,
+    `record 1 {"id":4}`,
+    `checkpoint {"sent":2,"used":[1,1]}`,
+    `record 1 {"id":5}`,
+    `checkpoint {"sent":3,"used":[1,2]}`,
+    `record 1 {"id":6}`,
+    `checkpoint {"sent":4,"used":[1,3]}`,
+    `record 0 {"id":999}`,
+    stop(3, 3, behind),
+    `incomplete {"accepted":5,"sent":5,"stopped":[0]}`,
+  ]
+}
