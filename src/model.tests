@@ -205,7 +205,14 @@ fn combined_line(group: [Sent], by_age: [Sent]) -> Text {
 
 // What a `stopped` line says. Of its message, there's just any record that it's said to sort
 // before.
-data Stop { feed: Int, number: Int, reason: Text, text: Text, before: Int? }
+data Stop {
+  feed: Int,
+  number: Int,
+  reason: Text,
+  text: Text,
+  before: Int?,
+  is_behind: Bool = false,
+}
 
 // What a `checkpoint` line says, apart from its token.
 data Mark is Json { sent: Int, used: List<Int> }
@@ -220,10 +227,31 @@ data Heard {
   summary: Text = "",
 }
 
-fn model(setup: Setup, input: [Sent]) -> Heard {
+// The feed of each line that the caller sent, in order, and the checkpoint that it resumed from.
+// This only matters where a record is out of order, and there are checkpoints.
+data Timing { turns: List<Int> = [], start: Mark? = none }
+
+// When the caller sent the line at this index of a feed. The one after its last record is `end`.
+fn Timing.turn_of(self, feed: Int, index: Int) -> Int {
+  own_turns = List.filled_by(@turns.size, turn => Int(turn)).filter(turn => @turns[turn] == feed)
+  own_turns[index - if @start is some(mark) { mark.used[feed] } else { 0 }]
+}
+
+// Whether the checkpoint for a key was due before a stop. It's due once every feed has sent a later
+// record, or ended.
+fn Timing.is_due_before(self, stop: Stop, mark: Mark, later_indexes: [Int]) -> Bool {
+  if @start is some(start) and mark.sent <= start.sent { return true }
+  [0, 1, 2].all(feed => @turn_of(feed, later_indexes[feed]) < @turn_of(stop.feed, stop.number - 1))
+}
+
+fn own_lines(input: [Sent], feed: Int) -> List<Sent> { input.filter(sent => sent.row.feed == feed) }
+
+fn Stop.row(self, input: [Sent]) -> Row { own_lines(input, @feed)[@number - 1].row }
+
+fn model(setup: Setup, input: [Sent], timing: Timing = Timing {}) -> Heard {
   var heard = Heard {}, accepted = List<Sent>(), stopped = List<Int>()
   for feed in 0..3 {
-    own = input.filter(sent => sent.row.feed == feed)
+    own = own_lines(input, feed)
     for i, sent in own {
       if sent.blank is not none { continue }
       previous = own[..i].find_last_where(earlier => earlier.blank is none)
@@ -256,10 +284,24 @@ fn model(setup: Setup, input: [Sent]) -> Heard {
         and stopped.all(feed => later.any(sent => sent.row.feed == feed)) {
       used = List.filled_by(3, feed => {
         count = accepted.count(sent => sent.row.feed == feed and setup.rank(sent.row) <= key)
-        lines_for(count, input.filter(sent => sent.row.feed == feed))
+        lines_for(count, own_lines(input, feed))
       })
 
-      heard.marks.push(Mark { sent: heard.records.size, used })
+      later_indexes = List.filled_by(3, feed => {
+        own = own_lines(input, feed)
+        own.find_where(sent => sent.blank is none and setup.rank(sent.row) > key) else own.size
+      })
+
+      mark = Mark { sent: heard.records.size, used }
+      for edit stop in heard.stops {
+        if stop.reason == "out_of_order"
+            and setup.rank(stop.row(input)) <= key
+            and timing.is_due_before(stop, mark, later_indexes) {
+          stop.is_behind = true
+        }
+      }
+
+      heard.marks.push(mark)
     }
   }
 
@@ -312,19 +354,18 @@ fn Source.next_line(edit self, feed: Int) -> Text {
 
 // Plays that caller. `choices` picks which of the feeds that may send goes next.
 fn converse(setup: Setup, input: [Sent], choices: [u8], resume: Text? = none) -> Heard {
-  converse_for_tokens(setup, input, choices, resume).0
+  converse_in_detail(setup, input, choices, resume).0
 }
 
-// Also returns each checkpoint's token.
-fn converse_for_tokens(
+// Also returns each checkpoint's token, and the order in which the lines were sent.
+fn converse_in_detail(
   setup: Setup,
   input: [Sent],
   choices: [u8],
   resume: Text? = none,
-) -> (Heard, List<Text>) {
-  var sources =
-    List.filled_by(3, feed => Source { records: input.filter(sent => sent.row.feed == feed) })
-  var heard = Heard {}, tokens = List<Text>(), output = Output(), turn = 0
+) -> (Heard, List<Text>, Timing) {
+  var sources = List.filled_by(3, feed => Source { records: own_lines(input, feed) })
+  var heard = Heard {}, tokens = List<Text>(), output = Output(), turns = List<Int>()
   var server = session.start(plan.parse(setup.declaration(resume)), edit output)
   loop {
     while server.advance(edit output) is :moved {}
@@ -337,7 +378,8 @@ fn converse_for_tokens(
 
     output.mark_sent()
     if not heard.summary.is_empty() {
-      return (Heard { ..heard, stops: heard.stops.sorted_by(stop => stop.feed) }, tokens)
+      heard.stops.sort_by(stop => stop.feed)
+      return (heard, tokens, Timing { turns, start: heard.start })
     }
 
     // The merge is waiting, so some feed that it would listen to has to have permission to send.
@@ -346,8 +388,8 @@ fn converse_for_tokens(
     ready = [0, 1, 2].filter(
       feed => sources[feed].is_asked() or (setup.ends_early and sources[feed].can_end())
     )
-    feed = ready[Int(choices.get(turn) else 0) % ready.size]
-    turn += 1
+    feed = ready[Int(choices.get(turns.size) else 0) % ready.size]
+    turns.push(feed)
     server.receive(sources[feed].next_line(feed), edit output)
   }
 }
@@ -387,6 +429,7 @@ fn hear(line: Str, setup: Setup, edit sources: List<Source>, edit heard: Heard) 
         reason: details.at("reason").text(),
         text: details.at("text").text(),
         before: details.at("message").text().strip_prefix("it sorts before record ")?.to_int(),
+        is_behind: details.root().get("behind_checkpoint") is not none,
       })
     }
     else => heard.summary = line
@@ -411,7 +454,8 @@ test "unsorted feeds are stopped where the model says" (
   choices: List<u8>,
 ) {
   rows = unflawed(sorted_rows.sorted_by(row => setup.rank(row)) + later_rows)
-  expect converse(setup, rows, choices) == model(setup, rows)
+  (heard, _, timing) = converse_in_detail(setup, rows, choices)
+  expect heard == model(setup, rows, timing)
 }
 
 test "a bad or oversized record stops its feed where the model says" (
@@ -435,13 +479,13 @@ test "blanks change no record or count, and every stop names its line" (
 ) {
   plain = flawed(setup, rows, if flaw is some(one) { [one] } else { [] }) + unflawed(late_rows)
   input = with_gaps(plain, gaps)
-  heard = converse(setup, input, choices)
-  expect heard == model(setup, input)
+  (heard, _, timing) = converse_in_detail(setup, input, choices)
+  expect heard == model(setup, input, timing)
 
   without = converse(setup, plain, choices)
   expect heard.records == without.records and heard.summary == without.summary
   for stop in heard.stops {
-    expect input.filter(sent => sent.row.feed == stop.feed)[stop.number - 1].json() == stop.text
+    expect own_lines(input, stop.feed)[stop.number - 1].json() == stop.text
   }
 }
 
@@ -457,7 +501,7 @@ fn flawed(setup: Setup, rows: [Row], flaws: [(u8, Flaw)]) -> List<Sent> {
 
 // What's left to send after a checkpoint.
 fn Mark.unused(self, input: [Sent]) -> List<Sent> {
-  [0, 1, 2].flat_map(feed => copy input.filter(sent => sent.row.feed == feed)[@used[feed]..])
+  [0, 1, 2].flat_map(feed => copy own_lines(input, feed)[@used[feed]..])
 }
 
 test "resuming from any checkpoint gives the rest of the unbroken merge, even once it's mended" (
@@ -475,19 +519,19 @@ test "resuming from any checkpoint gives the rest of the unbroken merge, even on
   var input = flawed(setup, rows, if flaw is some(one) { [one] } else { [] })
   if late_row is some(row) { input.push(Sent { row }) }
   if gaps is some(six) { input = with_gaps(input, six) }
-  (first, tokens) = converse_for_tokens(setup, input, choices)
-  expect first == model(setup, input)
+  (first, tokens, timing) = converse_in_detail(setup, input, choices)
+  expect first == model(setup, input, timing)
 
   for edit sent in input {
     if is_mended and setup.stop_reason(sent, none) is not none { sent.flaw = none }
   }
 
-  whole = model(setup, input)
   for i, mark in first.marks {
     later = Setup { ..setup, allowance: later_allowance }
-    rest = converse(later, mark.unused(input), choices.reversed(), tokens[i])
+    (rest, _, later_timing) =
+      converse_in_detail(later, mark.unused(input), choices.reversed(), tokens[i])
     expect rest.start == mark
-    expect whole == Heard {
+    expect model(setup, input, later_timing) == Heard {
       records: first.records[..mark.sent] + rest.records,
       marks: first.marks[..i + 1] + rest.marks,
       stops: rest.stops,
@@ -505,7 +549,7 @@ test "whatever is sent after resuming, nothing at or before the checkpoint's key
   setup = Setup { ..drawn, checkpoint_every: 1 }
   input = flawed(setup, rows, [])
   other = flawed(setup, other_rows, [])
-  (first, tokens) = converse_for_tokens(setup, input, choices)
+  (first, tokens, _) = converse_in_detail(setup, input, choices)
   for i, mark in first.marks {
     key = setup.rank(input[mark.used.sum() - 1].row)
     early = other.filter(sent => setup.rank(sent.row) <= key).map(sent => Int(sent.row.feed))
@@ -514,6 +558,7 @@ test "whatever is sent after resuming, nothing at or before the checkpoint's key
     expect Set.of(rest.stops.map(stop => stop.feed)) == Set.of(early)
     for stop in rest.stops {
       expect stop.number == mark.used[stop.feed] + 1 and stop.reason == "out_of_order"
+      expect stop.is_behind
     }
   }
 }
@@ -541,11 +586,11 @@ test "a field that few records have, or none, is unseen just when the model says
   setup = Setup { ..drawn, checkpoint_every: 1 }
   thin_rows = rows.map(row => row.thinned(pattern))
   input = flawed(setup, thin_rows + [rare_row], if flaw is some(one) { [one] } else { [] })
-  (first, tokens) = converse_for_tokens(setup, input, choices)
+  (first, tokens, _) = converse_in_detail(setup, input, choices)
   expect first == model(setup, input)
 
   for i, mark in first.marks {
-    (rest, later_tokens) = converse_for_tokens(setup, mark.unused(input), choices, tokens[i])
+    (rest, later_tokens, _) = converse_in_detail(setup, mark.unused(input), choices, tokens[i])
     expect rest.summary == first.summary and later_tokens == tokens[i + 1..]
 
     // With nothing more sent, only the records that the checkpoint covers count.
