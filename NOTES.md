@@ -77,6 +77,8 @@
   the same as no rule.
 - After a resume, a feed is stopped as `out_of_order` unless its first record that isn't blank sorts
   strictly after the checkpoint's key. Record numbers and counts go on from the checkpoint.
+- A `stopped` line ends with `"behind_checkpoint":true` just if its record is `out_of_order`, and
+  sorts at or before the key of the latest checkpoint that was sent or resumed from.
 - A `checkpoint_every` or a `resume` that's null counts as left out, as a `version` does.
 - A declaration may have up to 64 KiB, not counting the token or the `,"resume":""` around it. It's
   refused if it has an unknown field, or names a field twice in the key.

@@ -57,7 +57,7 @@ for F again until all N have arrived.
 | `need F N` | The merge is waiting on feed F, which may send N more records. If it crossed with your `end F`, ignore it. |
 | `record F JSON` | The next record of the result, from feed F. Unless it was combined, it's exactly as it was sent. |
 | `checkpoint {"sent":S,"used":[U0,U1,…],"token":"…"}` | The result's S records so far were made from exactly the first U records of each feed, counting blanks. Only if you ask for these. |
-| `stopped F {"record":K,"reason":…,"message":…,"text":…}` | Feed F is stopped at its record K, whose first 1,024 bytes are in `text`. Its earlier records still count, and the rest are ignored. The other feeds carry on. |
+| `stopped F {"record":K,"reason":…,"message":…,"text":…}` | Feed F is stopped at its record K, whose first 1,024 bytes are in `text`. Its earlier records still count, and the rest are ignored. The other feeds carry on. It may end with [`"behind_checkpoint":true`](#mending-a-feed-thats-out-of-order). |
 | `done {"accepted":…,"sent":…}` | The last line: every feed ended, no declared field is [unseen](#unseen-fields), and the result is whole. |
 | `incomplete {"accepted":…,"sent":…,"stopped":[F,…],"unseen":[NAME,…]}` | The last line, if any feed was stopped or any declared field is unseen. `stopped` may be empty, and `unseen` is left out if it would be. |
 | `error {"reason":…,"message":…}` | The last line, if the merge can't go on. |
@@ -200,6 +200,18 @@ that isn't blank has to sort strictly after the checkpoint's key.
 - A token can be used any number of times. It holds the checkpoint's key, unencrypted, and doesn't
   resist forgery. With the longest key it has about 1.4 MB, none of which counts toward the
   declaration's 64 KiB.
+
+### Mending a feed that's out of order
+**A checkpoint is safe only if its used lines stay unchanged, and all later records sort after its
+key.** Sorting a file can move a record in among the lines that you skip, and it's then lost.
+
+If an `out_of_order` record sorts at or before the key of the latest checkpoint that was sent or
+resumed from, its `stopped` line gets a last field, `"behind_checkpoint":true`. No other has that
+field. If the record's key is right, that checkpoint is unsafe, so go back to one from before that
+key, or start over.
+
+The warning judges only the offending record. The rest of its feed is never looked at, so a later
+record may be behind the checkpoint even if there's no warning.
 
 ## What's proved, and what's tested
 The rules below are proved for any declaration and any lines from the caller, in any interleaving,

@@ -29,7 +29,7 @@ pub proof fn merged_in_declared_order(session: Session, at: Int) {
 // Neither the record that a `stopped` line names, nor a later one of its feed, is ever merged.
 pub proof fn nothing_from_a_stop_on(session: Session, lines: [Line], line: Line) {
   require session.has_told(lines), lines.has(line)
-  claim if line is :stopped(feed, number, _, _) {
+  claim if line is :stopped(feed, number, _, _, _) {
     every entry in session.merge.sent { entry.feed != feed or entry.number < number }
   }
 }
@@ -52,7 +52,7 @@ pub proof fn no_blank_is_merged(session: Session, entry: Entry) {
 // was sent for it.
 pub proof fn done_means_nothing_is_missing(session: Session, lines: [Line]) {
   require session.has_told(lines), lines.any(line => line is :done(_, _))
-  claim every line in lines { line is not :stopped(_, _, _, _) }
+  claim every line in lines { line is not :stopped(_, _, _, _, _) }
   claim if session.plan.duplicates is :keep {
     is_permutation(session.resolver.given, session.merge.accepted)
   } else {

@@ -152,7 +152,7 @@ test "a feed that's resumed too early is stopped" {
   expect run(declaration, [ids([id, 6]), ids([5, 7])]).lines[1..] == [
     `stopped 0 {"record":4,"reason":"out_of_order",`
       + `"message":"it doesn't sort after the checkpoint's key","text":"{\"id\":`
-      + "{id}}\"}",
+      + "{id}}\",\"behind_checkpoint\":true}",
     `{"id":5}`,
     `{"id":7}`,
     `incomplete {"accepted":7,"sent":7,"stopped":[0]}`,
@@ -255,7 +255,7 @@ test "after each resume, record numbers still count blanks, and accepted still d
   expect run(declare(1, resuming(second.tokens[0])), [copy gappy[4..]]).lines == [
     `ready {"allowance":64,"sent":2,"used":[4]}`,
     `{"id":3}`,
-    `stopped 0 {"record":9,"reason":"out_of_order","message":"it sorts before record 7","text":"{\"id\":0}"}`,
+    `stopped 0 {"record":9,"reason":"out_of_order","message":"it sorts before record 7","text":"{\"id\":0}","behind_checkpoint":true}`,
     `incomplete {"accepted":3,"sent":3,"stopped":[0]}`,
   ]
 }
@@ -264,7 +264,7 @@ test "a feed that's resumed too early is stopped, even if it begins with a blank
   token = run(declare(1, `,"checkpoint_every":1`), [gappy]).tokens[1]
   expect run(declare(1, resuming(token)), [copy gappy[2..]]).lines[1..] == [
     `stopped 0 {"record":6,"reason":"out_of_order",`
-      + `"message":"it doesn't sort after the checkpoint's key","text":"{\"id\":2}"}`,
+      + `"message":"it doesn't sort after the checkpoint's key","text":"{\"id\":2}","behind_checkpoint":true}`,
     `incomplete {"accepted":2,"sent":2,"stopped":[0]}`,
   ]
 }

@@ -18,8 +18,9 @@ pub type Session {
   merge: Merge,
   resolver: Resolver,
   watch: Watch,
-  sent_count: Int,          // including any before the checkpoint that the merge resumed from
-  checkpointed_count: Int,  // what `sent_count` was at the last checkpoint, or at the start
+  sent_count: Int,           // including any before the checkpoint that the merge resumed from
+  checkpointed_count: Int,   // what `sent_count` was at the last checkpoint, or at the start
+  checkpoint_key: SortKey?,  // that of the latest checkpoint that was sent or resumed from
   // that of the last record to be merged, if there are to be checkpoints
   latest_key: SortKey? = none,
 }
@@ -90,9 +91,10 @@ pub fn start(take agreed: Plan, edit output: Output) -> Session {
   sent_count = resumed_from?.sent_count else 0
   Session {
     watch: Watch(agreed, resumed_from?.unseen),
-    merge: Merge(agreed.feeds, agreed.allowance, resumed_from),
     sent_count,
     checkpointed_count: sent_count,
+    checkpoint_key: resumed_from?.key,
+    merge: Merge(agreed.feeds, agreed.allowance, resumed_from),
     resolver: Resolver(agreed.duplicates),
     fingerprint: agreed.fingerprint(),
     plan: agreed,
@@ -212,16 +214,18 @@ fn Session.receive_record(edit self, feed: Int, bytes: [u8], edit output: Output
   number = @merge.feeds[feed].record_count + 1
   parsed = record.parse(bytes, @plan, @watch) catch fault {
     @merge.close(feed, :stopped)
-    return output.add(:stopped(feed, number, bytes, fault))
+    return output.add(:stopped(feed, number, bytes, fault, false))
   }
 
+  is_behind_checkpoint = @checkpoint_key is some(key) and parsed.key <= key
   message: Text = match @merge.offer(feed, parsed) {
     :accepted => return
     :stepped_backward => "it sorts before record {@merge.feeds[feed].last_number}"
     :not_after_checkpoint => "it doesn't sort after the checkpoint's key"
   }
 
-  output.add(:stopped(feed, number, bytes, Fault { reason: :out_of_order, message }))
+  fault = Fault { reason: :out_of_order, message }
+  output.add(:stopped(feed, number, bytes, fault, is_behind_checkpoint))
 }
 
 pub type Progress = moved | waiting | finished
@@ -339,6 +343,7 @@ fn Session.finish_key(edit self, key: SortKey, edit output: Output) {
   proof merge.is_divided_between_keys(@merge, place)
   output.add(:checkpoint(place, @fingerprint))
   @checkpointed_count = @sent_count
+  @checkpoint_key = key
 
   // As in `advance`, this part of `has_told` is quicker to prove by itself.
   prove @has_told_checkpoints(output.lines)

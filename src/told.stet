@@ -7,7 +7,7 @@ spec fn asked_count(lines: [Line], feed: Int) -> Int {
 }
 
 spec fn stop_count(lines: [Line], feed: Int) -> Int {
-  lines.count(line => line is :stopped(stopped, _, _, _) and stopped == feed)
+  lines.count(line => line is :stopped(stopped, _, _, _, _) and stopped == feed)
 }
 
 spec fn record_lines(lines: [Line]) -> [Line] { lines.filter(line => line is :record(_, _)) }
@@ -60,7 +60,7 @@ spec fn Session.has_told_stops(self, lines: [Line]) -> Bool {
     stop_count(lines, i) == if feed.state is :stopped { 1 } else { 0 }
   })
     and every line in lines {
-      if line is :stopped(i, number, _, _) {
+      if line is :stopped(i, number, _, _, _) {
         @merge.feeds.get(i) is some(feed)
           and feed.state is :stopped
           and number == feed.record_count + 1
@@ -154,7 +154,7 @@ spec fn Session.has_judged(self, feed: Int, bytes: [u8], before: Session, lines:
       and entry.record == valid
   } else {
     @merge.accepted == before.merge.accepted
-      and lines.last() is some(:stopped(named_feed, named_number, quoted, fault))
+      and lines.last() is some(:stopped(named_feed, named_number, quoted, fault, _))
       and named_feed == feed
       and named_number == number
       and quoted == bytes

@@ -99,7 +99,7 @@ pub type Line =
   | resumed(allowance: Int, place: Checkpoint)  // in place of `ready`
   | need(feed: Int, count: Int)
   | record(feed: Int, text: Str)
-  | stopped(feed: Int, number: Int, bytes: [u8], fault: Fault)
+  | stopped(feed: Int, number: Int, bytes: [u8], fault: Fault, is_behind_checkpoint: Bool)
   | checkpoint(place: Checkpoint, fingerprint: Fingerprint)
   | done(accepted_count: Int, sent_count: Int)
   | incomplete(accepted_count: Int, sent_count: Int, stopped_feeds: [Int], unseen_fields: [Text])
@@ -108,7 +108,7 @@ pub type Line =
 pub fn Line.text(self) -> Text {
   claim if self is :need(feed, count) { result == "need {feed} {count}\n" }
   claim if self is :record(feed, text) { result == "record {feed} {text}\n" }
-  claim if self is :stopped(feed, _, _, _) { result.starts_with("stopped {feed} ") }
+  claim if self is :stopped(feed, _, _, _, _) { result.starts_with("stopped {feed} ") }
   claim result.starts_with("checkpoint") == (self is :checkpoint(_, _))
   claim result.starts_with("done") == (self is :done(_, _))
   claim result.starts_with("incomplete") == (self is :incomplete(_, _, _, _))
@@ -119,7 +119,8 @@ pub fn Line.text(self) -> Text {
       "ready {with_counts(json.object().put("allowance", allowance), place).finish()}\n"
     :need(feed, count) => "need {feed} {count}\n"
     :record(feed, text) => "record {feed} {text}\n"
-    :stopped(feed, number, bytes, fault) => "stopped {feed} {stop_details(number, bytes, fault)}\n"
+    :stopped(feed, number, bytes, fault, is_behind) =>
+      "stopped {feed} {stop_details(number, bytes, fault, is_behind)}\n"
     :checkpoint(place, fingerprint) => "checkpoint {with_counts(json.object(), place).text("token", place.token(fingerprint)).finish()}\n"
     :done(accepted, sent) => "done {counts(accepted, sent).finish()}\n"
     :incomplete(accepted, sent, stopped, unseen) =>
@@ -129,13 +130,17 @@ pub fn Line.text(self) -> Text {
   }
 }
 
-fn stop_details(number: Int, bytes: [u8], fault: Fault) -> Text {
-  json.object()
+fn stop_details(number: Int, bytes: [u8], fault: Fault, is_behind_checkpoint: Bool) -> Text {
+  fields = json.object()
     .put("record", number)
     .text("reason", fault.reason.name)
     .text("message", fault.message)
     .text("text", bytes.first_items(max_excerpt_bytes).trim_partial_char().utf8_lossy())
-    .finish()
+  if is_behind_checkpoint {
+    fields.put("behind_checkpoint", true).finish()
+  } else {
+    fields.finish()
+  }
 }
 
 fn counts(accepted: Int, sent: Int) -> json.Writer {
