@@ -72,3 +72,46 @@ test "a record that arrives after the checkpoints have passed it gets the warnin
     `incomplete {"accepted":5,"sent":5,"stopped":[0]}`,
   ]
 }
+
+// Feed 0's 999 is a slip, so the record after it is out of order.
+fn merge_with_slip(third: Int) -> List<Text> {
+  merge(every_one, [ids([1, 999, third]), ids([4, 5, 6])])
+}
+
+test "no checkpoint follows a stop unless it sorts strictly before the record" with scenarios {
+  third = each(3, 4, 5)
+  after_four: List<Text> = if third == 5 { [`checkpoint {"sent":2,"used":[1,1]}`] } else { [] }
+  expect without_tokens(merge_with_slip(third))
+    == [
+      stop(3, third),
+      `record 0 {"id":1}`,
+      `checkpoint {"sent":1,"used":[1,0]}`,
+      `record 1 {"id":4}`,
+    ]
+      + after_four
+      + [
+        `record 1 {"id":5}`,
+        `record 1 {"id":6}`,
+        `record 0 {"id":999}`,
+        `incomplete {"accepted":5,"sent":5,"stopped":[0]}`,
+      ]
+}
+
+test "once the slip is mended, the latest checkpoint can be resumed from" with scenarios {
+  latest = resuming_first(merge_with_slip(3).reversed())
+  expect merge(latest, [ids([2, 3]), ids([4, 5, 6])]) == [
+    `record 0 {"id":2}`,
+    `record 0 {"id":3}`,
+    `record 1 {"id":4}`,
+    `record 1 {"id":5}`,
+    `record 1 {"id":6}`,
+    `done {"accepted":6,"sent":6}`,
+  ]
+}
+
+test "of several records that are out of order, the earliest ends the checkpoints" with scenarios {
+  (first, second) = each((5, 7), (7, 5))
+  heard = merge(every_one, [ids([998, first]), ids([999, second]), ids([4, 5, 6, 7])])
+  expect without_tokens(heard).filter(line => line.starts_with("checkpoint "))
+    == [`checkpoint {"sent":1,"used":[0,0,1]}`]
+}
