@@ -293,15 +293,15 @@ fn model(setup: Setup, input: [Sent], timing: Timing = Timing {}) -> Heard {
       })
 
       mark = Mark { sent: heard.records.size, used }
-      for edit stop in heard.stops {
-        if stop.reason == "out_of_order"
-            and setup.rank(stop.row(input)) <= key
-            and timing.is_due_before(stop, mark, later_indexes) {
-          stop.is_behind = true
+      passed = heard.stops.filter(
+        stop => stop.reason == "out_of_order" and setup.rank(stop.row(input)) <= key
+      )
+      if passed.all(stop => timing.is_due_before(stop, mark, later_indexes)) {
+        heard.marks.push(mark)
+        for edit stop in heard.stops {
+          if passed.has(stop) { stop.is_behind = true }
         }
       }
-
-      heard.marks.push(mark)
     }
   }
 
@@ -537,6 +537,26 @@ test "resuming from any checkpoint gives the rest of the unbroken merge, even on
       stops: rest.stops,
       summary: rest.summary,
     }
+  }
+}
+
+test "unless I'm warned, I can sort a stopped feed, and resume from any checkpoint" (
+  drawn: Setup,
+  rows: [Row; 10],
+  late_row: Row,
+  choices: List<u8>,
+) {
+  setup = Setup { ..drawn, checkpoint_every: 1 }
+  (first, tokens, _) =
+    converse_in_detail(setup, flawed(setup, rows, []) + unflawed([late_row]), choices)
+  if first.stops.any(stop => stop.is_behind) { return }
+
+  mended = flawed(setup, rows + [late_row], [])
+  whole = model(setup, mended)
+  for i, mark in first.marks {
+    rest = converse(setup, mark.unused(mended), choices, tokens[i])
+    expect first.records[..mark.sent] + rest.records == whole.records
+    expect rest.summary == whole.summary
   }
 }
 
