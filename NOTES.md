@@ -30,6 +30,9 @@
     record's line in the file, even after a resume.
 14. I'm never told `done` while a declared field is unseen, and resuming doesn't change which are,
     unless the token is from before fields were watched.
+15. An `out_of_order` record sorts after every checkpoint that its merge sends or resumed from, or
+    else its `stopped` line has `behind_checkpoint`.
+16. No checkpoint that follows an `out_of_order` stop has a key at or after that record's.
 
 ## Other rules
 - One connection carries one merge, and all of its feeds.
@@ -69,7 +72,9 @@
   or its end.
 - A checkpoint goes at the first place where the merge has finished one key and reached another, and
   has sent `checkpoint_every` records since the last checkpoint or `ready`. So none follows the last
-  key. It's left out if a stopped feed has no accepted record that sorts after its key.
+  key. It's left out if a stopped feed has no accepted record that sorts after its key, or if it
+  follows an `out_of_order` stop and doesn't sort strictly before that record. So with such a stop,
+  allowance and timing may decide which checkpoints I get.
 - A checkpoint's `used` is the number of each feed's last merged record, so it counts the blanks
   before that record, and none after it.
 - A token works any number of times, on any server of the version that gave it or a later one, if

@@ -134,7 +134,10 @@ given wrong values. The result's records are sent as usual, but the last line is
 A checkpoint goes where the merge has finished one key, the checkpoint's, and reached another. It's
 at the first such place after `checkpoint_every` records, counted from the last checkpoint or from
 `ready`. It's left out if a stopped feed has no accepted record that sorts after its key, since
-mending that feed could change what was sent. The allowance and timing make no difference.
+mending that feed could change what was sent. After an `out_of_order` stop, it's also left out unless
+its key sorts strictly before the offending record. The allowance and timing decide how far the merge
+has got by that stop, so they may then decide which checkpoints you get. Otherwise they make no
+difference.
 
 To resume, keep the result's first S records, and drop any that came after them. Declare the merge
 again with the token as `resume`, on this server or another. Every feed is asked for, even one

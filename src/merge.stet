@@ -66,10 +66,11 @@ pub type Merge {
   pub readonly merged_count: Int,  // how many records have gone out, even before that checkpoint
   held: Heap<Entry> = Heap(),
   awaited_count: Int,
-  earliest_stop: SortKey? = none,  // the least `last_key` of any stopped feed
+  // the least `last_key` of any stopped feed, or key that `offer` refused
+  earliest_stop: SortKey? = none,
   pub readonly accepted: ProofOnly<List<Entry>> = proof_only([]),  // all that `offer` has accepted
-  pub readonly sent: ProofOnly<List<Entry>> = proof_only([]),  // all that `next` has returned
-  pub readonly blanks: ProofOnly<List<Blank>> = proof_only([]),  // all that have been passed over
+  pub readonly sent: ProofOnly<List<Entry>> = proof_only([]),      // all that `next` has returned
+  pub readonly blanks: ProofOnly<List<Blank>> = proof_only([]),    // all that have been passed over
 }
   // The output is in order.
   claim every i in 1..@sent.size { may_precede(@sent[i - 1], @sent[i]) }
@@ -265,12 +266,12 @@ pub fn Merge.offer(edit self, feed: Int, take record: Record) -> Verdict {
   }
 
   if record.key < @feeds[feed].last_key {
-    @close(feed, :stopped)
+    @refuse(feed, record.key)
     return :stepped_backward
   }
 
   if @resumed_from is some(place) and record.key <= place.key {
-    @close(feed, :stopped)
+    @refuse(feed, record.key)
     return :not_after_checkpoint
   }
 
@@ -285,6 +286,13 @@ pub fn Merge.offer(edit self, feed: Int, take record: Record) -> Verdict {
   @accepted = proof_only(@accepted + [entry])
   @held.push(entry, comes_before)
   :accepted
+}
+
+// Stops a feed at a record that's out of order. Once it's mended, the feed may differ from that
+// record's key on.
+fn Merge.refuse(edit self, feed: Int, key: SortKey) {
+  @close(feed, :stopped)
+  @earliest_stop = min(@earliest_stop else key, key)
 }
 
 // Takes a feed's next record, which is blank. Returns true if the feed has been given a full
@@ -487,7 +495,8 @@ proof fn counts_add_up(sent: [Entry], held: [Entry], accepted: [Entry], test: fn
   claim accepted.count(test) == sent.count(test) + held.count(test)
 }
 
-// Whether some feed was stopped before it had a record that sorts after `key`.
+// Whether some feed was stopped before it had a record that sorts after `key`, or for stepping back
+// to `key` or earlier.
 pub fn Merge.has_stop_by(self, key: [u8]) -> Bool {
   claim result
     == any i, feed in @feeds { feed.state is :stopped and not @has_accepted_after(i, key) }

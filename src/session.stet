@@ -349,8 +349,8 @@ fn Session.finish_key(edit self, key: SortKey, edit output: Output) {
   prove @has_told_checkpoints(output.lines)
 }
 
-// If a feed was stopped by this key, mending it could change what has been sent. Timing makes no
-// difference, since the merge can't get past the key until it has that feed's next record.
+// If a feed was stopped by this key, mending it could change what has been sent. A feed may yet
+// step back to the key, and its stop then warns of the checkpoint.
 fn Session.is_checkpoint_due(self, key: [u8]) -> Bool {
   @plan.checkpoint_every is some(interval)
     and @sent_count - @checkpointed_count >= interval
