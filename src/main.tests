@@ -94,8 +94,10 @@ test "a silent caller is dropped, but empty lines keep a merge open" with scenar
     }
 
     wait(61s)
-    expect send("a", [])
-      == [`error {"reason":"idle","message":"nothing arrived for too long"}`, "(closed)"]
+    expect send("a", []) == [
+      `error {"reason":"idle","message":"nothing arrived for too long, so send empty lines while you're busy"}`,
+      "(closed)",
+    ]
   })
 }
 

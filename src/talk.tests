@@ -164,6 +164,35 @@ test "a caller that neither reads nor sends is dropped after a minute" {
   })
 }
 
+// Answers a request for 64 small records, and takes 1.2 s over each one that comes back.
+fn Caller.read_steadily(edit self, sends_empty_lines: Bool) {
+  expect @hear() == "need 0 64"
+  for id in 0..64 { @send_record(0, id, size: 10) }
+  for id in 0..64 {
+    expect @hear() == "record 0 \{\"id\":{id}}"
+    _ = tasks.sleep(1.2s)
+    if sends_empty_lines { @say("") }
+  }
+
+  expect @hear() == "need 0 64"
+}
+
+test "a caller that only reads may be dropped, and is told to send empty lines" {
+  with_caller(1, 64, caller => {
+    caller.read_steadily(sends_empty_lines: false)
+    expect caller.server.read_line(1024).utf8_lossy()
+      == `error {"reason":"idle","message":"nothing arrived for too long, so send empty lines while you're busy"}`
+  })
+}
+
+test "a caller that reads as slowly, but sends empty lines, isn't dropped" {
+  with_caller(1, 64, caller => {
+    caller.read_steadily(sends_empty_lines: true)
+    caller.say("end 0")
+    expect caller.hear() == `done {"accepted":64`
+  })
+}
+
 test "a caller that closes its sending side still gets the output that's backed up" {
   with_caller(1, 8, caller => {
     expect caller.hear() == "need 0 8"
