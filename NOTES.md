@@ -90,8 +90,10 @@
 - A last line that lacks its LF is ignored.
 - While the caller isn't reading, the server takes in about 80 MiB of its lines, counting only the
   start of an oversized one. After that it counts as silent until it reads.
+- A caller that sends nothing for a minute may be dropped as `idle`, even while it's reading. Its
+  writes may then fail before it has read as far as the `error`.
 - A caller that's dropped or shut down while the output is backed up gets a reset, and no `error`.
 - A shutdown doesn't wait for a merge to finish, and sends no checkpoint of its own.
-- After its last line, the server discards what a slow caller is still sending, so that the caller
-  gets to read that line. That lasts until the caller closes, or is quiet while a new one needs its
-  place.
+- After its last line, unless that's `idle`, the server discards what a slow caller is still sending,
+  so that the caller gets to read that line. That lasts until the caller closes, or is quiet while a
+  new one needs its place.

@@ -49,7 +49,7 @@ for F again until all N have arrived.
 | `merge DECLARATION` | The first line. See below. |
 | `record F JSON` | Feed F's next record, a JSON object or a blank. It uses one of F's allowance. |
 | `end F` | Feed F has no more. It needs no allowance, and may be repeated. |
-| an empty line | Nothing. A caller that neither sends nor reads for a minute is dropped, so send this while a shard, or whatever takes the result, is slow. |
+| an empty line | Nothing. A caller that sends nothing for a minute may be dropped, even while it's reading: only sending is sure to count. So once you've declared the merge, send this while a shard, or whatever takes the result, is slow. |
 
 | The server sends | Meaning |
 |-|-|

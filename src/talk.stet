@@ -195,7 +195,7 @@ fn read_ahead(socket: net.ConnId, edit inbox: Inbox) -> Bool {
 pub fn send_goodbye(socket: net.Conn, reason: listener.EndReason) {
   line: wire.Line = match reason {
     :full => :error(:busy, "the server is full, so try later")
-    :idle => :error(:idle, "nothing arrived for too long")
+    :idle => :error(:idle, "nothing arrived for too long, so send empty lines while you're busy")
     :draining => :error(:shutting_down, "the server is shutting down")
     :too_long => :error(:bad_line, "the line is too long")
     :closed => :error(:closed, "the input closed before every feed had ended")
