@@ -1,9 +1,7 @@
 # Notes
 
 ## Open questions about the spec
-- Should a checkpoint's `used` cover blank records that come after a feed's last merged record? The
-  ticket on blanks doesn't mention checkpoints. For now it doesn't, so they're sent again after a
-  resume. That way a caller who skips too few lines always repeats a real record, and is stopped.
+None.
 
 ## Rules that must always hold
 1. My output is in the order that I declared, with ties settled by feed number, however the feeds'
