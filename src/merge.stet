@@ -34,12 +34,13 @@ pub type FeedState = open | ended | stopped
 // In a resumed merge, `record_count`, `last_number` and `used_count` start at the checkpoint's.
 pub data Feed {
   state: FeedState = :open,
-  allowance: Int,          // how many more records it may send
-  held_count: Int = 0,     // how many of its accepted records haven't gone out yet
-  record_count: Int,       // how many it has had, blank or not, apart from one that stopped it
-  last_number: Int,        // the number of the last that was accepted
-  used_count: Int,         // the number of the last that has gone out
+  allowance: Int,  // how many more records it may send
+  held_count: Int = 0,  // how many of its accepted records haven't gone out yet
+  record_count: Int,  // how many it has had, blank or not, apart from one that stopped it
+  last_number: Int,  // the number of the last that was accepted
+  used_count: Int,  // the number of the last that has gone out
   last_key: SortKey = [],  // No key is less than the empty one.
+  refused_key: SortKey? = none,  // that of the record that stopped it, if that was out of order
 }
 
 pub fn Feed.is_awaited(self) -> Bool { @state is :open and @held_count == 0 }
@@ -66,11 +67,10 @@ pub type Merge {
   pub readonly merged_count: Int,  // how many records have gone out, even before that checkpoint
   held: Heap<Entry> = Heap(),
   awaited_count: Int,
-  // the least `last_key` of any stopped feed, or key that `offer` refused
-  earliest_stop: SortKey? = none,
+  earliest_stop: SortKey? = none,  // the least `last_key` or `refused_key` of any stopped feed
   pub readonly accepted: ProofOnly<List<Entry>> = proof_only([]),  // all that `offer` has accepted
-  pub readonly sent: ProofOnly<List<Entry>> = proof_only([]),      // all that `next` has returned
-  pub readonly blanks: ProofOnly<List<Blank>> = proof_only([]),    // all that have been passed over
+  pub readonly sent: ProofOnly<List<Entry>> = proof_only([]),  // all that `next` has returned
+  pub readonly blanks: ProofOnly<List<Blank>> = proof_only([]),  // all that have been passed over
 }
   // The output is in order.
   claim every i in 1..@sent.size { may_precede(@sent[i - 1], @sent[i]) }
@@ -98,6 +98,7 @@ pub type Merge {
         @feeds[i].state is :stopped
           and @feeds[i].record_count == before.record_count
           and @feeds[i].last_number == before.last_number
+          and @feeds[i].refused_key == before.refused_key
       }
     }
   }
@@ -150,8 +151,15 @@ pub type Merge {
   claim every feed in @feeds {
     if feed.state is :stopped { @earliest_stop is some(stop) and stop <= feed.last_key }
   }
+  claim every feed in @feeds {
+    if feed.refused_key is some(key) {
+      feed.state is :stopped and @earliest_stop is some(stop) and stop <= key
+    }
+  }
   claim if @earliest_stop is some(stop) {
-    any feed in @feeds { feed.state is :stopped and feed.last_key == stop }
+    any feed in @feeds {
+      feed.state is :stopped and (feed.last_key == stop or feed.refused_key == stop)
+    }
   }
 
   // Each feed's records go out in turn, so those that have gone are just its first few.
@@ -262,7 +270,8 @@ pub fn Merge.offer(edit self, feed: Int, take record: Record) -> Verdict {
       and @feeds[feed].state is :open
       and @feeds[feed].allowance == (old @feeds)[feed].allowance - 1
   } else {
-    @accepted == old @accepted and @feeds[feed] == Feed { ..(old @feeds)[feed], state: :stopped }
+    @accepted == old @accepted
+      and @feeds[feed] == Feed { ..(old @feeds)[feed], state: :stopped, refused_key: record.key }
   }
 
   if record.key < @feeds[feed].last_key {
@@ -291,7 +300,17 @@ pub fn Merge.offer(edit self, feed: Int, take record: Record) -> Verdict {
 // Stops a feed at a record that's out of order. Once it's mended, the feed may differ from that
 // record's key on.
 fn Merge.refuse(edit self, feed: Int, key: SortKey) {
+  proved require 0 <= feed < @feeds.size and @feeds[feed].state is :open
+
+  claim @sent == old @sent and @accepted == old @accepted and @blanks == old @blanks
+  claim if (old self).is_between_keys() { @is_between_keys() }
+  claim every i, before in old @feeds {
+    @feeds[i]
+      == if i == feed { Feed { ..before, state: :stopped, refused_key: key } } else { before }
+  }
+
   @close(feed, :stopped)
+  @feeds[feed].refused_key = key
   @earliest_stop = min(@earliest_stop else key, key)
 }
 
@@ -370,6 +389,7 @@ pub fn Merge.next(edit self) -> Step? {
       and @feeds[i].last_key == before.last_key
       and @feeds[i].last_number == before.last_number
       and @feeds[i].record_count == before.record_count
+      and @feeds[i].refused_key == before.refused_key
   }
 
   // Only the feed that has just run dry is given an allowance, and the caller is told of it.
@@ -498,8 +518,10 @@ proof fn counts_add_up(sent: [Entry], held: [Entry], accepted: [Entry], test: fn
 // Whether some feed was stopped before it had a record that sorts after `key`, or for stepping back
 // to `key` or earlier.
 pub fn Merge.has_stop_by(self, key: [u8]) -> Bool {
-  claim result
-    == any i, feed in @feeds { feed.state is :stopped and not @has_accepted_after(i, key) }
+  claim result == any i, feed in @feeds {
+    (feed.state is :stopped and not @has_accepted_after(i, key))
+      or (feed.refused_key is some(refused) and refused <= key)
+  }
 
   @earliest_stop is some(stop) and stop <= key
 }

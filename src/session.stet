@@ -281,6 +281,7 @@ pub fn Session.advance(edit self, edit output: Output) -> Progress {
     if not @merge.is_finished() { return :waiting }
     if @resolver.finish_group() is some(entry) { @send(entry, edit output) }
     @summarize(edit output)
+    prove @has_told_checkpoints(output.lines)
     return :finished
   }
 
@@ -372,6 +373,9 @@ fn Session.summarize(self, edit output: Output) {
   for number, feed in @merge.feeds {
     if feed.state is :stopped { stopped_feeds.push(number) }
   }
+
+  prove stopped_feeds
+    == range_list(0, @merge.feeds.size).filter(i => @merge.feeds[i].state is :stopped)
 
   accepted_count = @merge.merged_count  // They have all gone out by now.
   unseen_fields: List<Text> = if accepted_count == 0 { [] } else { @watch.unseen_names() }

@@ -22,14 +22,16 @@ spec fn records_since_checkpoint(lines: [Line]) -> Int {
 }
 
 // Whether a checkpoint belongs here: between two keys, after enough records, counting any that's
-// still to be sent for the finished key, and where each stopped feed has got beyond that key.
+// still to be sent for the finished key, and where each stopped feed has got beyond that key, and
+// hasn't stepped back to it.
 spec fn Session.owes_checkpoint(self, lines: [Line]) -> Bool {
   @plan.checkpoint_every is some(interval)
     and @merge.sent.last() is some(last)
     and @merge.has_passed(last.record.key)
     and records_since_checkpoint(lines) + (if @resolver.is_holding() { 1 } else { 0 }) >= interval
     and every i, feed in @merge.feeds {
-      if feed.state is :stopped { @merge.has_accepted_after(i, last.record.key) }
+      (if feed.state is :stopped { @merge.has_accepted_after(i, last.record.key) })
+        and if feed.refused_key is some(refused) { last.record.key < refused }
     }
 }
 
@@ -159,6 +161,7 @@ spec fn Session.has_judged(self, feed: Int, bytes: [u8], before: Session, lines:
       and named_number == number
       and quoted == bytes
       and (fault.reason is :out_of_order) == (parsed is not none)
+      and @merge.feeds.get(feed)?.refused_key == parsed?.key
   }
 }
 
