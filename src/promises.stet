@@ -72,3 +72,16 @@ pub proof fn nothing_from_before_the_checkpoint(session: Session, lines: [Line],
       and entry.record.key > place.key
   }
 }
+
+// Unless its `stopped` line warns of it, a record that's out of order sorts after the checkpoint
+// that the merge resumed from, and after every one that it has sent, before or since.
+pub proof fn no_checkpoint_is_unsafe_in_silence(session: Session, lines: [Line], line: Line) {
+  require session.has_told(lines), lines.has(line)
+  claim if line is :stopped(feed, _, _, fault, false) and fault.reason is :out_of_order {
+    session.merge.feeds[feed].refused_key is some(key)
+      and (if session.merge.resumed_from is some(place) { key > place.key })
+      and every other in lines {
+        if other is :checkpoint(place, _) { key > place.key }
+      }
+  }
+}

@@ -45,6 +45,12 @@ pub type Session {
   claim (@latest_key is none) == (@plan.checkpoint_every is none or @merge.sent.is_empty())
   claim if @latest_key is some(key) { @merge.sent.last() is some(last) and last.record.key == key }
 
+  // Checkpoints only move forward.
+  claim if @merge.resumed_from is some(place) { @checkpoint_key is some(key) and place.key <= key }
+  claim if @checkpoint_key is some(key) {
+    @merge.resumed_from?.key == key or (@latest_key is some(latest) and key <= latest)
+  }
+
 // Starts or resumes a merge, and asks for every feed.
 pub fn start(take agreed: Plan, edit output: Output) -> Session {
   proved require output.lines.is_empty()

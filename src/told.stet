@@ -105,12 +105,50 @@ spec fn Session.is_result_divided_by(self, place: Checkpoint) -> Bool {
     }
 }
 
+// Whether `key` sorts at or before any checkpoint that was sent or resumed from.
+spec fn Session.is_behind_checkpoint(self, key: [u8], lines: [Line]) -> Bool {
+  not merge.is_after(key, @merge.resumed_from)
+    or any line in lines { line is :checkpoint(place, _) and key <= place.key }
+}
+
+// `checkpoint_key` is the greatest key of those checkpoints, if there are any.
+spec fn Session.has_kept_checkpoint_key(self, lines: [Line]) -> Bool {
+  (every line in lines {
+    if line is :checkpoint(place, _) { @checkpoint_key is some(key) and place.key <= key }
+  }) and if @checkpoint_key is some(key) { @is_behind_checkpoint(key, lines) }
+}
+
+// A stop has the warning just if its record is out of order, and is behind a checkpoint.
+spec fn Session.has_told_warnings(self, lines: [Line]) -> Bool {
+  every line in lines {
+    if line is :stopped(i, _, _, fault, has_warning) {
+      @merge.feeds.get(i) is some(feed)
+        and (fault.reason is :out_of_order) == (feed.refused_key is not none)
+        and has_warning == (feed.refused_key is some(key) and @is_behind_checkpoint(key, lines))
+    }
+  }
+}
+
+// Each checkpoint that follows an `out_of_order` stop sorts strictly before its record.
+spec fn Session.has_withheld_checkpoints(self, lines: [Line]) -> Bool {
+  every at, line in lines {
+    every later in at + 1..lines.size {
+      if line is :stopped(i, _, _, _, _) and lines[later] is :checkpoint(place, _) {
+        if @merge.feeds.get(i)?.refused_key is some(key) { place.key < key }
+      }
+    }
+  }
+}
+
 // Whether `lines` tell the truth about the merge so far. Every step keeps this, unless it fails.
 pub spec fn Session.has_told(self, lines: [Line]) -> Bool {
   @has_told_grants(lines)
     and @has_told_stops(lines)
     and @has_told_records(lines)
     and @has_told_checkpoints(lines)
+    and @has_kept_checkpoint_key(lines)
+    and @has_told_warnings(lines)
+    and @has_withheld_checkpoints(lines)
     and @sent_count - @checkpointed_count == records_since_checkpoint(lines)
     and if lines.any(line => line is :done(_, _)) { @is_whole() }
 }
