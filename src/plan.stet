@@ -53,9 +53,18 @@ pub data Plan is Json {
 
 pub fn Plan.rule_for(self, field: Str) -> Rule { @rules.get(field) else :newest }
 
-// The fields that some record has to have, each once, in code point order. Tokens refer to a field
-// by its place here.
+// Whether some record has to have this field.
+pub spec fn Plan.declares(self, field: Str) -> Bool {
+  (any part in @key { part.field == field })
+    or (@version is some(version) and version.field == field)
+    or (@rules.get(field) is some(rule) and rule is not :newest)
+}
+
+// Those fields, each once, in code point order. Tokens refer to a field by its place here.
 pub fn Plan.declared_fields(self) -> List<Text> {
+  claim every field: Text { result.has(field) == @declares(field) }
+  claim every i in 1..result.size { result[i - 1] < result[i] }
+
   var fields = @key.map(part => part.field) + @ruled_fields()
   if @version is some(version) { fields.push(version.field) }
   fields.sort()

@@ -85,3 +85,14 @@ pub proof fn no_checkpoint_is_unsafe_in_silence(session: Session, lines: [Line],
       }
   }
 }
+
+// After `done`, each declared field was in an accepted record, unless there were none, or the
+// checkpoint that the merge resumed from had seen it.
+pub proof fn done_means_no_field_is_unseen(session: Session, lines: [Line], name: Text) {
+  require session.has_told(lines), lines.any(line => line is :done(_, _))
+  require session.plan.declares(name), session.accepted_total() != 0
+  claim (any entry in session.merge.accepted { entry.record.has_field(name) })
+    or (session.merge.resumed_from is some(place)
+      and session.watch.fields.position(name) is some(field)
+      and not watch.began_unseen(field, place.unseen))
+}

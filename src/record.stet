@@ -24,6 +24,20 @@ pub spec fn Record.is_keyed_by(self, agreed: Plan) -> Bool {
     }
 }
 
+// Whether the record's own text has this field at its top level, even as null.
+pub spec fn Record.has_field(self, name: Str) -> Bool {
+  read_document(@text) is some(document) and watch.has_member(document.root(), name)
+}
+
+// Whether `new_fields` says which of the fields that are still unseen the record has.
+pub spec fn Record.is_watched_by(self, watched: Watch) -> Bool {
+  every field in 0..watched.fields.size {
+    if watched.unseen.has(field) {
+      @new_fields.has(field) == @has_field(watched.fields.key_at(field))
+    }
+  }
+}
+
 pub fn read_document(text: Str) -> json.Doc? {
   json.parse_with(text, json_options) catch _ { none }
 }
@@ -46,6 +60,7 @@ pub fn is_passed_over(bytes: [u8], agreed: Plan) -> Bool {
 
 pub fn parse(bytes: [u8], agreed: Plan, watched: Watch) -> Record {
   claim if succeeds { result.text == bytes and result.is_keyed_by(agreed) }
+  claim if succeeds { result.is_watched_by(watched) }
   claim (fails Fault { reason: :too_large, .. }) == (bytes.size > agreed.max_record_bytes)
   claim never fails Fault { reason: :out_of_order, .. }
 

@@ -45,6 +45,13 @@ pub type Session {
   claim (@latest_key is none) == (@plan.checkpoint_every is none or @merge.sent.is_empty())
   claim if @latest_key is some(key) { @merge.sent.last() is some(last) and last.record.key == key }
 
+  // A declared field stays unseen just until a record that has it is merged.
+  claim every name: Text { @watch.fields.has(name) == @plan.declares(name) }
+  claim every entry in @merge.accepted { entry.record.is_watched_by(@watch) }
+  claim every field in 0..@watch.fields.size {
+    @watch.unseen.has(field) == @is_absent_from(@merge.sent, field)
+  }
+
   // Checkpoints only move forward.
   claim if @merge.resumed_from is some(place) { @checkpoint_key is some(key) and place.key <= key }
   claim if @checkpoint_key is some(key) {
@@ -326,6 +333,7 @@ fn Session.finish_key(edit self, key: SortKey, edit output: Output) {
     checkpoint_count(output.lines) == checkpoint_count(old output.lines) + 1
       and output.lines.last() is some(:checkpoint(place, _))
       and place.key == key
+      and @has_noted_unseen(place)
   } else {
     checkpoint_count(output.lines) == checkpoint_count(old output.lines)
   }
@@ -336,6 +344,20 @@ fn Session.finish_key(edit self, key: SortKey, edit output: Output) {
 
   if @resolver.finish_group() is some(entry) { @send(entry, edit output) }
   if not @is_checkpoint_due(key) { return }
+
+  place = @checkpoint_at(key)
+  output.add(:checkpoint(place, @fingerprint))
+  @checkpointed_count = @sent_count
+  @checkpoint_key = key
+
+  // As in `advance`, this part of `has_told` is quicker to prove by itself.
+  prove @has_told_checkpoints(output.lines)
+}
+
+fn Session.checkpoint_at(self, key: SortKey) -> Checkpoint {
+  proved require @latest_key == key and @merge.has_passed(key)
+  claim result.key == key and result.sent_count == @sent_count
+  claim @merge.is_divided_by(result) and @has_noted_unseen(result)
 
   used_counts = @merge.feeds.map(feed => feed.used_count)
   blank_count = used_counts.sum() - @merge.merged_count
@@ -348,12 +370,7 @@ fn Session.finish_key(edit self, key: SortKey, edit output: Output) {
   }
 
   proof merge.is_divided_between_keys(@merge, place)
-  output.add(:checkpoint(place, @fingerprint))
-  @checkpointed_count = @sent_count
-  @checkpoint_key = key
-
-  // As in `advance`, this part of `has_told` is quicker to prove by itself.
-  prove @has_told_checkpoints(output.lines)
+  place
 }
 
 // If a feed was stopped by this key, mending it could change what has been sent. A feed may yet

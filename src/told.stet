@@ -35,11 +35,37 @@ spec fn Session.owes_checkpoint(self, lines: [Line]) -> Bool {
     }
 }
 
-// Whether every feed has been ended by the caller, and all of its records have been dealt with.
+// Whether every feed has been ended by the caller, all of its records have been dealt with, and no
+// field is unseen.
 spec fn Session.is_whole(self) -> Bool {
   (every feed in @merge.feeds { feed.state is :ended })
     and is_permutation(@resolver.taken, @merge.accepted)
     and not @resolver.is_holding()
+    and every name: Text { not @is_unseen(name) }
+}
+
+// Whether none of these records has a declared field, nor any that the merge resumed after.
+spec fn Session.is_absent_from(self, entries: [Entry], field: Int) -> Bool {
+  watch.began_unseen(field, @merge.resumed_from?.unseen)
+    and every entry in entries { not entry.record.has_field(@watch.fields.key_at(field)) }
+}
+
+// Whether a merge that resumes from here has just those fields unseen that no merged record had.
+spec fn Session.has_noted_unseen(self, place: Checkpoint) -> Bool {
+  every field in 0..@watch.fields.size {
+    watch.began_unseen(field, place.unseen) == @is_absent_from(@merge.sent, field)
+  }
+}
+
+// How many records have been accepted, even before the merge was resumed.
+spec fn Session.accepted_total(self) -> Int {
+  merge.skipped_total(@merge.resumed_from) + @merge.accepted.size
+}
+
+spec fn Session.is_unseen(self, name: Text) -> Bool {
+  @accepted_total() != 0
+    and @watch.fields.position(name) is some(field)
+    and @is_absent_from(@merge.accepted, field)
 }
 
 // How many of a feed's records have been accepted or passed over on this connection.
@@ -207,18 +233,19 @@ fn valid_record(bytes: [u8], agreed: Plan, watched: Watch) -> Record? {
   record.parse(bytes, agreed, watched) catch _ { none }
 }
 
-// Whether `line` has the right counts, and lists the stopped feeds if there are any.
+// Whether `line` has the right counts, and lists any stopped feeds and unseen fields.
 spec fn Session.is_summary(self, line: Line) -> Bool {
   stopped = range_list(0, @merge.feeds.size).filter(i => @merge.feeds[i].state is :stopped)
-  accepted_total = merge.skipped_total(@merge.resumed_from) + @merge.accepted.size
   match line {
-    :done(accepted, sent) => accepted == accepted_total
+    :done(accepted, sent) => accepted == @accepted_total()
       and sent == @sent_count
-      and every feed in @merge.feeds { feed.state is not :stopped }
-    :incomplete(accepted, sent, listed, unseen) => accepted == accepted_total
+      and (every feed in @merge.feeds { feed.state is not :stopped })
+      and every name: Text { not @is_unseen(name) }
+    :incomplete(accepted, sent, listed, unseen) => accepted == @accepted_total()
       and sent == @sent_count
       and not (listed.is_empty() and unseen.is_empty())
       and listed == stopped
+      and every name: Text { unseen.has(name) == @is_unseen(name) }
     else => false
   }
 }

@@ -18,8 +18,17 @@ pub fn are_declared(fields: FieldBits, agreed: Plan) -> Bool {
 
 pub type Watch { pub readonly fields: Set<Text>, pub readonly unseen: BitSet }
 
+pub spec fn began_unseen(field: FieldNumber, resumed: FieldBits?) -> Bool {
+  if resumed is some(bits) { BitSet.of_words(bits).has(field) }
+}
+
 // A resumed merge passes what its checkpoint hadn't seen.
 pub fn Watch.new(agreed: Plan, resumed: FieldBits? = none) -> Watch {
+  claim every name: Text { result.fields.has(name) == agreed.declares(name) }
+  claim every field in 0..result.fields.size {
+    result.unseen.has(field) == began_unseen(field, resumed)
+  }
+
   fields = Set.of(agreed.declared_fields())
   unseen = if resumed is some(bits) {
     BitSet.of_words(bits)
@@ -30,20 +39,43 @@ pub fn Watch.new(agreed: Plan, resumed: FieldBits? = none) -> Watch {
   Watch { fields, unseen }
 }
 
+pub spec fn has_member(record: json.Node, name: Str) -> Bool {
+  record.as_object() is some(members) and any member in members.list() { member.name == name }
+}
+
 // Which of the unseen fields a record has. There may be thousands, so it goes by the record's own.
 pub fn Watch.find_in(self, record: json.Node) -> List<FieldNumber> {
+  claim every field in 0..@fields.size {
+    result.has(field) == (@unseen.has(field) and has_member(record, @fields.key_at(field)))
+  }
+
   if @unseen.is_empty() { return [] }
 
   members = record.as_object() else panic("the record was found to be an object")
-  members.filter_map(member => {
+  members.list().filter_map(member => {
     if @fields.position(member.name) is some(field) and @unseen.has(field) { field } else { none }
   })
 }
 
 pub fn Watch.mark_seen(edit self, fields: [FieldNumber]) {
+  claim identical(@fields, old @fields)
+  claim every field: Int {
+    @unseen.has(field) == ((old @unseen).has(field) and not fields.has(field))
+  }
+
   for field in fields { @unseen.remove(field) }
 }
 
-pub fn Watch.unseen_bits(self) -> FieldBits { copy @unseen.key() }
+pub fn Watch.unseen_bits(self) -> FieldBits {
+  claim every field: Int { BitSet.of_words(result).has(field) == @unseen.has(field) }
 
-pub fn Watch.unseen_names(self) -> List<Text> { @unseen.list().map(field => @fields.key_at(field)) }
+  copy @unseen.key()
+}
+
+pub fn Watch.unseen_names(self) -> List<Text> {
+  claim every name: Text {
+    result.has(name) == (@fields.position(name) is some(field) and @unseen.has(field))
+  }
+
+  @unseen.list().map(field => @fields.key_at(field))
+}
