@@ -76,6 +76,8 @@ pub fn parse(bytes: [u8], agreed: Plan, watched: Watch) -> Record {
 }
 
 fn read_values(fields: json.Node, text: Str, agreed: Plan, watched: Watch) -> Record {
+  proved require fields.is_parsed()
+
   key = sort_key.of(fields, agreed.key)
   version = sort_key.version_of(fields, agreed.version)
   if not agreed.rules.is_empty() { check_rules(fields, agreed) }

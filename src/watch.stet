@@ -45,6 +45,7 @@ pub spec fn has_member(record: json.Node, name: Str) -> Bool {
 
 // Which of the unseen fields a record has. There may be thousands, so it goes by the record's own.
 pub fn Watch.find_in(self, record: json.Node) -> List<FieldNumber> {
+  proved require record.is_parsed()
   claim every field in 0..@fields.size {
     result.has(field) == (@unseen.has(field) and has_member(record, @fields.key_at(field)))
   }
@@ -52,8 +53,8 @@ pub fn Watch.find_in(self, record: json.Node) -> List<FieldNumber> {
   if @unseen.is_empty() { return [] }
 
   members = record.as_object() else panic("the record was found to be an object")
-  members.list().filter_map(member => {
-    if @fields.position(member.name) is some(field) and @unseen.has(field) { field } else { none }
+  members.map(member => @fields.position(member.name)).filter_map(found => {
+    if found is some(field) and @unseen.has(field) { field } else { none }
   })
 }
 
