@@ -8,8 +8,8 @@ import settings
 import server/listener
 
 // Each feed has two records, and the one checkpoint comes when all the first ones have been sent.
-// `fields` are those of the declaration.
-data Case { fields: Text, firsts: List<Text>, seconds: List<Text> }
+// `fields` are those of the declaration, and `unseen` has any that it names and no record has.
+data Case { fields: Text, firsts: List<Text>, seconds: List<Text>, unseen: List<Text> = [] }
 
 fn most_feeds() -> Case {
   Case {
@@ -26,6 +26,21 @@ fn long_key(size: Int) -> Case {
     seconds: ["\{\"id\":\"{"b".repeat(size)}\"}"],
   }
 }
+
+// The rules fill the declaration. Each record has a third of their fields.
+fn most_rules() -> Case {
+  names = List.filled_by(5448, i => i.to_radix(36, 3))
+  thirds = List.filled_by(3, third => List.filled_by(1816, i => names[3 * i + third]))
+  Case {
+    fields: `"feeds":1,"key":[{"field":"id","ordering":"number"}],"duplicates":"combine","rules":`
+      + "\{{members(names, `"max"`)}}",
+    firsts: ["\{\"id\":1,{members(thirds[0], "0")}}"],
+    seconds: ["\{\"id\":2,{members(thirds[1], "0")}}"],
+    unseen: thirds[2],
+  }
+}
+
+fn members(names: [Text], value: Str) -> Text { names.map(name => "\"{name}\":{value}").join(",") }
 
 // Sends one line for each feed's record in each round, and returns the server's lines after
 // `ready`, apart from requests.
@@ -66,9 +81,14 @@ fn Case.check_resume(self, port: net.Port, token: Str) {
 
   total = 2 * @seconds.size
   records = List.filled_by(@seconds.size, feed => "record {feed} {@seconds[feed]}")
-  if lines[1..] != records + ["done \{\"accepted\":{total},\"sent\":{total}}"] {
-    panic("the wrong result")
+  totals = json.object().put("accepted", total).put("sent", total)
+  summary = if @unseen.is_empty() {
+    "done {totals.finish()}"
+  } else {
+    "incomplete {totals.ints("stopped", []).texts("unseen", @unseen).finish()}"
   }
+
+  if lines[1..] != records + [summary] { panic("the wrong result") }
 
   Console.print("resumed from a token of {token.size} bytes")
 }
@@ -86,7 +106,7 @@ fn with_server<E>(port: net.Port, work: fn() fails E) {
 
 fn main() {
   port = settings.port("PORT") else panic("PORT isn't set")
-  merges = [most_feeds(), long_key(1_000_000), long_key((1 << 20) - `{"id":""}`.size)]
+  merges = [most_feeds(), most_rules(), long_key(1_000_000), long_key((1 << 20) - `{"id":""}`.size)]
   var tokens = List<Text>()
   with_server(port, () => for merged in merges { tokens.push(merged.take_token(port)) })
   with_server(port, () => for i, merged in merges { merged.check_resume(port, tokens[i]) })

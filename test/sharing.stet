@@ -47,7 +47,7 @@ fn short_merge_overtakes(port: net.Port) -> Bool {
 
   short_socket = net.connect("127.0.0.1", port)
   var short = listener.wrap_outgoing(short_socket.id(), 50s)
-  short.send("merge \{\"feeds\":1,{id_key}}\nrecord 0 \{}\nend 0\n")
+  short.send("merge \{\"feeds\":1,{id_key}}\nrecord 0 \{\"id\":1}\nend 0\n")
   expect_lines(edit short, ["ready", "need", "record", "done"])
   short_time = Clock.monotonic() - started
 
