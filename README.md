@@ -225,8 +225,8 @@ They all rely on these jobs, which are only tested:
 - **On the way in:** reading the declaration, splitting the input into lines, cutting an oversized
   line short, and handing each line to the merge once and in order.
 - **On the way out:** writing the JSON in the `ready`, `checkpoint`, `stopped`, `done`, `incomplete`
-  and `error` lines. So a proof about a count or a record number covers working it out, and not
-  printing it.
+  and `error` lines. So a proof about a count, a record number, a name or a warning covers working
+  it out, and not printing it.
 
 **Order**
 - Records are merged in the declared order of their JSON values, with ties settled by feed number.
@@ -261,10 +261,12 @@ They all rely on these jobs, which are only tested:
   merge resumed from. Which records are valid is only tested, apart from the limit on their size.
 - A record that's invalid or out of order stops its feed, and one `stopped` line names it. The reason
   is `out_of_order` just if the record was valid. Neither it nor a later record of that feed is merged.
-- `done` is said only when the caller has ended every feed, none was stopped, and every accepted
-  record has been sent or resolved as a duplicate. A merge that runs to its end says `done`, or else
-  `incomplete` with the stopped feeds, and the counts are right. After a resume, `done` doesn't show
-  that you skipped the right records.
+- `done` is said only when the caller has ended every feed, none was stopped, no declared field is
+  unseen, and every accepted record has been sent or resolved as a duplicate. A merge that runs to
+  its end says `done`, or else `incomplete` with the stopped feeds and unseen fields, and the counts
+  are right. After a resume, `done` doesn't show that you skipped the right records.
+- The unseen fields are just the declared ones that no accepted record has, and that any checkpoint
+  it resumed from hadn't seen. That they're listed once each, in order, is only tested.
 
 **Checkpoints and resuming**
 - A checkpoint is sent just where [the protocol](#checkpoints-and-resuming) puts one.
@@ -273,6 +275,12 @@ They all rely on these jobs, which are only tested:
 - It covers exactly the accepted records that sort at or before its key, and a resume's `accepted`
   starts from their count. If a record that belongs among them arrives later, it stops its feed, and
   the checkpoint doesn't cover it.
+- It notes as unseen just the declared fields that no merged record has had. That a resumed merge
+  reads those as the same names is only tested.
+- A `stopped` line has `behind_checkpoint` just if its record is `out_of_order`, and sorts at or
+  before a checkpoint that the merge sent or resumed from. Every checkpoint after an `out_of_order`
+  stop sorts strictly before that record. That you can sort a feed that got no warning, and
+  resume, is only tested, for one misplaced record.
 - A resumed merge's `ready`, record numbers and counts go on from the checkpoint that it read from
   the token. Whatever the caller sends, it's sent no record at or before that checkpoint's key.
 - That a token gives its checkpoint back, and is refused if it's damaged or doesn't match, is only
@@ -306,7 +314,8 @@ The rest, including errors, timeouts and shutdown, is only tested.
 - src/model.tests compares drawn conversations with a plain model, including blank, bad and
   oversized records, and callers that send `end` unasked. It resumes from every checkpoint, and
   compares the joined result with the model's unbroken one.
-- src/blanks.tests has worked examples of blank records.
+- src/blanks.tests has worked examples of blank records, src/unseen.tests of unseen fields, and
+  src/backward.tests of records that are out of order among checkpoints.
 - src/resuming.tests has worked examples of checkpoints, and src/checkpoint.tests damages tokens.
 - src/main.tests covers connections, timeouts and input that's split anywhere.
 - src/talk.tests draws callers that send and read at any pace while the output is backed up.
