@@ -293,6 +293,9 @@ pub fn Session.advance(edit self, edit output: Output) -> Progress {
   step = @merge.next() else {
     if not @merge.is_finished() { return :waiting }
     if @resolver.finish_group() is some(entry) { @send(entry, edit output) }
+
+    // This part of `has_told` is quicker to prove after each line that's added.
+    prove @has_told_checkpoints(output.lines)
     @summarize(edit output)
     prove @has_told_checkpoints(output.lines)
     return :finished

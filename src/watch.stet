@@ -12,12 +12,14 @@ pub type FieldNumber = Int
 // Some of those fields, as the words of a BitSet.
 pub type FieldBits = List<u64>
 
+// Only a forged token could have a bit for a field that isn't declared.
 pub fn are_declared(fields: FieldBits, agreed: Plan) -> Bool {
   BitSet.of_words(fields).first_from(agreed.declared_fields().size) is none
 }
 
 pub type Watch { pub readonly fields: Set<Text>, pub readonly unseen: BitSet }
 
+// A new merge has seen nothing, and a resumed one has seen what its checkpoint had.
 pub spec fn began_unseen(field: FieldNumber, resumed: FieldBits?) -> Bool {
   if resumed is some(bits) { BitSet.of_words(bits).has(field) }
 }

@@ -27,7 +27,6 @@ proof fn zeros_around(digits: [u8], start: Int, end: Int) {
   claim value_of_digits(digits, 10)
     == value_of_digits(digits[start..end], 10) * Int(10).power(digits.size - end)
 
-  zeros_are_nothing(digits[end..])
   joined_digits(digits[..start], digits[start..end])
   joined_digits(digits[..end], digits[end..])
 }
@@ -93,7 +92,6 @@ proof fn magnitude_bounds(n: Number, exponent: Int) {
   if n.digits.size > 0 {
     first_digit_leads(n.digits, n.point - exponent)
     padded_value_fits(n.digits, n.point - exponent)
-    scaling_keeps_order(1, digit_of(n.digits[0]), Int(10).power(n.point - exponent - 1))
   }
 }
 
@@ -107,7 +105,7 @@ proof fn magnitudes_rise(a: Number, b: Number, exponent: Int) {
   if a.point < b.point {
     // Each is within a factor of ten of the power that its point gives.
     magnitude_bounds(a, exponent)
-    magnitude_bounds(b, exponent)
+    magnitude_bounds(b, exponent)  // So `a` is below the least that `b` could be.
     power_grows_with_exponent(10, a.point - exponent, b.point - exponent - 1)
   } else if looks_smaller(a, b) {
     padded_value_rises(a.digits, b.digits, a.point - exponent)
