@@ -1,13 +1,6 @@
 // Feeds that step backward in a merge with checkpoints.
 import server/scenarios
-import ./caller { converse, id, ids, merge, resuming_first }
-
-fn without_tokens(heard: [Text]) -> List<Text> {
-  heard.map(line => {
-    (start, token) = line.cut_text(`,"token":`)
-    if token is none { line } else { "{start}}" }
-  })
-}
+import ./caller { Heard, declaration, id, ids, resuming, send_feeds, send_lines }
 
 // Feed 0's stop at this record and id, which sorts before the record before it.
 fn stop(number: Int, offending_id: Int, last_field: Str = "") -> Text {
@@ -24,7 +17,7 @@ fn ending_with(last: Text) -> List<Text> { [id(1), "", id(3), id(5), last] }
 
 test "a stop warns if its record sorts at or before a checkpoint that was sent" with scenarios {
   (last, warning) = each((2, behind), (3, behind), (4, ""))
-  expect without_tokens(merge(every_two, [ending_with(id(last))])) == [
+  expect send_feeds(every_two, [ending_with(id(last))]).lines == [
     `record 0 {"id":1}`,
     `record 0 {"id":3}`,
     `checkpoint {"sent":2,"used":[3]}`,
@@ -37,8 +30,8 @@ test "a stop warns if its record sorts at or before a checkpoint that was sent" 
 test "a stop warns of the checkpoint that was resumed from, even if no more were asked for"
     with scenarios {
   (last, warning) = each((2, behind), (3, behind), (4, ""))
-  resume = resuming_first(merge(every_two, [ending_with(id(2))]))
-  expect merge(resume, [ids([5, last])]) == [
+  resume = resuming(send_feeds(every_two, [ending_with(id(2))]).tokens[0])
+  expect send_feeds(resume, [ids([5, last])]).lines == [
     `record 0 {"id":5}`,
     stop(5, last, warning),
     `incomplete {"accepted":3,"sent":3,"stopped":[0]}`,
@@ -47,7 +40,7 @@ test "a stop warns of the checkpoint that was resumed from, even if no more were
 
 test "only a record that's out of order is said to be behind a checkpoint" with scenarios {
   settings = every_two + `,"duplicates":"combine","rules":{"n":"sum"}`
-  heard = merge(settings, [ending_with(`{"id":2,"n":"x"}`)])
+  heard = send_feeds(settings, [ending_with(`{"id":2,"n":"x"}`)]).lines
   expect heard[2].starts_with("checkpoint ") and heard[3].contains(`"reason":"bad_value"`)
   expect not heard[3].contains("behind_checkpoint")
 }
@@ -56,9 +49,9 @@ test "a record that arrives after the checkpoints have passed it gets the warnin
   lines = ids([1, 999]).map(text => "record 0 {text}")
     + ids([4, 5, 6]).map(text => "record 1 {text}")
     + ["end 1", "record 0 {id(3)}"]
-  expect without_tokens(converse(2, every_one, lines)) == [
-    "need 0 64",
-    "need 1 64",
+  heard = send_lines(declaration(2, every_one), lines)
+  expect heard.opening == [`ready {"allowance":64}`, "need 0 64", "need 1 64"]
+  expect heard.lines == [
     `record 0 {"id":1}`,
     `checkpoint {"sent":1,"used":[1,0]}`,
     `record 1 {"id":4}`,
@@ -74,14 +67,14 @@ test "a record that arrives after the checkpoints have passed it gets the warnin
 }
 
 // Feed 0's 999 is a slip, so the record after it is out of order.
-fn merge_with_slip(third: Int) -> List<Text> {
-  merge(every_one, [ids([1, 999, third]), ids([4, 5, 6])])
+fn merge_with_slip(third: Int) -> Heard {
+  send_feeds(every_one, [ids([1, 999, third]), ids([4, 5, 6])])
 }
 
 test "no checkpoint follows a stop unless it sorts strictly before the record" with scenarios {
   third = each(3, 4, 5)
   after_four: List<Text> = if third == 5 { [`checkpoint {"sent":2,"used":[1,1]}`] } else { [] }
-  expect without_tokens(merge_with_slip(third))
+  expect merge_with_slip(third).lines
     == [
       stop(3, third),
       `record 0 {"id":1}`,
@@ -98,8 +91,8 @@ test "no checkpoint follows a stop unless it sorts strictly before the record" w
 }
 
 test "once the slip is mended, the latest checkpoint can be resumed from" with scenarios {
-  latest = resuming_first(merge_with_slip(3).reversed())
-  expect merge(latest, [ids([2, 3]), ids([4, 5, 6])]) == [
+  latest = resuming(merge_with_slip(3).tokens.last() else panic("no checkpoint"))
+  expect send_feeds(latest, [ids([2, 3]), ids([4, 5, 6])]).lines == [
     `record 0 {"id":2}`,
     `record 0 {"id":3}`,
     `record 1 {"id":4}`,
@@ -111,7 +104,7 @@ test "once the slip is mended, the latest checkpoint can be resumed from" with s
 
 test "of several records that are out of order, the earliest ends the checkpoints" with scenarios {
   (first, second) = each((5, 7), (7, 5))
-  heard = merge(every_one, [ids([998, first]), ids([999, second]), ids([4, 5, 6, 7])])
-  expect without_tokens(heard).filter(line => line.starts_with("checkpoint "))
+  heard = send_feeds(every_one, [ids([998, first]), ids([999, second]), ids([4, 5, 6, 7])]).lines
+  expect heard.filter(line => line.starts_with("checkpoint "))
     == [`checkpoint {"sent":1,"used":[0,0,1]}`]
 }
