@@ -1,32 +1,20 @@
 // These tests run the real main on a simulated network and clock, so a wait takes no time and a
 // race can be repeated.
-import json
 import tasks
 import server/scenarios { checkpoint, send_sigterm, wait, write_bytes }
+import ./caller { declaration, exchange, resuming, token_in, with_server }
 
-fn with_server(scenario: fn()) {
-  scenarios.run(main, settings: ["--listen", "127.0.0.1:8090"], scenario)
-}
-
-// Sends lines on the named connection, and returns the lines that arrive within a second. If the
-// server closes the connection, the last of them is "(closed)".
-fn send(connection: Str, lines: [Str]) -> List<Text> {
-  reply = write_bytes(connection, lines.map(line => "{line}\n").join(""), 1s)
-  text = reply.bytes().utf8_lossy() + if reply.is_closed() { "(closed)" } else { "" }
-  text.lines().map(line => "{line}")
-}
-
-const two_feeds = `merge {"feeds":2,"key":[{"field":"id","ordering":"number"}],"allowance":2}`
+const two_feeds = declaration(2, `,"allowance":2`)
 
 const opening: List<Text> = [`ready {"allowance":2}`, "need 0 2", "need 1 2"]
 
 test "the result streams back while the feeds are still arriving" with scenarios {
   with_server(() => {
-    expect send("a", [two_feeds]) == opening
-    expect send("a", [`record 0 {"id":1}`, `record 0 {"id":3}`]) == []
-    expect send("a", [`record 1 {"id":2}`]) == [`record 0 {"id":1}`, `record 1 {"id":2}`]
-    expect send("a", [`record 1 {"id":4}`]) == [`record 0 {"id":3}`, "need 0 2"]
-    expect send("a", ["end 0", "end 1"])
+    expect exchange("a", [two_feeds]) == opening
+    expect exchange("a", [`record 0 {"id":1}`, `record 0 {"id":3}`]) == []
+    expect exchange("a", [`record 1 {"id":2}`]) == [`record 0 {"id":1}`, `record 1 {"id":2}`]
+    expect exchange("a", [`record 1 {"id":4}`]) == [`record 0 {"id":3}`, "need 0 2"]
+    expect exchange("a", ["end 0", "end 1"])
       == [`record 1 {"id":4}`, "need 1 2", `done {"accepted":4,"sent":4}`, "(closed)"]
   })
 }
@@ -35,15 +23,15 @@ test "a request goes out even if half of a line has arrived" with scenarios {
   with_server(() => {
     reply = write_bytes("a", "{two_feeds}\r\nrecord 0 \{", 1s)
     expect reply.bytes() == opening.join("\n") + "\n"
-    expect send("a", ["}\r", "end 1\r"]) == ["record 0 \{}"]
+    expect exchange("a", ["}\r", "end 1\r"]) == ["record 0 \{}"]
   })
 }
 
 test "callers who merge at the same time each get their own records" with scenarios {
   with_server(() => {
     replies = simulate(only: [], () => tasks.map_index(3, i => {
-      send("caller-{i}", [two_feeds, "record 1 \{\"id\":{i}}"])
-        + send("caller-{i}", ["end 1", "end 0"])
+      exchange("caller-{i}", [two_feeds, "record 1 \{\"id\":{i}}"])
+        + exchange("caller-{i}", ["end 1", "end 0"])
     }))
 
     for i, reply in replies {
@@ -57,7 +45,7 @@ test "a record that's too large stops only its feed" with scenarios {
   with_server(() => {
     largest = `{"id":1}`.pad_end(65_536)
     too_large = largest + " ".repeat(each(1, 3, 4, 200_000))
-    reply = send("a", [two_feeds, "record 0 {too_large}", "record 0001 {largest}", "end 1"])
+    reply = exchange("a", [two_feeds, "record 0 {too_large}", "record 0001 {largest}", "end 1"])
     expect reply[3].starts_with(`stopped 0 {"record":1,"reason":"too_large"`)
     expect reply[4..]
       == ["record 1 {largest}", `incomplete {"accepted":1,"sent":1,"stopped":[0]}`, "(closed)"]
@@ -68,15 +56,14 @@ test "a record that's too large is quoted as far as any other, however low the l
     with scenarios {
   with_server(() => {
     size = each(100, 1024, 1025, 1028, 5000)
-    declaration = two_feeds.replace(`"allowance":2`, `"max_record_bytes":8`)
-    reply = send("a", [declaration, "record 0 " + "x".repeat(size)])
+    reply = exchange("a", [declaration(2, `,"max_record_bytes":8`), "record 0 " + "x".repeat(size)])
     expect reply[3].ends_with("\"text\":\"{"x".repeat(min(size, 1024))}\"}")
   })
 }
 
 test "an error comes after the output so far" with scenarios {
   with_server(() => {
-    expect send("a", [two_feeds, "end 1", "record 0 \{}", "record 1 \{}", "end 0"])
+    expect exchange("a", [two_feeds, "end 1", "record 0 \{}", "record 1 \{}", "end 0"])
       == opening + [
         "record 0 \{}",
         `error {"reason":"not_allowed","message":"feed 1 has already ended"}`,
@@ -87,14 +74,14 @@ test "an error comes after the output so far" with scenarios {
 
 test "a silent caller is dropped, but empty lines keep a merge open" with scenarios {
   with_server(() => {
-    expect send("a", [two_feeds]) == opening
+    expect exchange("a", [two_feeds]) == opening
     for _ in 0..3 {
       wait(45s)
-      expect send("a", [""]) == []
+      expect exchange("a", [""]) == []
     }
 
     wait(61s)
-    expect send("a", []) == [
+    expect exchange("a", []) == [
       `error {"reason":"idle","message":"nothing arrived for too long, so send empty lines while you're busy"}`,
       "(closed)",
     ]
@@ -103,31 +90,31 @@ test "a silent caller is dropped, but empty lines keep a merge open" with scenar
 
 test "a shutdown tells a caller that its merge is unfinished" with scenarios {
   with_server(() => {
-    expect send("a", [two_feeds, `record 0 {"id":1}`]) == opening
+    expect exchange("a", [two_feeds, `record 0 {"id":1}`]) == opening
     since = checkpoint()
     send_sigterm()
     expect since.exit_codes() == [0]
-    expect send("a", [])
+    expect exchange("a", [])
       == [`error {"reason":"shutting_down","message":"the server is shutting down"}`, "(closed)"]
   })
 }
 
 test "a bad first line is explained, and closes the connection" with scenarios {
   with_server(() => {
-    expect send("a", ["hello"]) == [
+    expect exchange("a", ["hello"]) == [
       `error {"reason":"bad_line","message":"the first line has to be: merge DECLARATION"}`,
       "(closed)",
     ]
-    expect send("b", [two_feeds.replace(`"feeds":2`, `"feeds":0`)])
+    expect exchange("b", [declaration(0)])
       == [`error {"reason":"bad_declaration","message":"\"feeds\": must be 1 to 4096"}`, "(closed)"]
-    expect send("c", ["merge " + " ".repeat(70_000)])
+    expect exchange("c", ["merge " + " ".repeat(70_000)])
       == [`error {"reason":"bad_line","message":"the line is too long"}`, "(closed)"]
   })
 }
 
 // It has a record that's too large, one that's out of order, and both line endings.
-const eventful_lines: [Str] = [
-  `merge {"feeds":3,"key":[{"field":"id","ordering":"number"}],"allowance":2,"max_record_bytes":8}`,
+const eventful_lines: List<Text> = [
+  declaration(3, `,"allowance":2,"max_record_bytes":8`),
   `record 0 {"id":1}`,
   "record 0 \{\"id\":3}\r",
   `record 1 {"id":2}`,
@@ -175,21 +162,21 @@ const too_long: List<Text> = [
 
 // Starts a merge whose first key has this many bytes, and returns the token for that key.
 fn token_for_key_of(size: Int) -> Text {
-  reply = send("first", [
+  reply = exchange("first", [
     by_text + `,"checkpoint_every":1}`,
     "record 0 \{\"id\":\"{"a".repeat(size)}\"}",
     `record 0 {"id":"b"}`,
   ])
-  json.parse(reply[3].trim_prefix("checkpoint ")).at("token").text()
+  token_in(reply[3]) else panic("no checkpoint")
 }
 
 test "several callers can resume from one token at once, while its merge is still running"
     with scenarios {
   with_server(() => {
-    declaration = "{by_text},\"resume\":\"{token_for_key_of(1)}\"}"
+    first_line = by_text + resuming(token_for_key_of(1)) + "}"
     replies = simulate(only: [], () => tasks.map_index(3, i => {
-      send("caller-{i}", [declaration, "record 0 \{\"id\":\"b{i}\"}"])
-        + send("caller-{i}", ["end 0"])
+      exchange("caller-{i}", [first_line, "record 0 \{\"id\":\"b{i}\"}"])
+        + exchange("caller-{i}", ["end 0"])
     }))
 
     for i, reply in replies {
@@ -206,18 +193,18 @@ test "several callers can resume from one token at once, while its merge is stil
 
 test "a declaration may have 64 KiB, and any token besides" with scenarios {
   with_server(() => {
-    resume = each("", ",\"resume\":\"{token_for_key_of(each(1, 90_000))}\"")
+    resume = each("", resuming(token_for_key_of(each(1, 90_000))))
     largest = by_text.pad_end(65_535)
-    expect send("a", ["{largest}{resume}}"])[0].starts_with("ready ")
-    expect send("b", ["{largest} {resume}}"]) == too_long
+    expect exchange("a", ["{largest}{resume}}"])[0].starts_with("ready ")
+    expect exchange("b", ["{largest} {resume}}"]) == too_long
   })
 }
 
 test "a long token is read as any other is" with scenarios {
   with_server(() => {
     token = token_for_key_of(90_000)
-    expect send("a", [by_text + `,"r\u0065sume":"` + token + `"}`])[0].starts_with("ready ")
-    expect send("b", ["{by_text},\"resume\":\"{token[1..]}\"}"])
+    expect exchange("a", [by_text + `,"r\u0065sume":"` + token + `"}`])[0].starts_with("ready ")
+    expect exchange("b", [by_text + resuming(token[1..]) + "}"])
       == [`error {"reason":"bad_declaration","message":"the token is damaged"}`, "(closed)"]
   })
 }

@@ -1,21 +1,15 @@
-// Declares two feeds that are sorted by id, with more settings such as `,"allowance":1`. Returns
-// the server's lines that follow the first requests.
-fn converse(settings: Str, lines: [Str]) -> List<Text> {
-  declaration = `{"feeds":2,"key":[{"field":"id","ordering":"number"}]` + settings + "}"
-  var output = Output()
-  var session = start(plan.parse(declaration), edit output)
-  output.mark_sent()
-  for line in lines {
-    session.receive(line, edit output)
-    while session.advance(edit output) is :moved {}
-  }
+// Whole conversations with two feeds, in which the order of the caller's lines matters.
+import server/scenarios
+import ./caller { declaration, send_lines }
 
-  output.unsent.lines().map(line => "{line}")
+fn replies_to(settings: Str, lines: [Text]) -> List<Text> {
+  send_lines(declaration(2, settings), lines).lines
 }
 
-test "records go out as they were written, and a feed is asked again when it runs dry" {
-  lines = [`record 1 { "id": 1.0 }`, `record 0 {"id":2}`, "", "end 1", "end 1", "end 0"]
-  expect converse(`,"allowance":1`, lines) == [
+test "records go out as they were written, and a feed is asked again when it runs dry"
+    with scenarios {
+  lines: List<Text> = [`record 1 { "id": 1.0 }`, `record 0 {"id":2}`, "", "end 1", "end 1", "end 0"]
+  expect replies_to(`,"allowance":1`, lines) == [
     `record 1 { "id": 1.0 }`,
     "need 1 1",
     `record 0 {"id":2}`,
@@ -24,12 +18,12 @@ test "records go out as they were written, and a feed is asked again when it run
   ]
 }
 
-test "feeds may be empty" {
-  expect converse("", ["end 0", "end 1"]) == [`done {"accepted":0,"sent":0}`]
+test "feeds may be empty" with scenarios {
+  expect replies_to("", ["end 0", "end 1"]) == [`done {"accepted":0,"sent":0}`]
 }
 
-test "a feed that steps backward is stopped, and the others carry on" {
-  lines = [
+test "a feed that steps backward is stopped, and the others carry on" with scenarios {
+  lines: List<Text> = [
     `record 0 {"id":5}`,
     `record 0 {"id":4}`,
     `record 0 {"id":6}`,
@@ -37,7 +31,7 @@ test "a feed that steps backward is stopped, and the others carry on" {
     `record 1 {"id":7}`,
     "end 1",
   ]
-  expect converse("", lines) == [
+  expect replies_to("", lines) == [
     `stopped 0 {"record":2,"reason":"out_of_order","message":"it sorts before record 1","text":"{\"id\":4}"}`,
     `record 0 {"id":5}`,
     `record 1 {"id":7}`,
@@ -45,7 +39,7 @@ test "a feed that steps backward is stopped, and the others carry on" {
   ]
 }
 
-test "a record that can't be sorted stops its feed" {
+test "a record that can't be sorted stops its feed" with scenarios {
   (text, reason) = each(
     ("\u{c}", "bad_record"),
     (" \u{b}", "bad_record"),
@@ -60,27 +54,25 @@ test "a record that can't be sorted stops its feed" {
   )
 
   [stopped, summary] =
-    converse(`,"max_record_bytes":24`, ["record 1 {text}", "end 0"]) else panic("not two lines")
+    replies_to(`,"max_record_bytes":24`, ["record 1 {text}", "end 0"]) else panic("not two lines")
   expect stopped.starts_with("stopped 1 \{\"record\":1,\"reason\":\"{reason}\"")
   expect summary == `incomplete {"accepted":0,"sent":0,"stopped":[1]}`
 }
 
-test "a feed can't send without permission" {
+test "a feed can't send without permission" with scenarios {
   first = each("end 0", "record 0 \{}")
-  expect converse(`,"allowance":1`, [first, "record 0 \{}"]) fails MergeError {
-    reason: :not_allowed,
-    ..,
-  }
+  expect replies_to(`,"allowance":1`, [first, "record 0 \{}"]) is [error]
+    and error.starts_with(`error {"reason":"not_allowed"`)
 }
 
-test "a line that isn't a command ends the merge" {
+test "a line that isn't a command ends the merge" with scenarios {
   line =
     each("end", "end 2", "end -1", "end 0 ", "end 00000", "record 0", "record x \{}", "merge \{}")
-  expect converse("", [line]) fails MergeError { reason: :bad_line, .. }
+  expect replies_to("", [line]) is [error] and error.starts_with(`error {"reason":"bad_line"`)
 }
 
-test "without a version, the newest is the last record of the highest feed" {
-  lines = [
+test "without a version, the newest is the last record of the highest feed" with scenarios {
+  lines: List<Text> = [
     `record 1 {"id":1,"n":1}`,
     `record 1 {"id":1.0,"n":2}`,
     `record 0 {"id":1,"n":3}`,
@@ -88,14 +80,14 @@ test "without a version, the newest is the last record of the highest feed" {
     "end 0",
     "end 1",
   ]
-  expect converse(`,"duplicates":"newest"`, lines)
+  expect replies_to(`,"duplicates":"newest"`, lines)
     == [`record 1 {"id":1.0,"n":2}`, `record 0 {"id":2}`, `done {"accepted":4,"sent":2}`]
 }
 
 const version_v = `,"version":{"field":"v","ordering":"number"}`
 
-test "the greatest version is the newest, and a missing one is the oldest" {
-  lines = [
+test "the greatest version is the newest, and a missing one is the oldest" with scenarios {
+  lines: List<Text> = [
     `record 0 {"id":1,"v":10}`,
     `record 1 {"id":1,"v":9}`,
     `record 0 {"id":2,"v":-5}`,
@@ -105,7 +97,7 @@ test "the greatest version is the newest, and a missing one is the oldest" {
     "end 0",
     "end 1",
   ]
-  expect converse(`,"duplicates":"newest"` + version_v, lines) == [
+  expect replies_to(`,"duplicates":"newest"` + version_v, lines) == [
     `record 0 {"id":1,"v":10}`,
     `record 0 {"id":2,"v":-5}`,
     `record 1 {"id":3,"v":7}`,
@@ -113,54 +105,55 @@ test "the greatest version is the newest, and a missing one is the oldest" {
   ]
 }
 
-test "a version of the wrong type stops its feed" {
-  reply = converse(`,"duplicates":"newest"` + version_v, [`record 0 {"id":1,"v":"new"}`])
+test "a version of the wrong type stops its feed" with scenarios {
+  reply = replies_to(`,"duplicates":"newest"` + version_v, [`record 0 {"id":1,"v":"new"}`])
   expect reply[0].starts_with(
     `stopped 0 {"record":1,"reason":"bad_value","message":"v has to be a number"`
   )
 }
 
-test "a version that's too long stops its feed" {
+test "a version that's too long stops its feed" with scenarios {
   settings = `,"duplicates":"newest"` + version_v
-  expect converse(settings, [`record 0 {"v":` + "1".repeat(250) + "}"]) == []
-  expect converse(settings, [`record 0 {"v":` + "1".repeat(251) + "}"])[0].contains("v is too long")
+  expect replies_to(settings, [`record 0 {"v":` + "1".repeat(250) + "}"]) == []
+  expect replies_to(settings, [`record 0 {"v":` + "1".repeat(251) + "}"])[0]
+    .contains("v is too long")
 }
 
-test "duplicates are combined under the newest one's feed, and other records are left as written" {
-  lines = [
+test "duplicates are combined under the newest one's feed, and other records are left as written"
+    with scenarios {
+  lines: List<Text> = [
     `record 0 {"id":1, "v":2, "a":0}`,
     `record 1 {"id":1, "v":1, "b":1}`,
     `record 1 {"id":2, "v":1}`,
     "end 0",
     "end 1",
   ]
-  expect converse(`,"duplicates":"combine"` + version_v, lines) == [
+  expect replies_to(`,"duplicates":"combine"` + version_v, lines) == [
     `record 0 {"id":1,"v":2,"a":0,"b":1}`,
     `record 1 {"id":2, "v":1}`,
     `done {"accepted":3,"sent":2}`,
   ]
 }
 
-test "a combined record may be as large as any other, and no larger" {
+test "a combined record may be as large as any other, and no larger" with scenarios {
   settings = `,"duplicates":"combine","max_record_bytes":60`
   first = `record 0 {"a":"01234567890123456789","b":1}`
-  fits = converse(settings, [first, `record 1 {"b":"0123456789012345678901234"}`, "end 0", "end 1"])
+  fits =
+    replies_to(settings, [first, `record 1 {"b":"0123456789012345678901234"}`, "end 0", "end 1"])
   expect fits[0].size == "record 1 ".size + 60
-  expect converse(settings, [
-    first,
-    `record 1 {"b":"01234567890123456789012345"}`,
-    "end 0",
-  ]) fails MergeError { reason: :combined_too_large, .. }
+
+  over = replies_to(settings, [first, `record 1 {"b":"01234567890123456789012345"}`, "end 0"])
+  expect over is [error] and error.starts_with(`error {"reason":"combined_too_large"`)
 }
 
-test "a combined record that's too large ends the merge" {
-  lines = [`record 0 {"id":1,"a":0}`, `record 1 {"id":1,"b":1}`, "end 0"]
-  expect converse(`,"duplicates":"combine","max_record_bytes":16`, lines) fails MergeError {
-    reason: :combined_too_large,
-    message: "record 1 of feed 1 takes its combined record over 16 bytes",
-  }
+test "a combined record that's too large ends the merge" with scenarios {
+  lines: List<Text> = [`record 0 {"id":1,"a":0}`, `record 1 {"id":1,"b":1}`, "end 0"]
+  expect replies_to(`,"duplicates":"combine","max_record_bytes":16`, lines) == [
+    `error {"reason":"combined_too_large","message":"record 1 of feed 1 takes its combined record over 16 bytes"}`,
+  ]
 }
 
+// The shared callers send only text, so this one gives its line straight to a session.
 test "a record that isn't UTF-8 stops its feed, and is quoted as valid text" {
   var output = Output()
   var session =
@@ -174,16 +167,17 @@ test "a record that isn't UTF-8 stops its feed, and is quoted as valid text" {
   ]
 }
 
-test "a stop quotes the first 1,024 bytes of its record, less any character that's cut" {
+test "a stop quotes the first 1,024 bytes of its record, less any character that's cut"
+    with scenarios {
   (size, quoted_end) = each((1022, "é"), (1023, ""))
-  reply = converse("", ["record 0 " + "x".repeat(size) + "éy"])
+  reply = replies_to("", ["record 0 " + "x".repeat(size) + "éy"])
   expect reply[0].ends_with("\"text\":\"{"x".repeat(size)}{quoted_end}\"}")
 }
 
-test "a deeply nested value is checked, and survives combining" {
+test "a deeply nested value is checked, and survives combining" with scenarios {
   nested = "[".repeat(5000) + "1" + "]".repeat(5000)
-  expect converse("", ["record 0 \{\"a\":{nested.replace("1", "x")}}"])[0].contains("bad_record")
+  expect replies_to("", ["record 0 \{\"a\":{nested.replace("1", "x")}}"])[0].contains("bad_record")
 
-  lines = ["record 0 \{\"a\":{nested}}", `record 1 {"b":1}`, "end 0", "end 1"]
-  expect converse(`,"duplicates":"combine"`, lines)[0] == "record 1 \{\"a\":{nested},\"b\":1}"
+  lines: List<Text> = ["record 0 \{\"a\":{nested}}", `record 1 {"b":1}`, "end 0", "end 1"]
+  expect replies_to(`,"duplicates":"combine"`, lines)[0] == "record 1 \{\"a\":{nested},\"b\":1}"
 }

@@ -2,6 +2,7 @@
 // and the clock are simulated, and the server's sends wait once 64 KB is unread.
 import fake_net
 import server/fakes { FakeSignal }
+import ./caller { declaration, whole_number }
 
 // The default one would shut the server down after 100 s.
 with fake_net, Signal = FakeSignal { at_ms: 1000h.ms() }
@@ -19,8 +20,7 @@ fn with_caller(feeds: Int, allowance: Int, play: fn(edit Caller)) {
       socket = net.connect("127.0.0.1", port)
       var caller = Caller { server: listener.wrap_outgoing(socket.id(), 10m) }
       caller.say(
-        "merge \{\"feeds\":{feeds},\"key\":[\{\"field\":\"id\",\"ordering\":\"number\"}],"
-          + "\"allowance\":{allowance},\"max_record_bytes\":{max_record_bytes}}"
+        declaration(feeds, ",\"allowance\":{allowance},\"max_record_bytes\":{max_record_bytes}")
       )
       expect caller.hear() == "ready"
       play(edit caller)
@@ -117,8 +117,8 @@ fn Caller.merge(edit self, pace: Pace) -> List<Text> {
       return heard
     }
 
-    feed = feed_text.to_int() else panic("not a feed")
-    for _ in 0..(count_text.to_int() else panic("not a count")) {
+    feed = whole_number(feed_text)
+    for _ in 0..whole_number(count_text) {
       id = unsent[feed].pop_front() else {
         @say("end {feed}")
         break
