@@ -38,6 +38,17 @@ test "a stop warns of the checkpoint that was resumed from, even if no more were
   ]
 }
 
+test "a stop doesn't warn of a later record, which is never looked at" with scenarios {
+  expect send_feeds(every_two, [ids([1, 3, 5, 4, 2])]).lines == [
+    `record 0 {"id":1}`,
+    `record 0 {"id":3}`,
+    `checkpoint {"sent":2,"used":[2]}`,
+    `record 0 {"id":5}`,
+    stop(4, 4),
+    `incomplete {"accepted":3,"sent":3,"stopped":[0]}`,
+  ]
+}
+
 test "only a record that's out of order is said to be behind a checkpoint" with scenarios {
   settings = every_two + `,"duplicates":"combine","rules":{"n":"sum"}`
   heard = send_feeds(settings, [ending_with(`{"id":2,"n":"x"}`)]).lines

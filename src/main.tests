@@ -72,6 +72,13 @@ test "an error comes after the output so far" with scenarios {
   })
 }
 
+test "a line that follows the merge's end is never looked at" with scenarios {
+  with_server(() => {
+    expect exchange("a", [declaration(1), `record 0 {"id":1}`, "end 0", `record 0 {"id":2}`])[2..]
+      == [`record 0 {"id":1}`, `done {"accepted":1,"sent":1}`, "(closed)"]
+  })
+}
+
 test "a silent caller is dropped, but empty lines keep a merge open" with scenarios {
   with_server(() => {
     expect exchange("a", [two_feeds]) == opening
@@ -101,7 +108,7 @@ test "a shutdown tells a caller that its merge is unfinished" with scenarios {
 
 test "a bad first line is explained, and closes the connection" with scenarios {
   with_server(() => {
-    expect exchange("a", ["hello"]) == [
+    expect exchange("a", each(["hello"], ["", two_feeds])) == [
       `error {"reason":"bad_line","message":"the first line has to be: merge DECLARATION"}`,
       "(closed)",
     ]

@@ -1,6 +1,6 @@
 // Whole merges with checkpoints, and resuming from them, as their caller sees them.
 import server/scenarios
-import ./caller { Heard, answer_needs, declaration, ids, resuming, send_lines }
+import ./caller { Heard, answer_needs, declaration, id, ids, resuming, send_feeds, send_lines }
 
 fn run_ties(settings: Str) -> Heard {
   answer_needs(`,"checkpoint_every":2` + settings, [ids([1, 3, 3, 6]), ids([2, 3, 5, 7])])
@@ -84,12 +84,12 @@ test "a resumed merge goes on with its counts, and asks even for a feed that had
 }
 
 test "a feed that's resumed too early is stopped" with scenarios {
-  id = each(1, 3)
+  early_id = each(1, 3)
   settings = `,"checkpoint_every":1` + resuming(run_ties("").tokens[1])
-  expect answer_needs(settings, [ids([id, 6]), ids([5, 7])]).lines == [
+  expect answer_needs(settings, [ids([early_id, 6]), ids([5, 7])]).lines == [
     `stopped 0 {"record":4,"reason":"out_of_order",`
       + `"message":"it doesn't sort after the checkpoint's key","text":"{\"id\":`
-      + "{id}}\",\"behind_checkpoint\":true}",
+      + "{early_id}}\",\"behind_checkpoint\":true}",
     `record 1 {"id":5}`,
     `record 1 {"id":7}`,
     `incomplete {"accepted":7,"sent":7,"stopped":[0]}`,
@@ -107,6 +107,15 @@ test "a mended feed is merged as if it had never been stopped" with scenarios {
     `record 0 {"id":4,"n":1}`,
     `done {"accepted":7,"sent":4}`,
   ]
+}
+
+test "a resume can't tell that the shards have swapped feed numbers" with scenarios {
+  settings = `,"duplicates":"newest","checkpoint_every":1`
+  (stale, fresh) = (`{"id":2,"s":"old"}`, `{"id":2,"s":"new"}`)
+  first = send_feeds(settings, [[id(1), stale], [id(1), fresh]])
+  expect first.lines[2..] == ["record 1 {fresh}", `done {"accepted":4,"sent":2}`]
+  expect send_feeds(settings + resuming(first.tokens[0]), [[fresh], [stale]]).lines
+    == ["record 1 {stale}", `done {"accepted":4,"sent":2}`]
 }
 
 test "a combined record that was too large fits once the limit is raised, and not before"
@@ -173,6 +182,15 @@ test "a token from the first version that gave them still means the same" with s
 test "without blanks, a token is just what it was before they were passed over" with scenarios {
   expect run_ties("").tokens[0]
     == "gptS9_6DlTx5oE_xQgEBRwOAAAABMgACWCA3lVMt_BOgpKw634Si6YpGvzGFAVFmAATE_vjTzYs0jWrhLUk"
+}
+
+test "a token that counts a blank stays the same to the byte" with scenarios {
+  token = "gptS9_6E1w6VPHmgT_EBQQJHA4AAAAExAAFYILLeSmbaJ1wSLYnpm61z618XbkicSfTYmDOeEQ2NdE4pIc2gpA"
+  first = send_feeds(`,"checkpoint_every":1`, [["", id(1), id(2)]])
+  expect first.lines[..2] == [`record 0 {"id":1}`, `checkpoint {"sent":1,"used":[2]}`]
+  expect first.tokens == [token]
+  expect send_feeds(`,"checkpoint_every":1` + resuming(token), [[id(2)]]).lines
+    == [`record 0 {"id":2}`, `done {"accepted":2,"sent":2}`]
 }
 
 const gappy: List<Text> = ["", `{"id":1}`, "", `{"id":2}`, "", "", `{"id":3}`, "", `{"id":0}`]

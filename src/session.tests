@@ -1,7 +1,8 @@
-// Whole conversations with two feeds, in which the order of the caller's lines matters.
+// Whole merges without checkpoints, as their caller sees them.
 import server/scenarios
-import ./caller { declaration, send_lines }
+import ./caller { declaration, send_feeds, send_lines }
 
+// What follows the opening lines of a merge of two feeds.
 fn replies_to(settings: Str, lines: [Text]) -> List<Text> {
   send_lines(declaration(2, settings), lines).lines
 }
@@ -119,6 +120,23 @@ test "a version that's too long stops its feed" with scenarios {
     .contains("v is too long")
 }
 
+const text_version = `,"duplicates":"newest","version":{"field":"t","ordering":"text"}`
+
+test "times in quotes compare as text, so the earlier one may be the newest" with scenarios {
+  earlier = `{"id":1,"t":"2027-01-06T10:00:00Z"}`
+  later = `{"id":1,"t":"2027-01-06T10:00:00.5Z"}`
+  expect send_feeds(text_version, [[earlier], [later]]).lines
+    == ["record 0 {earlier}", `done {"accepted":2,"sent":1}`]
+}
+
+test "a version may have 254 bytes of text, and no more" with scenarios {
+  longest = `{"id":1,"t":"` + "a".repeat(254) + `"}`
+  expect send_feeds(text_version, [[longest]]).lines
+    == ["record 0 {longest}", `done {"accepted":1,"sent":1}`]
+  expect send_feeds(text_version, [[`{"id":1,"t":"` + "a".repeat(255) + `"}`]]).lines[0]
+    .starts_with(`stopped 0 {"record":1,"reason":"bad_value","message":"t is too long"`)
+}
+
 test "duplicates are combined under the newest one's feed, and other records are left as written"
     with scenarios {
   lines: List<Text> = [
@@ -150,6 +168,30 @@ test "a combined record that's too large ends the merge" with scenarios {
   lines: List<Text> = [`record 0 {"id":1,"a":0}`, `record 1 {"id":1,"b":1}`, "end 0"]
   expect replies_to(`,"duplicates":"combine","max_record_bytes":16`, lines) == [
     `error {"reason":"combined_too_large","message":"record 1 of feed 1 takes its combined record over 16 bytes"}`,
+  ]
+}
+
+test "a combined record is too large even if a later duplicate would make it fit" with scenarios {
+  records: List<Text> = [
+    `{"id":1,"a":"xxxxxxxxxx"}`,
+    `{"id":1,"b":"yyyyyyyyyy"}`,
+    `{"id":1,"a":"","b":""}`,
+  ]
+  expect send_feeds(`,"duplicates":"combine","max_record_bytes":30`, [records]).lines == [
+    `error {"reason":"combined_too_large","message":"record 2 of feed 0 takes its combined record over 30 bytes"}`,
+  ]
+}
+
+test "a key's record is held back until the merge reaches another, and comes before that one's need"
+    with scenarios {
+  settings = `,"allowance":1` + each(`,"duplicates":"newest"`, `,"duplicates":"combine"`)
+  lines: List<Text> = ["end 1", `record 0 {"id":1}`, `record 0 {"id":2}`, "end 0"]
+  expect replies_to(settings, lines) == [
+    "need 0 1",
+    `record 0 {"id":1}`,
+    "need 0 1",
+    `record 0 {"id":2}`,
+    `done {"accepted":2,"sent":2}`,
   ]
 }
 

@@ -209,6 +209,19 @@ test "a caller that closes its sending side still gets the output that's backed 
   })
 }
 
+test "a last line that lacks its LF is ignored" {
+  with_caller(1, 64, caller => {
+    caller.server.send("record 0 \{\"id\":1}\nend 0")
+    caller.server.flush()
+    Net.shutdown(caller.server.socket)
+
+    expect caller.hear() == "need 0 64"
+    expect caller.hear() == `record 0 {"id":1}`
+    expect caller.server.read_line(1024).utf8_lossy()
+      == `error {"reason":"closed","message":"the input closed before every feed had ended"}`
+  })
+}
+
 // Sends four large records in which no two stretches are alike, and returns all that should follow.
 fn Caller.send_counting_records(edit self) -> Text {
   var expected = "need 0 8\n"

@@ -70,10 +70,20 @@ test "a checkpoint hasn't seen the fields of a record that had only arrived" wit
     == two_and_three(`incomplete {"accepted":3,"sent":3,"stopped":[],"unseen":["v"]}`)
 }
 
+const unwatched_token =
+  "gptS9_6DlTx5oE_xQQFHA4AAAAExAAFYIBZB-zyBXDOblGqSeRbuCdiwVQ4sDDpKFlfJLvgF4p9OO17CTA"
+
 test "a token from before fields were watched counts as having seen them all" with scenarios {
-  token = "gptS9_6DlTx5oE_xQQFHA4AAAAExAAFYIBZB-zyBXDOblGqSeRbuCdiwVQ4sDDpKFlfJLvgF4p9OO17CTA"
-  expect send_feeds(by_version + resuming(token), [ids([2, 3])]).lines
+  expect send_feeds(by_version + resuming(unwatched_token), [ids([2, 3])]).lines
     == two_and_three(`done {"accepted":3,"sent":3}`)
+}
+
+test "a checkpoint that's descended from such a token has seen them all too" with scenarios {
+  settings = by_version + `,"checkpoint_every":1`
+  second = send_feeds(settings + resuming(unwatched_token), [ids([2, 3])])
+  expect second.lines[..2] == [`record 0 {"id":2}`, `checkpoint {"sent":2,"used":[2]}`]
+  expect send_feeds(settings + resuming(second.tokens[0]), [[id(3)]]).lines
+    == [`record 0 {"id":3}`, `done {"accepted":3,"sent":3}`]
 }
 
 // Callers keep their tokens, and a token has each unseen field by its number. If this fails, the
