@@ -1,11 +1,8 @@
 // Takes the largest tokens from the built server, restarts it, and resumes from them.
-//
-// This runs in an empty folder, with the program's path in PROGRAM and a free port in PORT.
-import exec
 import json
 import net
-import settings
 import server/listener
+import ./support/built_server { with_server }
 
 // Each feed has two records, and the one checkpoint comes when all the first ones have been sent.
 // `fields` are those of the declaration, and `unseen` has any that it names and no record has.
@@ -93,21 +90,9 @@ fn Case.check_resume(self, port: net.Port, token: Str) {
   Console.print("resumed from a token of {token.size} bytes")
 }
 
-fn with_server<E>(port: net.Port, work: fn() fails E) {
-  program = Env.get("PROGRAM") else panic("PROGRAM isn't set")
-  command = exec.any_program(program, ["--listen", "127.0.0.1:{port}"])
-  :started(server) = exec.start(command, exec.Start { output: :pipe, error: :inherit })
-    else panic("the server didn't start")
-  if Exec.stream(server, :output)?.next() is none { panic("the server didn't start") }
-
-  work()
-  if exec.stop(server, :term, 10s) is not :exited(0) { panic("the server didn't stop cleanly") }
-}
-
 fn main() {
-  port = settings.port("PORT") else panic("PORT isn't set")
   merges = [most_feeds(), most_rules(), long_key(1_000_000), long_key((1 << 20) - `{"id":""}`.size)]
   var tokens = List<Text>()
-  with_server(port, () => for merged in merges { tokens.push(merged.take_token(port)) })
-  with_server(port, () => for i, merged in merges { merged.check_resume(port, tokens[i]) })
+  with_server(port => for merged in merges { tokens.push(merged.take_token(port)) })
+  with_server(port => for i, merged in merges { merged.check_resume(port, tokens[i]) })
 }

@@ -1,11 +1,8 @@
 // Runs the built server over real sockets, at the largest sizes that it allows.
-//
-// This runs in an empty folder, with the program's path in PROGRAM and a free port in PORT.
-import exec
 import net
-import settings
 import tasks
 import server/listener
+import ./support/built_server { with_server }
 
 // Feed F has the ids F, F + feeds, F + 2 * feeds and so on, so the output's ids count up from 0.
 // Before each of those records there are `gap` blanks of the same size.
@@ -108,14 +105,7 @@ fn check_huge_record_is_named(port: net.Port) {
   }
 }
 
-fn main() {
-  program = Env.get("PROGRAM") else panic("PROGRAM isn't set")
-  port = settings.port("PORT") else panic("PORT isn't set")
-  command = exec.any_program(program, ["--listen", "127.0.0.1:{port}"])
-  :started(server) = exec.start(command, exec.Start { output: :pipe, error: :inherit })
-    else panic("the server didn't start")
-  if Exec.stream(server, :output)?.next() is none { panic("the server didn't start") }
-
+fn check_all(port: net.Port) {
   // A dozen shards, and then the most feeds, with the most records and bytes that may be held.
   check_merge(port, Load { feeds: 12, records_per_feed: 100_000, record_bytes: 100, allowance: 64 })
   check_merge(port, Load { feeds: 4096, records_per_feed: 50, record_bytes: 512, allowance: 16 })
@@ -151,6 +141,6 @@ fn main() {
 
   check_slow_caller_hears_of_stop(port)
   check_huge_record_is_named(port)
-
-  if exec.stop(server, :term, 10s) is not :exited(0) { panic("the server didn't stop cleanly") }
 }
+
+fn main() { with_server(port => check_all(port)) }

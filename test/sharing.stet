@@ -1,12 +1,10 @@
 // Checks that a long stretch of combining lets another merge run, on a server with one core. Work
 // takes no time in a scene, so only the real build can show this.
-//
-// This runs in an empty folder, with the program's path in PROGRAM and a free port in PORT.
 import exec
 import net
-import settings
 import tasks
 import server/listener
+import ./support/built_server { with_server }
 
 const duplicate_count = 400
 const field_count = 2000
@@ -58,25 +56,14 @@ fn short_merge_overtakes(port: net.Port) -> Bool {
 }
 
 fn main() {
-  program = Env.get("PROGRAM") else panic("PROGRAM isn't set")
-  port = settings.port("PORT") else panic("PORT isn't set")
-  command = exec.any_program(program, ["--listen", "127.0.0.1:{port}"])
   one_core = exec.EnvVar { name: "STET_CORES", value: "1" }
-  :started(process) = exec.start(command, exec.Start {
-    output: :pipe,
-    error: :inherit,
-    settings: [one_core],
-  }) else panic("the server didn't start")
-
-  if Exec.stream(process, :output)?.next() is none { panic("the server didn't start") }
-
-  // A busy machine may delay one try. A server that makes it wait for the long merge delays them
-  // all.
-  var tries = 1
-  while not short_merge_overtakes(port) {
-    if tries == 5 { panic("the short merge was held up") }
-    tries += 1
-  }
-
-  if exec.stop(process, :term, 10s) is not :exited(0) { panic("the server didn't stop cleanly") }
+  with_server([one_core], port => {
+    // A busy machine may delay one try. A server that makes it wait for the long merge delays them
+    // all.
+    var tries = 1
+    while not short_merge_overtakes(port) {
+      if tries == 5 { panic("the short merge was held up") }
+      tries += 1
+    }
+  })
 }
