@@ -113,7 +113,9 @@ fn Setup.notices(self, flaw: Flaw) -> Bool {
 }
 
 // A row's key, as numbers that rise in the declared order.
-fn Setup.rank(self, row: Row) -> (Int, Int) {
+type Rank = (Int, Int)
+
+fn Setup.rank(self, row: Row) -> Rank {
   (@by_name.rank(row.name.map(name => Int(name))), @by_id.rank(row.id.map(id => Int(id))))
 }
 
@@ -194,15 +196,6 @@ fn with_only(fields: [Text], record: Str) -> Text {
 
 fn Sent.line(self) -> Text { "record {@row.feed} {@json()}" }
 
-// Takes the same duplicates in the merged order, and from oldest to newest. A record that isn't
-// combined with another is exactly as it was sent.
-fn combined_line(group: [Sent], by_age: [Sent]) -> Text {
-  newest = by_age[by_age.size - 1]
-  if group.size == 1 { return newest.line() }
-  fields = group.flat_map(sent => sent.row.fields())
-  "record {newest.row.feed} {with_only(fields, json_for(by_age.map(sent => sent.row)))}"
-}
-
 // What a `stopped` line says. Of its message, there's just any record that it's said to sort
 // before.
 data Stop {
@@ -237,88 +230,144 @@ fn Timing.turn_of(self, feed: Int, index: Int) -> Int {
   own_turns[index - if @start is some(mark) { mark.used[feed] } else { 0 }]
 }
 
-// Whether the checkpoint for a key was due before a stop. It's due once every feed has sent a later
+// Whether a checkpoint was due before a stop. It's due once every feed has sent a later
 // record, or ended.
-fn Timing.is_due_before(self, stop: Stop, mark: Mark, later_indexes: [Int]) -> Bool {
-  if @start is some(start) and mark.sent <= start.sent { return true }
-  [0, 1, 2].all(feed => @turn_of(feed, later_indexes[feed]) < @turn_of(stop.feed, stop.number - 1))
+fn Timing.is_due_before(
+  self,
+  stop: Stop,
+  checkpoint: Checkpoint,
+  setup: Setup,
+  input: [Sent],
+) -> Bool {
+  if @start is some(start) and checkpoint.mark.sent <= start.sent { return true }
+  [0, 1, 2].all(feed => {
+    own = own_lines(input, feed)
+    later = own.find_where(sent => sent.blank is none and setup.rank(sent.row) > checkpoint.key)
+    @turn_of(feed, later else own.size) < @turn_of(stop.feed, stop.number - 1)
+  })
 }
 
 fn own_lines(input: [Sent], feed: Int) -> List<Sent> { input.filter(sent => sent.row.feed == feed) }
 
-fn Stop.row(self, input: [Sent]) -> Row { own_lines(input, @feed)[@number - 1].row }
-
 fn model(setup: Setup, input: [Sent], timing: Timing = Timing {}) -> Heard {
-  var heard = Heard {}, accepted = List<Sent>(), stopped = List<Int>()
-  for feed in 0..3 {
-    own = own_lines(input, feed)
-    for i, sent in own {
-      if sent.blank is not none { continue }
-      previous = own[..i].find_last_where(earlier => earlier.blank is none)
-      if setup.stop_reason(sent, previous.map(at => own[at].row)) is some(reason) {
-        before = if reason == "out_of_order" { previous.map(at => Int(at) + 1) } else { none }
-        heard.stops.push(Stop { feed, number: i + 1, reason, text: sent.json(), before })
-        stopped.push(feed)
-        break
-      }
+  stops = [0, 1, 2].filter_map(feed => first_stop(setup, own_lines(input, feed)))
+  groups = accepted_groups(setup, input, stops)
+  checkpoints = checkpoints_among(groups, setup, input, stops, timing)
+  records = groups.flat_map(group => group.lines(setup))
+  Heard {
+    records,
+    marks: checkpoints.map(checkpoint => checkpoint.mark),
+    stops: stops.map(stop => Stop {
+      ..stop,
+      is_behind: checkpoints.any(checkpoint => stop.steps_back_to(checkpoint.key, setup, input)),
+    }),
+    summary: last_line(setup, groups.flat_map(group => group.duplicates), records.size, stops),
+  }
+}
 
-      accepted.push(sent)
+// Where a feed with these lines is stopped, if it is.
+fn first_stop(setup: Setup, own: [Sent]) -> Stop? {
+  for i, sent in own {
+    if sent.blank is not none { continue }
+    previous = own[..i].find_last_where(earlier => earlier.blank is none)
+    if setup.stop_reason(sent, previous.map(at => own[at].row)) is some(reason) {
+      before = if reason == "out_of_order" { previous.map(at => Int(at) + 1) } else { none }
+      return Stop { feed: sent.row.feed, number: i + 1, reason, text: sent.json(), before }
     }
   }
+
+  none
+}
+
+// Whether the stop is for a record that's out of order, and sorts at or before `key`.
+fn Stop.steps_back_to(self, key: Rank, setup: Setup, input: [Sent]) -> Bool {
+  @reason == "out_of_order" and setup.rank(own_lines(input, @feed)[@number - 1].row) <= key
+}
+
+// The accepted records that have one key, in the merged order.
+data Group { key: Rank, duplicates: List<Sent> }
+
+fn accepted_groups(setup: Setup, input: [Sent], stops: [Stop]) -> List<Group> {
+  accepted = [0, 1, 2].flat_map(feed => {
+    own = own_lines(input, feed)
+    end = stops.first_where(stop => stop.feed == feed).map(stop => stop.number - 1) else own.size
+    own[..end].filter(sent => sent.blank is none)
+  })
 
   // Sorts are stable, so ties stay in the order of their feeds.
-  accepted.sort_by(sent => setup.rank(sent.row))
-  for group in accepted.chunks_by(sent => setup.rank(sent.row)) {
-    by_age = group.sorted_by(sent => if setup.has_version { sent.row.version else -100 } else { 0 })
-    match setup.policy {
-      :keep => for sent in group { heard.records.push(sent.line()) }
-      :newest => heard.records.push(by_age[by_age.size - 1].line())
-      :combine => heard.records.push(combined_line(group, by_age))
+  in_order = accepted.sorted_by(sent => setup.rank(sent.row))
+  in_order.chunks_by(sent => setup.rank(sent.row)).map(duplicates => {
+    Group { key: setup.rank(duplicates[0].row), duplicates: copy duplicates }
+  })
+}
+
+// What the policy makes of the duplicates. A record that isn't combined with another is exactly as
+// it was sent.
+fn Group.lines(self, setup: Setup) -> List<Text> {
+  by_age =
+    @duplicates.sorted_by(sent => if setup.has_version { sent.row.version else -100 } else { 0 })
+  newest = by_age[by_age.size - 1]
+  match setup.policy {
+    :keep => @duplicates.map(sent => sent.line())
+    :combine if @duplicates.size > 1 => {
+      fields = @duplicates.flat_map(sent => sent.row.fields())
+      ["record {newest.row.feed} {with_only(fields, json_for(by_age.map(sent => sent.row)))}"]
+    }
+    :newest | :combine => [newest.line()]
+  }
+}
+
+data Checkpoint { key: Rank, mark: Mark }
+
+fn checkpoints_among(
+  groups: [Group],
+  setup: Setup,
+  input: [Sent],
+  stops: [Stop],
+  timing: Timing,
+) -> List<Checkpoint> {
+  interval = setup.checkpoint_every else return []
+  var checkpoints = List<Checkpoint>()
+  for i, group in groups {
+    (covered, later) = (groups[..i + 1], groups[i + 1..])
+    mark = Mark {
+      sent: covered.sum(one => one.lines(setup).size),
+      used: List.filled_by(3, feed => lines_for(count_from(feed, covered), own_lines(input, feed))),
     }
 
-    key = setup.rank(group[0].row)
-    later = accepted.filter(sent => setup.rank(sent.row) > key)
-    if setup.checkpoint_every is some(interval)
-        and not later.is_empty()
-        and heard.records.size - (heard.marks.last()?.sent else 0) >= interval
-        and stopped.all(feed => later.any(sent => sent.row.feed == feed)) {
-      used = List.filled_by(3, feed => {
-        count = accepted.count(sent => sent.row.feed == feed and setup.rank(sent.row) <= key)
-        lines_for(count, own_lines(input, feed))
-      })
-
-      later_indexes = List.filled_by(3, feed => {
-        own = own_lines(input, feed)
-        own.find_where(sent => sent.blank is none and setup.rank(sent.row) > key) else own.size
-      })
-
-      mark = Mark { sent: heard.records.size, used }
-      passed = heard.stops.filter(
-        stop => stop.reason == "out_of_order" and setup.rank(stop.row(input)) <= key
-      )
-      if passed.all(stop => timing.is_due_before(stop, mark, later_indexes)) {
-        heard.marks.push(mark)
-        for edit stop in heard.stops {
-          if passed.has(stop) { stop.is_behind = true }
-        }
-      }
+    checkpoint = Checkpoint { key: group.key, mark }
+    if not later.is_empty()
+        and mark.sent - (checkpoints.last()?.mark.sent else 0) >= interval
+        and stops.all(stop => count_from(stop.feed, later) > 0)
+        and stops.all(stop => {
+          not stop.steps_back_to(group.key, setup, input)
+            or timing.is_due_before(stop, checkpoint, setup, input)
+        }) {
+      checkpoints.push(checkpoint)
     }
   }
 
+  checkpoints
+}
+
+fn count_from(feed: Int, groups: [Group]) -> Int {
+  groups.sum(group => group.duplicates.count(sent => sent.row.feed == feed))
+}
+
+fn last_line(setup: Setup, accepted: [Sent], sent_count: Int, stops: [Stop]) -> Text {
+  stopped = stops.map(stop => stop.feed)
   unseen = setup.declared_fields().filter(field => {
     not accepted.is_empty() and not accepted.any(sent => sent.row.fields().has(field))
   })
 
-  counts = json.object().put("accepted", accepted.size).put("sent", heard.records.size)
-  heard.summary = if not unseen.is_empty() {
+  counts = json.object().put("accepted", accepted.size).put("sent", sent_count)
+  if not unseen.is_empty() {
     "incomplete {counts.ints("stopped", stopped).texts("unseen", unseen).finish()}"
   } else if not stopped.is_empty() {
     "incomplete {counts.ints("stopped", stopped).finish()}"
   } else {
     "done {counts.finish()}"
   }
-
-  heard
 }
 
 // The fewest of a feed's lines that have this many records that aren't blank.
