@@ -1,6 +1,7 @@
 // Compares whole conversations with a plain model, which sorts everything at once. The model is
 // written from README.md, and calls none of the server's code.
 import json { Json }
+import ./caller { token_in, whole_number }
 import ./output { Output }
 import ./plan { Direction, MissingPlace, Policy }
 import ./session
@@ -72,7 +73,22 @@ table Blank.text(self) -> Text {
   :spaces_to_limit => " ".repeat(max_record_bytes)
 }
 
-fn unflawed(rows: [Row]) -> List<Sent> { rows.map(row => Sent { row }) }
+fn as_drawn(rows: [Row]) -> List<Sent> { rows.map(row => Sent { row }) }
+
+fn in_order(setup: Setup, rows: [Row]) -> List<Sent> {
+  as_drawn(rows.sorted_by(row => setup.rank(row)))
+}
+
+// A flaw, and its place among all the feeds' records.
+data Damage { place: u8, flaw: Flaw }
+
+fn with_damage(take input: List<Sent>, damage: Damage?, setup: Setup) -> List<Sent> {
+  if damage is some(one) and not input.is_empty() and setup.notices(one.flaw) {
+    input[Int(one.place) % input.size].flaw = one.flaw
+  }
+
+  input
+}
 
 fn Sent.json(self) -> Text {
   if @blank is some(blank) { return blank.text() }
@@ -212,8 +228,7 @@ data Mark is Json { sent: Int, used: List<Int> }
 
 // What the caller hears, apart from requests. Feeds may be stopped in any order, so those lines are
 // sorted by feed.
-data Heard {
-  start: Mark? = none,  // what a resumed merge's `ready` says
+data Outcome {
   records: List<Text> = [],
   marks: List<Mark> = [],
   stops: List<Stop> = [],
@@ -249,12 +264,12 @@ fn Timing.is_due_before(
 
 fn own_lines(input: [Sent], feed: Int) -> List<Sent> { input.filter(sent => sent.row.feed == feed) }
 
-fn model(setup: Setup, input: [Sent], timing: Timing = Timing {}) -> Heard {
+fn model(setup: Setup, input: [Sent], timing: Timing = Timing {}) -> Outcome {
   stops = [0, 1, 2].filter_map(feed => first_stop(setup, own_lines(input, feed)))
   groups = accepted_groups(setup, input, stops)
   checkpoints = checkpoints_among(groups, setup, input, stops, timing)
   records = groups.flat_map(group => group.lines(setup))
-  Heard {
+  Outcome {
     records,
     marks: checkpoints.map(checkpoint => checkpoint.mark),
     stops: stops.map(stop => Stop {
@@ -401,34 +416,40 @@ fn Source.next_line(edit self, feed: Int) -> Text {
   sent.line()
 }
 
-// Plays that caller. `choices` picks which of the feeds that may send goes next.
-fn converse(setup: Setup, input: [Sent], choices: [u8], resume: Text? = none) -> Heard {
-  converse_in_detail(setup, input, choices, resume).0
+// A feed is only asked once it has used up its allowance, and the merge is waiting on it.
+fn Source.hear_need(edit self, count: Int, setup: Setup) {
+  expect not @has_ended and not @is_stopped and @sent_count == @asked_count
+  expect count == setup.allowance
+  if setup.policy is :keep {
+    expect @returned_count == @records[..@sent_count].count(sent => sent.blank is none)
+  }
+
+  @asked_count += count
 }
 
-// Also returns each checkpoint's token, and the order in which the lines were sent.
-fn converse_in_detail(
-  setup: Setup,
-  input: [Sent],
-  choices: [u8],
-  resume: Text? = none,
-) -> (Heard, List<Text>, Timing) {
+// All that a caller knows after one merge. The model predicts the outcome, given the timing.
+data Run {
+  outcome: Outcome = Outcome {},
+  start: Mark? = none,  // what a resumed merge's `ready` says
+  tokens: List<Text> = [],
+  turns: List<Int> = [],
+}
+
+fn Run.timing(self) -> Timing { Timing { turns: @turns, start: @start } }
+
+// Plays that caller. `choices` picks which of the feeds that may send goes next.
+fn play(setup: Setup, input: [Sent], choices: [u8], resume: Text? = none) -> Run {
   var sources = List.filled_by(3, feed => Source { records: own_lines(input, feed) })
-  var heard = Heard {}, tokens = List<Text>(), output = Output(), turns = List<Int>()
+  var run = Run {}, output = Output()
   var server = session.start(plan.parse(setup.declaration(resume)), edit output)
   loop {
     while server.advance(edit output) is :moved {}
-    for line in output.unsent.lines() {
-      hear(line, setup, edit sources, edit heard)
-      if line.strip_prefix("checkpoint ") is some(fields) {
-        tokens.push(json.parse(fields).at("token").text())
-      }
-    }
-
+    for line in output.unsent.lines() { run.hear(line, setup, edit sources) }
     output.mark_sent()
-    if not heard.summary.is_empty() {
-      heard.stops.sort_by(stop => stop.feed)
-      return (heard, tokens, Timing { turns, start: heard.start })
+    if not run.outcome.summary.is_empty() {
+      expect (run.start is none) == (resume is none)
+      run.outcome.stops.sort_by(stop => stop.feed)
+      return run
     }
 
     // The merge is waiting, so some feed that it would listen to has to have permission to send.
@@ -437,63 +458,54 @@ fn converse_in_detail(
     ready = [0, 1, 2].filter(
       feed => sources[feed].is_asked() or (setup.ends_early and sources[feed].can_end())
     )
-    feed = ready[Int(choices.get(turns.size) else 0) % ready.size]
-    turns.push(feed)
+    feed = ready[Int(choices.get(run.turns.size) else 0) % ready.size]
+    run.turns.push(feed)
     server.receive(sources[feed].next_line(feed), edit output)
   }
 }
 
-fn hear(line: Str, setup: Setup, edit sources: List<Source>, edit heard: Heard) {
-  expect heard.summary.is_empty()
+fn Run.hear(edit self, line: Str, setup: Setup, edit sources: List<Source>) {
+  expect @outcome.summary.is_empty()
   match line.words().list() {
-    ["ready", fields] => if fields.contains("used") { heard.start = json.decode<Mark>(fields) }
-    ["need", feed, count] => {
-      edit source = sources[whole_number(feed)]
-      expect not source.has_ended
-        and not source.is_stopped
-        and source.sent_count == source.asked_count
-      expect whole_number(count) == setup.allowance
-      if setup.policy is :keep {
-        expect source.returned_count
-          == source.records[..source.sent_count].count(sent => sent.blank is none)
-      }
-
-      source.asked_count += whole_number(count)
-    }
+    ["ready", fields] => if fields.contains("used") { @start = json.decode<Mark>(fields) }
+    ["need", feed, count] => sources[whole_number(feed)].hear_need(whole_number(count), setup)
     ["record", feed, ..] => {
       sources[whole_number(feed)].returned_count += 1
-      heard.records.push(line)
+      @outcome.records.push(line)
     }
     ["checkpoint", fields] => {
       mark = json.decode<Mark>(fields)
-      expect mark.sent == (heard.start?.sent else 0) + heard.records.size
-      heard.marks.push(mark)
+      expect mark.sent == (@start?.sent else 0) + @outcome.records.size
+      @outcome.marks.push(mark)
+      @tokens.push(token_in(line) else panic("no token"))
     }
     ["stopped", feed, ..] => {
-      details = json.parse(line.trim_prefix("stopped {feed} "))
       sources[whole_number(feed)].is_stopped = true
-      heard.stops.push(Stop {
-        feed: whole_number(feed),
-        number: details.at("record").int(),
-        reason: details.at("reason").text(),
-        text: details.at("text").text(),
-        before: details.at("message").text().strip_prefix("it sorts before record ")?.to_int(),
-        is_behind: details.root().get("behind_checkpoint") is not none,
-      })
+      @outcome.stops.push(read_stop(whole_number(feed), line.trim_prefix("stopped {feed} ")))
     }
-    else => heard.summary = line
+    else => @outcome.summary = line
   }
 }
 
-fn whole_number(text: Str) -> Int { text.to_int() else panic("not a number") }
+fn read_stop(feed: Int, fields: Str) -> Stop {
+  details = json.parse(fields)
+  Stop {
+    feed,
+    number: details.at("record").int(),
+    reason: details.at("reason").text(),
+    text: details.at("text").text(),
+    before: details.at("message").text().strip_prefix("it sorts before record ")?.to_int(),
+    is_behind: details.root().get("behind_checkpoint") is not none,
+  }
+}
 
 test "sorted feeds merge as the model says, in any interleaving" (
   setup: Setup,
   rows: List<Row>,
   choices: List<u8>,
 ) {
-  in_order = unflawed(rows.sorted_by(row => setup.rank(row)))
-  expect converse(setup, in_order, choices) == model(setup, in_order)
+  input = in_order(setup, rows)
+  expect play(setup, input, choices).outcome == model(setup, input)
 }
 
 test "unsorted feeds are stopped where the model says" (
@@ -502,50 +514,40 @@ test "unsorted feeds are stopped where the model says" (
   later_rows: List<Row>,
   choices: List<u8>,
 ) {
-  rows = unflawed(sorted_rows.sorted_by(row => setup.rank(row)) + later_rows)
-  (heard, _, timing) = converse_in_detail(setup, rows, choices)
-  expect heard == model(setup, rows, timing)
+  input = in_order(setup, sorted_rows) + as_drawn(later_rows)
+  run = play(setup, input, choices)
+  expect run.outcome == model(setup, input, run.timing())
 }
 
 test "a bad or oversized record stops its feed where the model says" (
   setup: Setup,
   rows: List<Row>,
-  first_flaw: (u8, Flaw),
-  second_flaw: (u8, Flaw)?,
+  first: Damage,
+  second: Damage?,
   choices: List<u8>,
 ) {
-  input = flawed(setup, rows, [first_flaw, second_flaw else first_flaw])
-  expect converse(setup, input, choices) == model(setup, input)
+  input = with_damage(with_damage(in_order(setup, rows), first, setup), second, setup)
+  expect play(setup, input, choices).outcome == model(setup, input)
 }
 
 test "blanks change no record or count, and every stop names its line" (
   setup: Setup,
   rows: [Row; 8],
-  flaw: (u8, Flaw)?,
+  damage: Damage?,
   late_rows: [Row; 2],
   gaps: List<Gap>,
   choices: List<u8>,
 ) {
-  plain = flawed(setup, rows, if flaw is some(one) { [one] } else { [] }) + unflawed(late_rows)
+  plain = with_damage(in_order(setup, rows), damage, setup) + as_drawn(late_rows)
   input = with_gaps(plain, gaps)
-  (heard, _, timing) = converse_in_detail(setup, input, choices)
-  expect heard == model(setup, input, timing)
+  run = play(setup, input, choices)
+  expect run.outcome == model(setup, input, run.timing())
 
-  without = converse(setup, plain, choices)
-  expect heard.records == without.records and heard.summary == without.summary
-  for stop in heard.stops {
+  without = play(setup, plain, choices).outcome
+  expect run.outcome.records == without.records and run.outcome.summary == without.summary
+  for stop in run.outcome.stops {
     expect own_lines(input, stop.feed)[stop.number - 1].json() == stop.text
   }
-}
-
-// Sorts the rows, and puts each flaw at its place among them.
-fn flawed(setup: Setup, rows: [Row], flaws: [(u8, Flaw)]) -> List<Sent> {
-  var input = unflawed(rows.sorted_by(row => setup.rank(row)))
-  for (place, flaw) in flaws {
-    if not input.is_empty() and setup.notices(flaw) { input[Int(place) % input.size].flaw = flaw }
-  }
-
-  input
 }
 
 // What's left to send after a checkpoint.
@@ -558,33 +560,31 @@ test "resuming from any checkpoint gives the rest of the unbroken merge, even on
   interval: Interval,
   later_allowance: Allowance,
   rows: [Row; 12],
-  flaw: (u8, Flaw)?,
+  damage: Damage?,
   late_row: Row?,
   gaps: [Gap; 6]?,
   is_mended: Bool,
   choices: List<u8>,
 ) {
   setup = Setup { ..drawn, checkpoint_every: interval }
-  var input = flawed(setup, rows, if flaw is some(one) { [one] } else { [] })
+  var input = with_damage(in_order(setup, rows), damage, setup)
   if late_row is some(row) { input.push(Sent { row }) }
   if gaps is some(six) { input = with_gaps(input, six) }
-  (first, tokens, timing) = converse_in_detail(setup, input, choices)
-  expect first == model(setup, input, timing)
+  first = play(setup, input, choices)
+  expect first.outcome == model(setup, input, first.timing())
 
   for edit sent in input {
     if is_mended and setup.stop_reason(sent, none) is not none { sent.flaw = none }
   }
 
-  for i, mark in first.marks {
+  for i, mark in first.outcome.marks {
     later = Setup { ..setup, allowance: later_allowance }
-    (rest, _, later_timing) =
-      converse_in_detail(later, mark.unused(input), choices.reversed(), tokens[i])
+    rest = play(later, mark.unused(input), choices.reversed(), first.tokens[i])
     expect rest.start == mark
-    expect model(setup, input, later_timing) == Heard {
-      records: first.records[..mark.sent] + rest.records,
-      marks: first.marks[..i + 1] + rest.marks,
-      stops: rest.stops,
-      summary: rest.summary,
+    expect model(setup, input, rest.timing()) == Outcome {
+      ..rest.outcome,
+      records: first.outcome.records[..mark.sent] + rest.outcome.records,
+      marks: first.outcome.marks[..i + 1] + rest.outcome.marks,
     }
   }
 }
@@ -596,15 +596,14 @@ test "unless I'm warned, I can sort a stopped feed, and resume from any checkpoi
   choices: List<u8>,
 ) {
   setup = Setup { ..drawn, checkpoint_every: 1 }
-  (first, tokens, _) =
-    converse_in_detail(setup, flawed(setup, rows, []) + unflawed([late_row]), choices)
-  if first.stops.any(stop => stop.is_behind) { return }
+  first = play(setup, in_order(setup, rows) + as_drawn([late_row]), choices)
+  if first.outcome.stops.any(stop => stop.is_behind) { return }
 
-  mended = flawed(setup, rows + [late_row], [])
+  mended = in_order(setup, rows + [late_row])
   whole = model(setup, mended)
-  for i, mark in first.marks {
-    rest = converse(setup, mark.unused(mended), choices, tokens[i])
-    expect first.records[..mark.sent] + rest.records == whole.records
+  for i, mark in first.outcome.marks {
+    rest = play(setup, mark.unused(mended), choices, first.tokens[i]).outcome
+    expect first.outcome.records[..mark.sent] + rest.records == whole.records
     expect rest.summary == whole.summary
   }
 }
@@ -616,13 +615,13 @@ test "whatever is sent after resuming, nothing at or before the checkpoint's key
   choices: List<u8>,
 ) {
   setup = Setup { ..drawn, checkpoint_every: 1 }
-  input = flawed(setup, rows, [])
-  other = flawed(setup, other_rows, [])
-  (first, tokens, _) = converse_in_detail(setup, input, choices)
-  for i, mark in first.marks {
+  input = in_order(setup, rows)
+  other = in_order(setup, other_rows)
+  first = play(setup, input, choices)
+  for i, mark in first.outcome.marks {
     key = setup.rank(input[mark.used.sum() - 1].row)
     early = other.filter(sent => setup.rank(sent.row) <= key).map(sent => Int(sent.row.feed))
-    rest = converse(setup, other, choices, tokens[i])
+    rest = play(setup, other, choices, first.tokens[i]).outcome
     expect rest.records == model(setup, other.filter(sent => not early.has(sent.row.feed))).records
     expect Set.of(rest.stops.map(stop => stop.feed)) == Set.of(early)
     for stop in rest.stops {
@@ -649,21 +648,21 @@ test "a field that few records have, or none, is unseen just when the model says
   rows: [Row; 6],
   pattern: Row,
   rare_row: Row,
-  flaw: (u8, Flaw)?,
+  damage: Damage?,
   choices: List<u8>,
 ) {
   setup = Setup { ..drawn, checkpoint_every: 1 }
   thin_rows = rows.map(row => row.thinned(pattern))
-  input = flawed(setup, thin_rows + [rare_row], if flaw is some(one) { [one] } else { [] })
-  (first, tokens, _) = converse_in_detail(setup, input, choices)
-  expect first == model(setup, input)
+  input = with_damage(in_order(setup, thin_rows + [rare_row]), damage, setup)
+  first = play(setup, input, choices)
+  expect first.outcome == model(setup, input)
 
-  for i, mark in first.marks {
-    (rest, later_tokens, _) = converse_in_detail(setup, mark.unused(input), choices, tokens[i])
-    expect rest.summary == first.summary and later_tokens == tokens[i + 1..]
+  for i, mark in first.outcome.marks {
+    rest = play(setup, mark.unused(input), choices, first.tokens[i])
+    expect rest.outcome.summary == first.outcome.summary and rest.tokens == first.tokens[i + 1..]
 
     // With nothing more sent, only the records that the checkpoint covers count.
-    expect converse(setup, [], choices, tokens[i]).summary
+    expect play(setup, [], choices, first.tokens[i]).outcome.summary
       == model(setup, input[..mark.used.sum()]).summary
   }
 }
