@@ -67,7 +67,7 @@ pub type Merge {
   pub readonly merged_count: Int,  // how many records have gone out, even before that checkpoint
   held: Heap<Entry> = Heap(),
   awaited_count: Int,
-  earliest_stop: SortKey? = none,  // the least `last_key` or `refused_key` of any stopped feed
+  checkpoint_cutoff: SortKey? = none,  // Checkpoints are left out from this key on.
   pub readonly accepted: ProofOnly<List<Entry>> = proof_only([]),  // all that `offer` has accepted
   pub readonly sent: ProofOnly<List<Entry>> = proof_only([]),  // all that `next` has returned
   pub readonly blanks: ProofOnly<List<Blank>> = proof_only([]),  // all that have been passed over
@@ -148,17 +148,20 @@ pub type Merge {
     }
   }
 
+  // The cutoff is the least `last_key` or `refused_key` of any stopped feed.
   claim every feed in @feeds {
-    if feed.state is :stopped { @earliest_stop is some(stop) and stop <= feed.last_key }
+    if feed.state is :stopped {
+      @checkpoint_cutoff is some(cutoff) and cutoff <= feed.last_key
+    }
   }
   claim every feed in @feeds {
     if feed.refused_key is some(key) {
-      feed.state is :stopped and @earliest_stop is some(stop) and stop <= key
+      feed.state is :stopped and @checkpoint_cutoff is some(cutoff) and cutoff <= key
     }
   }
-  claim if @earliest_stop is some(stop) {
+  claim if @checkpoint_cutoff is some(cutoff) {
     any feed in @feeds {
-      feed.state is :stopped and (feed.last_key == stop or feed.refused_key == stop)
+      feed.state is :stopped and (feed.last_key == cutoff or feed.refused_key == cutoff)
     }
   }
 
@@ -275,12 +278,12 @@ pub fn Merge.offer(edit self, feed: Int, take record: Record) -> Verdict {
   }
 
   if record.key < @feeds[feed].last_key {
-    @refuse(feed, record.key)
+    @stop(feed, record.key)
     return :stepped_backward
   }
 
   if @resumed_from is some(place) and record.key <= place.key {
-    @refuse(feed, record.key)
+    @stop(feed, record.key)
     return :not_after_checkpoint
   }
 
@@ -295,23 +298,6 @@ pub fn Merge.offer(edit self, feed: Int, take record: Record) -> Verdict {
   @accepted = proof_only(@accepted + [entry])
   @held.push(entry, comes_before)
   :accepted
-}
-
-// Stops a feed at a record that's out of order. Once it's mended, the feed may differ from that
-// record's key on.
-fn Merge.refuse(edit self, feed: Int, key: SortKey) {
-  proved require 0 <= feed < @feeds.size and @feeds[feed].state is :open
-
-  claim @sent == old @sent and @accepted == old @accepted and @blanks == old @blanks
-  claim if (old self).is_between_keys() { @is_between_keys() }
-  claim every i, before in old @feeds {
-    @feeds[i]
-      == if i == feed { Feed { ..before, state: :stopped, refused_key: key } } else { before }
-  }
-
-  @close(feed, :stopped)
-  @feeds[feed].refused_key = key
-  @earliest_stop = min(@earliest_stop else key, key)
 }
 
 // Takes a feed's next record, which is blank. Returns true if the feed has been given a full
@@ -342,23 +328,42 @@ pub fn Merge.pass_over(edit self, feed: Int) -> Bool {
   source.grant_if_needed(@full_allowance)
 }
 
-// Ends or stops a feed. Its held records still go out. A feed that's already closed stays as it is.
-pub fn Merge.close(edit self, feed: Int, state: FeedState) {
-  require 0 <= feed < @feeds.size and state is not :open
+// Ends a feed, unless it has already ended or been stopped. Its held records still go out.
+pub fn Merge.end(edit self, feed: Int) {
+  require 0 <= feed < @feeds.size
 
   claim @sent == old @sent and @accepted == old @accepted and @blanks == old @blanks
   claim if (old self).is_between_keys() { @is_between_keys() }
   claim every i, before in old @feeds {
-    @feeds[i] == if i == feed and before.state is :open { Feed { ..before, state } } else { before }
+    @feeds[i]
+      == if i == feed and before.state is :open { Feed { ..before, state: :ended } } else { before }
   }
 
   edit source = @feeds[feed]
   if source.state is not :open { return }
   if source.is_awaited() { @awaited_count -= 1 }
-  source.state = state
-  if state is :stopped {
-    @earliest_stop = min(@earliest_stop else source.last_key, source.last_key)
+  source.state = :ended
+}
+
+// Stops a feed at its next record, whose key is given if it's out of order. The feed's held records
+// still go out.
+pub fn Merge.stop(edit self, feed: Int, refused_key: SortKey?) {
+  proved require 0 <= feed < @feeds.size and @feeds[feed].state is :open
+
+  claim @sent == old @sent and @accepted == old @accepted and @blanks == old @blanks
+  claim if (old self).is_between_keys() { @is_between_keys() }
+  claim every i, before in old @feeds {
+    @feeds[i] == if i == feed { Feed { ..before, state: :stopped, refused_key } } else { before }
   }
+
+  edit source = @feeds[feed]
+  if source.is_awaited() { @awaited_count -= 1 }
+  source.state = :stopped
+  source.refused_key = refused_key
+
+  // Once it's mended, the feed may differ from the earlier of these two keys on.
+  cutoff = min(source.last_key, refused_key else source.last_key)
+  @checkpoint_cutoff = min(@checkpoint_cutoff else cutoff, cutoff)
 }
 
 // If `has_granted` is set, the entry's feed has been given a full allowance, and has to be told.
@@ -515,15 +520,15 @@ proof fn counts_add_up(sent: [Entry], held: [Entry], accepted: [Entry], test: fn
   claim accepted.count(test) == sent.count(test) + held.count(test)
 }
 
-// Whether some feed was stopped before it had a record that sorts after `key`, or for stepping back
-// to `key` or earlier.
-pub fn Merge.has_stop_by(self, key: [u8]) -> Bool {
+// Whether mending a stopped feed could change what has gone out up to `key`. It could if the feed
+// had no record that sorts after `key`, or stepped back to `key` or earlier.
+pub fn Merge.rules_out_checkpoint(self, key: [u8]) -> Bool {
   claim result == any i, feed in @feeds {
     (feed.state is :stopped and not @has_accepted_after(i, key))
       or (feed.refused_key is some(refused) and refused <= key)
   }
 
-  @earliest_stop is some(stop) and stop <= key
+  @checkpoint_cutoff is some(cutoff) and cutoff <= key
 }
 
 pub fn Merge.is_finished(self) -> Bool {

@@ -19,12 +19,12 @@ test "nothing goes out until every open feed has a record" {
   expect merge.send(0, 5) == :accepted and merge.send(1, 3) == :accepted
   expect merge.drain() == []
 
-  merge.close(2, :ended)
+  merge.end(2)
   expect merge.drain() == ["3 from 1"]
   expect not merge.is_finished()
 
-  merge.close(1, :ended)
-  merge.close(0, :ended)
+  merge.end(1)
+  merge.end(0)
   expect merge.drain() == ["5 from 0"]
   expect merge.is_finished()
 }
@@ -34,7 +34,7 @@ test "a tie goes to the lower feed, even if its record comes later" {
   expect merge.send(1, 7) == :accepted and merge.send(0, 7) == :accepted
   expect merge.drain() == ["7 from 0"]
   expect merge.send(0, 7) == :accepted
-  merge.close(0, :ended)
+  merge.end(0)
   expect merge.drain() == ["7 from 0", "7 from 1"]
 }
 
@@ -53,7 +53,7 @@ test "a feed that steps backward is stopped, and its earlier records still go ou
   expect merge.send(0, 4) == :accepted
   expect merge.send(0, 3) == :stepped_backward
 
-  merge.close(0, :ended)
+  merge.end(0)
   expect merge.feeds[0].state == :stopped
   expect merge.drain() == ["4 from 0"]
   expect merge.is_finished()

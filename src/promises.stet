@@ -29,8 +29,8 @@ pub proof fn merged_in_declared_order(session: Session, at: Int) {
 // Neither the record that a `stopped` line names, nor a later one of its feed, is ever merged.
 pub proof fn nothing_from_a_stop_on(session: Session, lines: [Line], line: Line) {
   require session.has_told(lines), lines.has(line)
-  claim if line is :stopped(feed, number, _, _, _) {
-    every entry in session.merge.sent { entry.feed != feed or entry.number < number }
+  claim if line is :stopped(stop) {
+    every entry in session.merge.sent { entry.feed != stop.feed or entry.number < stop.number }
   }
 }
 
@@ -52,7 +52,7 @@ pub proof fn no_blank_is_merged(session: Session, entry: Entry) {
 // was sent for it.
 pub proof fn done_means_nothing_is_missing(session: Session, lines: [Line]) {
   require session.has_told(lines), lines.any(line => line is :done(_, _))
-  claim every line in lines { line is not :stopped(_, _, _, _, _) }
+  claim every line in lines { line is not :stopped(_) }
   claim if session.plan.duplicates is :keep {
     is_permutation(session.resolver.given, session.merge.accepted)
   } else {
@@ -77,8 +77,10 @@ pub proof fn nothing_from_before_the_checkpoint(session: Session, lines: [Line],
 // that the merge resumed from, and after every one that it has sent, before or since.
 pub proof fn no_checkpoint_is_unsafe_in_silence(session: Session, lines: [Line], line: Line) {
   require session.has_told(lines), lines.has(line)
-  claim if line is :stopped(feed, _, _, fault, false) and fault.reason is :out_of_order {
-    session.merge.feeds[feed].refused_key is some(key)
+  claim if line is :stopped(stop)
+      and stop.fault.reason is :out_of_order
+      and not stop.is_behind_checkpoint {
+    session.merge.feeds[stop.feed].refused_key is some(key)
       and (if session.merge.resumed_from is some(place) { key > place.key })
       and every other in lines {
         if other is :checkpoint(place, _) { key > place.key }

@@ -8,7 +8,7 @@ import ./plan { Fingerprint, Plan }
 import ./record { Fault, Record }
 import ./sort_key { SortKey }
 import ./watch { Watch }
-import ./wire { Line, MergeError }
+import ./wire { Line, MergeError, Stop }
 
 part told, promises
 
@@ -177,7 +177,7 @@ pub fn Session.receive(edit self, line: [u8], edit output: Output) {
 
   match wire.parse_command(line, @merge.feeds.size) {
     :record(feed, bytes) => @receive_record(feed, bytes, edit output)
-    :end(feed) => @merge.close(feed, :ended)
+    :end(feed) => @merge.end(feed)
     :keep_alive => {}
   }
 }
@@ -225,20 +225,30 @@ fn Session.receive_record(edit self, feed: Int, bytes: [u8], edit output: Output
   }
 
   number = @merge.feeds[feed].record_count + 1
+  fault = @accept_or_stop(feed, bytes) else return
+  is_behind_checkpoint = @merge.feeds[feed].refused_key is some(refused)
+    and @checkpoint_key is some(key)
+    and refused <= key
+  output.add(:stopped(Stop { feed, number, bytes, fault, is_behind_checkpoint }))
+}
+
+// Gives the merge a feed's next record, or else stops the feed and returns why.
+fn Session.accept_or_stop(edit self, feed: Int, bytes: [u8]) -> Fault? {
+  proved require 0 <= feed < @merge.feeds.size and @merge.feeds[feed].may_send()
+  proved require not record.is_passed_over(bytes, @plan)
+
   parsed = record.parse(bytes, @plan, @watch) catch fault {
-    @merge.close(feed, :stopped)
-    return output.add(:stopped(feed, number, bytes, fault, false))
+    @merge.stop(feed, refused_key: none)
+    return fault
   }
 
-  is_behind_checkpoint = @checkpoint_key is some(key) and parsed.key <= key
   message: Text = match @merge.offer(feed, parsed) {
-    :accepted => return
+    :accepted => return none
     :stepped_backward => "it sorts before record {@merge.feeds[feed].last_number}"
     :not_after_checkpoint => "it doesn't sort after the checkpoint's key"
   }
 
-  fault = Fault { reason: :out_of_order, message }
-  output.add(:stopped(feed, number, bytes, fault, is_behind_checkpoint))
+  Fault { reason: :out_of_order, message }
 }
 
 pub type Progress = moved | waiting | finished
@@ -381,7 +391,7 @@ fn Session.checkpoint_at(self, key: SortKey) -> Checkpoint {
 fn Session.is_checkpoint_due(self, key: [u8]) -> Bool {
   @plan.checkpoint_every is some(interval)
     and @sent_count - @checkpointed_count >= interval
-    and not @merge.has_stop_by(key)
+    and not @merge.rules_out_checkpoint(key)
 }
 
 fn Session.send(edit self, entry: Entry, edit output: Output) {

@@ -7,7 +7,7 @@ spec fn asked_count(lines: [Line], feed: Int) -> Int {
 }
 
 spec fn stop_count(lines: [Line], feed: Int) -> Int {
-  lines.count(line => line is :stopped(stopped, _, _, _, _) and stopped == feed)
+  lines.count(line => line is :stopped(stop) and stop.feed == feed)
 }
 
 spec fn record_lines(lines: [Line]) -> [Line] { lines.filter(line => line is :record(_, _)) }
@@ -88,10 +88,10 @@ spec fn Session.has_told_stops(self, lines: [Line]) -> Bool {
     stop_count(lines, i) == if feed.state is :stopped { 1 } else { 0 }
   })
     and every line in lines {
-      if line is :stopped(i, number, _, _, _) {
-        @merge.feeds.get(i) is some(feed)
+      if line is :stopped(stop) {
+        @merge.feeds.get(stop.feed) is some(feed)
           and feed.state is :stopped
-          and number == feed.record_count + 1
+          and stop.number == feed.record_count + 1
       }
     }
 }
@@ -147,10 +147,11 @@ spec fn Session.has_kept_checkpoint_key(self, lines: [Line]) -> Bool {
 // A stop has the warning just if its record is out of order, and is behind a checkpoint.
 spec fn Session.has_told_warnings(self, lines: [Line]) -> Bool {
   every line in lines {
-    if line is :stopped(i, _, _, fault, has_warning) {
-      @merge.feeds.get(i) is some(feed)
-        and (fault.reason is :out_of_order) == (feed.refused_key is not none)
-        and has_warning == (feed.refused_key is some(key) and @is_behind_checkpoint(key, lines))
+    if line is :stopped(stop) {
+      @merge.feeds.get(stop.feed) is some(feed)
+        and (stop.fault.reason is :out_of_order) == (feed.refused_key is not none)
+        and stop.is_behind_checkpoint
+          == (feed.refused_key is some(key) and @is_behind_checkpoint(key, lines))
     }
   }
 }
@@ -159,8 +160,8 @@ spec fn Session.has_told_warnings(self, lines: [Line]) -> Bool {
 spec fn Session.has_withheld_checkpoints(self, lines: [Line]) -> Bool {
   every at, line in lines {
     every later in at + 1..lines.size {
-      if line is :stopped(i, _, _, _, _) and lines[later] is :checkpoint(place, _) {
-        if @merge.feeds.get(i)?.refused_key is some(key) { place.key < key }
+      if line is :stopped(stop) and lines[later] is :checkpoint(place, _) {
+        if @merge.feeds.get(stop.feed)?.refused_key is some(key) { place.key < key }
       }
     }
   }
@@ -220,11 +221,11 @@ spec fn Session.has_judged(self, feed: Int, bytes: [u8], before: Session, lines:
       and entry.record == valid
   } else {
     @merge.accepted == before.merge.accepted
-      and lines.last() is some(:stopped(named_feed, named_number, quoted, fault, _))
-      and named_feed == feed
-      and named_number == number
-      and quoted == bytes
-      and (fault.reason is :out_of_order) == (parsed is not none)
+      and lines.last() is some(:stopped(stop))
+      and stop.feed == feed
+      and stop.number == number
+      and stop.bytes == bytes
+      and (stop.fault.reason is :out_of_order) == (parsed is not none)
       and @merge.feeds.get(feed)?.refused_key == parsed?.key
   }
 }

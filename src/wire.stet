@@ -93,13 +93,16 @@ fn parse_feed(digits: [u8], feed_count: Int) -> Int {
   fail MergeError { reason: :bad_line, message: "a feed's number has to be 0 to {feed_count - 1}" }
 }
 
-// What the server may say. `stopped` names the offending record by its place in its feed.
+// The record that stopped a feed, which is named by its `number` in that feed.
+pub data Stop { feed: Int, number: Int, bytes: [u8], fault: Fault, is_behind_checkpoint: Bool }
+
+// What the server may say.
 pub type Line =
   | ready(allowance: Int)
   | resumed(allowance: Int, place: Checkpoint)  // in place of `ready`
   | need(feed: Int, count: Int)
   | record(feed: Int, text: Str)
-  | stopped(feed: Int, number: Int, bytes: [u8], fault: Fault, is_behind_checkpoint: Bool)
+  | stopped(Stop)
   | checkpoint(place: Checkpoint, fingerprint: Fingerprint)
   | done(accepted_count: Int, sent_count: Int)
   | incomplete(accepted_count: Int, sent_count: Int, stopped_feeds: [Int], unseen_fields: [Text])
@@ -108,7 +111,7 @@ pub type Line =
 pub fn Line.text(self) -> Text {
   claim if self is :need(feed, count) { result == "need {feed} {count}\n" }
   claim if self is :record(feed, text) { result == "record {feed} {text}\n" }
-  claim if self is :stopped(feed, _, _, _, _) { result.starts_with("stopped {feed} ") }
+  claim if self is :stopped(stop) { result.starts_with("stopped {stop.feed} ") }
   claim result.starts_with("checkpoint") == (self is :checkpoint(_, _))
   claim result.starts_with("done") == (self is :done(_, _))
   claim result.starts_with("incomplete") == (self is :incomplete(_, _, _, _))
@@ -119,8 +122,7 @@ pub fn Line.text(self) -> Text {
       "ready {with_counts(json.object().put("allowance", allowance), place).finish()}\n"
     :need(feed, count) => "need {feed} {count}\n"
     :record(feed, text) => "record {feed} {text}\n"
-    :stopped(feed, number, bytes, fault, is_behind) =>
-      "stopped {feed} {stop_details(number, bytes, fault, is_behind)}\n"
+    :stopped(stop) => "stopped {stop.feed} {stop.details()}\n"
     :checkpoint(place, fingerprint) => "checkpoint {with_counts(json.object(), place).text("token", place.token(fingerprint)).finish()}\n"
     :done(accepted, sent) => "done {counts(accepted, sent).finish()}\n"
     :incomplete(accepted, sent, stopped, unseen) =>
@@ -130,13 +132,13 @@ pub fn Line.text(self) -> Text {
   }
 }
 
-fn stop_details(number: Int, bytes: [u8], fault: Fault, is_behind_checkpoint: Bool) -> Text {
+fn Stop.details(self) -> Text {
   fields = json.object()
-    .put("record", number)
-    .text("reason", fault.reason.name)
-    .text("message", fault.message)
-    .text("text", bytes.first_items(max_excerpt_bytes).trim_partial_char().utf8_lossy())
-  if is_behind_checkpoint {
+    .put("record", @number)
+    .text("reason", @fault.reason.name)
+    .text("message", @fault.message)
+    .text("text", @bytes.first_items(max_excerpt_bytes).trim_partial_char().utf8_lossy())
+  if @is_behind_checkpoint {
     fields.put("behind_checkpoint", true).finish()
   } else {
     fields.finish()
