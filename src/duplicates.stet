@@ -124,37 +124,34 @@ pub spec fn Resolver.is_over(self, max_bytes: Int) -> Bool {
   @group?.combined is some(combined) and combined.size > max_bytes
 }
 
-// Takes the next merged record, and returns any that can now be sent.
+// The key of the record that it's holding back.
+pub fn Resolver.held_key(self) -> [u8]? {
+  claim if result is some(key) { @is_holding_key(key) } else { not @is_holding() }
+
+  if @group is some(group) { group.newest.record.key[..] } else { none }
+}
+
+// Takes the next merged record. Under `keep`, it's returned to be sent. Otherwise it's held back
+// until `finish_group`, which has to be called before a record with another key is added.
 pub fn Resolver.add(edit self, take entry: Entry, agreed: Plan) -> Entry? {
   proved require if @taken.last() is some(last) {
     may_precede(last, entry)
-      and (@policy is :keep or @is_holding() or last.record.key < entry.record.key)
+      and (@policy is :keep or @is_holding() == (last.record.key == entry.record.key))
   }
 
   claim @policy == old @policy and @taken == old @taken + [entry]
-  claim if succeeds {
-    @given == old @given + listed(result) and (@policy is :keep or @is_holding())
-  }
-
+  claim if succeeds { @given == old @given + listed(result) }
   claim if @policy is :keep { succeeds and result == entry }
-  claim if succeeds and @policy is not :keep and result is some(resolved) {
-    (old self).is_holding_key(resolved.record.key)
-  }
+  claim if succeeds and @policy is not :keep { result is none and @is_holding() }
 
-  // One record is held for the latest key. A duplicate replaces it unless the duplicate is older,
-  // and it's sent, unchanged, just when another key arrives.
+  // One record is held for the latest key. A duplicate replaces it unless the duplicate is older.
   claim if @policy is :newest {
-    succeeds and @group is some(group) and match (old @group)?.newest {
-      some(held) if held.record.key == entry.record.key => {
-        result is none
-          and group.newest == if entry.record.version < held.record.version { held } else { entry }
+    succeeds
+      and @group is some(group)
+      and group.newest == match (old @group)?.newest {
+        some(held) if entry.record.version < held.record.version => held
+        else => entry
       }
-      held => result == held and group.newest == entry
-    }
-  }
-
-  claim if succeeds and @policy is :combine and result is some(resolved) {
-    (old self).is_combined_as(resolved)
   }
 
   claim fails == @is_over(agreed.max_record_bytes)
@@ -165,20 +162,19 @@ pub fn Resolver.add(edit self, take entry: Entry, agreed: Plan) -> Entry? {
     return entry
   }
 
-  if edit @group is some(group) and group.newest.record.key == entry.record.key {
+  if edit @group is some(group) {
     @taken = proof_only(@taken + [entry])
     group.add(entry, @policy, agreed)
     return none
   }
 
-  resolved = @finish_group()
   proof filter_none(@taken, earlier => earlier.record.key == entry.record.key)
   @taken = proof_only(@taken + [entry])
   @group = Group { newest: entry }
-  resolved
+  none
 }
 
-// Returns the record that stands for the latest key. Call it once more after the last record.
+// Returns the record that stands for the latest key, once all of its duplicates have been added.
 pub fn Resolver.finish_group(edit self) -> Entry? {
   claim @policy == old @policy and @taken == old @taken and not @is_holding()
   claim @given == old @given + listed(result)

@@ -488,11 +488,13 @@ pub spec fn Merge.has_accepted_after(self, feed: Int, key: [u8]) -> Bool {
   any entry in @accepted { entry.feed == feed and entry.record.key > key }
 }
 
-// Whether the next record is ready to go out, and sorts after `key`.
+// Whether the next record is ready to go out, and sorts after `key`, which is that of the last one.
 pub fn Merge.is_past(self, key: [u8]) -> Bool {
+  proved require @sent.last() is some(last) and last.record.key == key
   claim result == @has_passed(key)
 
-  @awaited_count == 0 and @held.peek() is some(next) and next.record.key > key
+  // It can't sort earlier, and `!=` is quicker than `>` on long keys.
+  @awaited_count == 0 and @held.peek() is some(next) and next.record.key != key
 }
 
 // Between two keys, what has gone out of each feed makes a true checkpoint.
@@ -529,6 +531,12 @@ pub fn Merge.rules_out_checkpoint(self, key: [u8]) -> Bool {
   }
 
   @checkpoint_cutoff is some(cutoff) and cutoff <= key
+}
+
+pub fn Merge.is_waiting(self) -> Bool {
+  claim result == @feeds.any(feed => feed.is_awaited())
+
+  @awaited_count > 0
 }
 
 pub fn Merge.is_finished(self) -> Bool {

@@ -1,5 +1,6 @@
 // One merge's side of the conversation: the caller's lines go in, and the server's come out.
 import ./checkpoint { Checkpoint }
+import ./checkpointer { Checkpointer }
 import ./duplicates { Resolver }
 import ./merge { Entry, Merge }
 import ./order
@@ -18,11 +19,8 @@ pub type Session {
   merge: Merge,
   resolver: Resolver,
   watch: Watch,
-  sent_count: Int,           // including any before the checkpoint that the merge resumed from
-  checkpointed_count: Int,   // what `sent_count` was at the last checkpoint, or at the start
-  checkpoint_key: SortKey?,  // that of the latest checkpoint that was sent or resumed from
-  // that of the last record to be merged, if there are to be checkpoints
-  latest_key: SortKey? = none,
+  checkpointer: Checkpointer,
+  sent_count: Int,  // including any before the checkpoint that the merge resumed from
 }
   // The plan never changes, and each record's key and version are read by it.
   claim every method { identical(@plan, old @plan) }
@@ -42,8 +40,13 @@ pub type Session {
     or @merge.is_between_keys()
     or @merge.is_finished()
 
-  claim (@latest_key is none) == (@plan.checkpoint_every is none or @merge.sent.is_empty())
-  claim if @latest_key is some(key) { @merge.sent.last() is some(last) and last.record.key == key }
+  // Checkpoints are as declared, and the next would be for the latest key to be merged.
+  claim @checkpointer.interval == @plan.checkpoint_every
+  claim (@checkpointer.next_key is none)
+    == (@plan.checkpoint_every is none or @merge.sent.is_empty())
+  claim if @checkpointer.next_key is some(key) {
+    @merge.sent.last() is some(last) and last.record.key == key
+  }
 
   // A declared field stays unseen just until a record that has it is merged.
   claim every name: Text { @watch.fields.has(name) == @plan.declares(name) }
@@ -53,9 +56,11 @@ pub type Session {
   }
 
   // Checkpoints only move forward.
-  claim if @merge.resumed_from is some(place) { @checkpoint_key is some(key) and place.key <= key }
-  claim if @checkpoint_key is some(key) {
-    @merge.resumed_from?.key == key or (@latest_key is some(latest) and key <= latest)
+  claim if @merge.resumed_from is some(place) {
+    @checkpointer.last_key is some(key) and place.key <= key
+  }
+  claim if @checkpointer.last_key is some(key) {
+    @merge.resumed_from?.key == key or (@checkpointer.next_key is some(next) and key <= next)
   }
 
 // Starts or resumes a merge, and asks for every feed.
@@ -101,12 +106,10 @@ pub fn start(take agreed: Plan, edit output: Output) -> Session {
     output.add(:need(feed, agreed.allowance))
   }
 
-  sent_count = resumed_from?.sent_count else 0
   Session {
     watch: Watch(agreed, resumed_from?.unseen),
-    sent_count,
-    checkpointed_count: sent_count,
-    checkpoint_key: resumed_from?.key,
+    checkpointer: Checkpointer(agreed.checkpoint_every, resumed_from),
+    sent_count: resumed_from?.sent_count else 0,
     merge: Merge(agreed.feeds, agreed.allowance, resumed_from),
     resolver: Resolver(agreed.duplicates),
     fingerprint: agreed.fingerprint(),
@@ -226,14 +229,12 @@ fn Session.receive_record(edit self, feed: Int, bytes: [u8], edit output: Output
 
   number = @merge.feeds[feed].record_count + 1
   fault = @accept_or_stop(feed, bytes) else return
-  is_behind_checkpoint = @merge.feeds[feed].refused_key is some(refused)
-    and @checkpoint_key is some(key)
-    and refused <= key
+  is_behind_checkpoint = @merge.feeds[feed].refused_key is some(key) and @checkpointer.covers(key)
   output.add(:stopped(Stop { feed, number, bytes, fault, is_behind_checkpoint }))
 }
 
 // Gives the merge a feed's next record, or else stops the feed and returns why.
-fn Session.accept_or_stop(edit self, feed: Int, bytes: [u8]) -> Fault? {
+inline fn Session.accept_or_stop(edit self, feed: Int, bytes: [u8]) -> Fault? {
   proved require 0 <= feed < @merge.feeds.size and @merge.feeds[feed].may_send()
   proved require not record.is_passed_over(bytes, @plan)
 
@@ -253,7 +254,8 @@ fn Session.accept_or_stop(edit self, feed: Int, bytes: [u8]) -> Fault? {
 
 pub type Progress = moved | waiting | finished
 
-// Moves the merge on by one record. Call it until it's waiting, before each line is received.
+// Moves the merge on by one record. Call it until it's waiting, before each line is received. Its
+// steps are `inline`, since they run for every record.
 pub fn Session.advance(edit self, edit output: Output) -> Progress {
   proved require @has_told(output.lines)
   claim if succeeds { @has_told(output.lines) }
@@ -298,19 +300,85 @@ pub fn Session.advance(edit self, edit output: Output) -> Progress {
       and @is_summary(line)
   }
 
-  if @latest_key is some(key) and @merge.is_past(key) { @finish_key(key, edit output) }
+  if @merge.is_waiting() { return :waiting }
 
-  step = @merge.next() else {
-    if not @merge.is_finished() { return :waiting }
-    if @resolver.finish_group() is some(entry) { @send(entry, edit output) }
-
-    // This part of `has_told` is quicker to prove after each line that's added.
-    prove @has_told_checkpoints(output.lines)
+  @finish_key(edit output)
+  @send_due_checkpoint(edit output)
+  if @merge.is_finished() {
     @summarize(edit output)
-    prove @has_told_checkpoints(output.lines)
     return :finished
   }
 
+  @merge_next(edit output)
+  :moved
+}
+
+// Sends the record that's held back for the latest key, once no duplicate of it can follow.
+inline fn Session.finish_key(edit self, edit output: Output) {
+  proved require @has_told(output.lines)
+  claim @has_told(output.lines) and identical(@merge, old @merge)
+  claim @resolver.is_holding()
+    == ((old @resolver).is_holding() and not @merge.is_between_keys() and not @merge.is_finished())
+  claim @owes_checkpoint(output.lines) == (old self).owes_checkpoint(old output.lines)
+  claim checkpoint_count(output.lines) == checkpoint_count(old output.lines)
+  claim every i in 0..@merge.feeds.size {
+    asked_count(output.lines, i) == asked_count(old output.lines, i)
+  }
+
+  key = @resolver.held_key() else return
+  if not @merge.is_past(key) and not @merge.is_finished() { return }
+  if @resolver.finish_group() is some(entry) { @send(entry, edit output) }
+}
+
+// A feed may yet step back to the checkpoint's key, and its stop then warns of that.
+inline fn Session.send_due_checkpoint(edit self, edit output: Output) {
+  proved require @has_told(output.lines)
+  proved require not (@merge.is_between_keys() and @resolver.is_holding())
+  claim @has_told(output.lines)
+  claim identical(@merge, old @merge) and identical(@resolver, old @resolver)
+  claim if (old self).owes_checkpoint(old output.lines) {
+    checkpoint_count(output.lines) == checkpoint_count(old output.lines) + 1
+      and output.lines.last() is some(:checkpoint(place, _))
+      and @merge.sent.last()?.record.key == place.key
+      and @has_noted_unseen(place)
+  } else {
+    checkpoint_count(output.lines) == checkpoint_count(old output.lines)
+  }
+
+  claim every i in 0..@merge.feeds.size {
+    asked_count(output.lines, i) == asked_count(old output.lines, i)
+  }
+
+  key = @checkpointer.due_key(@sent_count) else return
+  if not @merge.is_past(key) or @merge.rules_out_checkpoint(key) { return }
+
+  place = @checkpoint_at(key)
+  output.add(:checkpoint(place, @fingerprint))
+  @checkpointer.note_sent(place)
+
+  // This part of `has_told` is quicker to prove by itself.
+  prove @has_told_checkpoints(output.lines)
+}
+
+// Hands the merge's next record to the policy for duplicates, and asks for its feed if that ran
+// dry.
+inline fn Session.merge_next(edit self, edit output: Output) {
+  proved require @has_told(output.lines) and not @merge.is_waiting() and not @merge.is_finished()
+  proved require not (@merge.is_between_keys() and @resolver.is_holding())
+  claim if succeeds { @has_told(output.lines) }
+  claim @merge.sent.size == old @merge.sent.size + 1
+  claim fails == @resolver.is_over(@plan.max_record_bytes)
+  claim @merge.accepted == old @merge.accepted
+  claim every i, before in old @merge.feeds {
+    @merge.feeds[i].state == before.state and @merge.feeds[i].record_count == before.record_count
+  }
+
+  claim checkpoint_count(output.lines) == checkpoint_count(old output.lines)
+  claim every i, feed in @merge.feeds {
+    feed.is_awaited() or asked_count(output.lines, i) == asked_count(old output.lines, i)
+  }
+
+  step = @merge.next() else panic("the merge is neither waiting nor finished")
   feed = step.entry.feed
 
   // This record sorts after every checkpoint's key, since none of them counts it as used.
@@ -318,9 +386,14 @@ pub fn Session.advance(edit self, edit output: Output) -> Progress {
     if line is :checkpoint(place, _) { step.entry.record.key > place.key }
   }
 
+  prove if @checkpointer.next_key is some(key) { key <= step.entry.record.key }
   @watch.mark_seen(step.entry.record.new_fields)
-  if @plan.checkpoint_every is not none { @latest_key = step.entry.record.key }
-  if @resolver.add(take step.entry, @plan) is some(entry) { @send(entry, edit output) }
+  @checkpointer.note_merged(step.entry.record.key)
+  prove if @checkpointer.next_key is some(key) {
+    @merge.sent.last() is some(last) and last.record.key == key
+  }
+
+  if @resolver.add(take step.entry, @plan) is some(kept) { @send(kept, edit output) }
   prove @has_told_checkpoints(output.lines)
   prove every i in 0..@merge.feeds.size {
     asked_count(output.lines, i) == asked_count(old output.lines, i)
@@ -333,42 +406,10 @@ pub fn Session.advance(edit self, edit output: Output) -> Progress {
   prove @has_told_stops(output.lines)
   prove @has_told_records(output.lines)
   prove @has_told_checkpoints(output.lines)
-  :moved
-}
-
-// Sends all that's left of the latest key, and then a checkpoint if one is due.
-fn Session.finish_key(edit self, key: SortKey, edit output: Output) {
-  proved require @has_told(output.lines)
-  proved require @latest_key == key and @merge.has_passed(key)
-  claim @has_told(output.lines)
-  claim identical(@merge, old @merge) and not @resolver.is_holding()
-  claim if (old self).owes_checkpoint(old output.lines) {
-    checkpoint_count(output.lines) == checkpoint_count(old output.lines) + 1
-      and output.lines.last() is some(:checkpoint(place, _))
-      and place.key == key
-      and @has_noted_unseen(place)
-  } else {
-    checkpoint_count(output.lines) == checkpoint_count(old output.lines)
-  }
-
-  claim every i in 0..@merge.feeds.size {
-    asked_count(output.lines, i) == asked_count(old output.lines, i)
-  }
-
-  if @resolver.finish_group() is some(entry) { @send(entry, edit output) }
-  if not @is_checkpoint_due(key) { return }
-
-  place = @checkpoint_at(key)
-  output.add(:checkpoint(place, @fingerprint))
-  @checkpointed_count = @sent_count
-  @checkpoint_key = key
-
-  // As in `advance`, this part of `has_told` is quicker to prove by itself.
-  prove @has_told_checkpoints(output.lines)
 }
 
 fn Session.checkpoint_at(self, key: SortKey) -> Checkpoint {
-  proved require @latest_key == key and @merge.has_passed(key)
+  proved require @checkpointer.next_key == key and @merge.has_passed(key)
   claim result.key == key and result.sent_count == @sent_count
   claim @merge.is_divided_by(result) and @has_noted_unseen(result)
 
@@ -384,14 +425,6 @@ fn Session.checkpoint_at(self, key: SortKey) -> Checkpoint {
 
   proof merge.is_divided_between_keys(@merge, place)
   place
-}
-
-// If a feed was stopped by this key, mending it could change what has been sent. A feed may yet
-// step back to the key, and its stop then warns of the checkpoint.
-fn Session.is_checkpoint_due(self, key: [u8]) -> Bool {
-  @plan.checkpoint_every is some(interval)
-    and @sent_count - @checkpointed_count >= interval
-    and not @merge.rules_out_checkpoint(key)
 }
 
 fn Session.send(edit self, entry: Entry, edit output: Output) {

@@ -137,11 +137,11 @@ spec fn Session.is_behind_checkpoint(self, key: [u8], lines: [Line]) -> Bool {
     or any line in lines { line is :checkpoint(place, _) and key <= place.key }
 }
 
-// `checkpoint_key` is the greatest key of those checkpoints, if there are any.
+// The checkpointer's `last_key` is the greatest key of those checkpoints, if there are any.
 spec fn Session.has_kept_checkpoint_key(self, lines: [Line]) -> Bool {
   (every line in lines {
-    if line is :checkpoint(place, _) { @checkpoint_key is some(key) and place.key <= key }
-  }) and if @checkpoint_key is some(key) { @is_behind_checkpoint(key, lines) }
+    if line is :checkpoint(place, _) { @checkpointer.last_key is some(key) and place.key <= key }
+  }) and if @checkpointer.last_key is some(key) { @is_behind_checkpoint(key, lines) }
 }
 
 // A stop has the warning just if its record is out of order, and is behind a checkpoint.
@@ -176,7 +176,7 @@ pub spec fn Session.has_told(self, lines: [Line]) -> Bool {
     and @has_kept_checkpoint_key(lines)
     and @has_told_warnings(lines)
     and @has_withheld_checkpoints(lines)
-    and @sent_count - @checkpointed_count == records_since_checkpoint(lines)
+    and @sent_count - @checkpointer.last_sent_count == records_since_checkpoint(lines)
     and if lines.any(line => line is :done(_, _)) { @is_whole() }
 }
 
