@@ -18,14 +18,22 @@ pub data Checkpoint {
   unseen: FieldBits = [],  // the declared fields that none of those records had
 }
 
-data Contents is Bytes { fingerprint: Fingerprint, checkpoint: Checkpoint }
+Checkpoint is Bytes
 
-// An empty `unseen` is left out, and then so is a `blank_count` of 0, so that such a token is the
-// same as an older server's. These are only written, and are read back as Contents.
-data SeenCheckpoint { sent_count: Int, used_counts: List<Int>, key: SortKey, blank_count: Int }
-data SeenContents is Bytes { fingerprint: Fingerprint, checkpoint: SeenCheckpoint }
-data ShortCheckpoint { sent_count: Int, used_counts: List<Int>, key: SortKey }
-data ShortContents is Bytes { fingerprint: Fingerprint, checkpoint: ShortCheckpoint }
+// What a token holds. Callers keep their tokens, so one has to stay the same to the byte, and
+// leaves out the fields that it can. Stet's format writes every field of a record, so each way of
+// leaving some out takes a type. Those are only written, and are all read back as a Checkpoint.
+data Contents<Fields> { fingerprint: Fingerprint, checkpoint: Fields }
+Contents<Fields: Bytes<For>> is Bytes
+
+data WithoutUnseen is Bytes {
+  sent_count: Int,
+  used_counts: List<Int>,
+  key: SortKey,
+  blank_count: Int,
+}
+
+data WithoutBlanksOrUnseen is Bytes { sent_count: Int, used_counts: List<Int>, key: SortKey }
 
 const checksum_bytes = 4
 
@@ -33,21 +41,15 @@ const checksum_bytes = 4
 // base64 adds a third.
 pub const max_token_bytes = 2 * plan.max_record_limit
 
-// No JSON writer has a reason to escape a character of URL-safe base64.
 pub fn Checkpoint.token(self, fingerprint: Fingerprint) -> Text {
   Checkpoint { sent_count, used_counts, key, blank_count, unseen } = self
-  var packed = if not unseen.is_empty() {
-    bytes.encode(Contents { fingerprint, checkpoint: self })
+  if not unseen.is_empty() {
+    pack(fingerprint, self)
   } else if blank_count != 0 {
-    seen = SeenCheckpoint { sent_count, used_counts, key, blank_count }
-    bytes.encode(SeenContents { fingerprint, checkpoint: seen })
+    pack(fingerprint, WithoutUnseen { sent_count, used_counts, key, blank_count })
   } else {
-    short = ShortCheckpoint { sent_count, used_counts, key }
-    bytes.encode(ShortContents { fingerprint, checkpoint: short })
+    pack(fingerprint, WithoutBlanksOrUnseen { sent_count, used_counts, key })
   }
-
-  packed.put_le32(crc.crc32(0, packed))
-  codec.base64_url(packed)
 }
 
 // The checkpoint that a merge is to resume from, if there is one.
@@ -71,10 +73,17 @@ pub fn declared_in(agreed: Plan) -> Checkpoint? {
   contents.checkpoint
 }
 
-fn unpack(token: Str) -> Contents? {
+// No JSON writer has a reason to escape a character of URL-safe base64.
+fn pack<Fields: Bytes<bytes.Anywhere>>(fingerprint: Fingerprint, take checkpoint: Fields) -> Text {
+  var packed = bytes.encode(Contents { fingerprint, checkpoint })
+  packed.put_le32(crc.crc32(0, packed))
+  codec.base64_url(packed)
+}
+
+fn unpack(token: Str) -> Contents<Checkpoint>? {
   packed = try codec.from_base64_exact(token, codec.base64_url_safe)
   end = packed.size - checksum_bytes
   checksum = try packed.le32(end)
   if checksum != crc.crc32(0, packed[..end]) { return none }
-  bytes.try_decode<Contents>(packed[..end])
+  bytes.try_decode<Contents<Checkpoint>>(packed[..end])
 }
