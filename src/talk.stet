@@ -2,14 +2,13 @@
 import net
 import tasks
 import server/listener
-import ./checkpoint
+import ./first_line
 import ./inbox { Inbox }
 import ./output { Output }
-import ./plan
+import ./plan { Plan }
 import ./session
 import ./wire { MergeError }
 
-const max_declaration_bytes = 64 << 10
 const output_batch_bytes = 64 << 10
 const read_bytes = 64 << 10
 
@@ -59,24 +58,36 @@ pub fn handle_connection(edit connection: listener.Connection) {
   claim before send(_, _, _) { send never failed }
   claim if send failed _ { fails :aborted }
 
-  var inbox = Inbox(0)  // The declaration says how much of a line is worth keeping.
-  var output = Output()
-  run_merge(edit connection, edit inbox, edit output) catch MergeError(e) {
+  connection.mark_idle()
+  agreed = wire.parse_declaration(first_line.read_from(edit connection)) catch MergeError(e) {
+    return refuse(connection, e)
+  }
+
+  var inbox = Inbox(wire.max_line_bytes(agreed)), output = Output()
+  run_merge(edit connection, agreed, edit inbox, edit output) catch MergeError(e) {
     output.add(:error(e.reason, e.message))
   }
 
   send(connection, edit inbox, edit output)
 }
 
+// Says why there's to be no merge. Whatever else the caller sends meanwhile is never looked at.
+fn refuse(connection: listener.Connection, problem: MergeError) {
+  var ignored = Inbox(max_line_bytes: 0), output = Output()
+  output.add(:error(problem.reason, problem.message))
+  send(connection, edit ignored, edit output)
+}
+
 // Leaves the last of its lines in `output`.
-fn run_merge(edit connection: listener.Connection, edit inbox: Inbox, edit output: Output) {
+fn run_merge(
+  edit connection: listener.Connection,
+  take agreed: Plan,
+  edit inbox: Inbox,
+  edit output: Output,
+) {
   proved require output.lines.is_empty()
 
-  connection.mark_idle()
-  agreed = wire.parse_declaration(read_first_line(edit connection))
-  inbox = Inbox(wire.max_line_bytes(agreed))
   move_input(edit connection, edit inbox)
-
   var conversation = session.start(agreed, edit output)
   loop {
     // This is what carries the session's claims from one step to a whole conversation.
@@ -97,23 +108,6 @@ fn run_merge(edit connection: listener.Connection, edit inbox: Inbox, edit outpu
 
     if output.unsent.size >= output_batch_bytes { send(connection, edit inbox, edit output) }
   }
-}
-
-// A token doesn't count toward the declaration's size. A line that has none is refused as soon as
-// it's too long, without waiting for its end.
-fn read_first_line(edit connection: listener.Connection) -> List<u8> {
-  limit = max_declaration_bytes + wire.resume_field_bytes
-  line = connection.read_line(limit) catch :too_long {
-    if not wire.may_name_resume(connection.buffered()) { fail listener.EndReason.too_long }
-    connection.read_line(limit + checkpoint.max_token_bytes)
-  }
-
-  if line.size > max_declaration_bytes
-      and line.size - wire.resume_size(line) > max_declaration_bytes {
-    fail listener.EndReason.too_long
-  }
-
-  line
 }
 
 fn read_line(edit connection: listener.Connection, edit inbox: Inbox, _output: Output) -> List<u8> {

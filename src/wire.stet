@@ -42,20 +42,6 @@ pub fn parse_declaration(line: [u8]) -> Plan {
   }
 }
 
-// What resuming adds to a declaration, apart from the token itself.
-pub const resume_field_bytes = `,"resume":""`.size
-
-// How much of the first line is there for resuming.
-pub fn resume_size(line: [u8]) -> Int {
-  fields = json.parse_object(line.strip_prefix("merge ") else return 0) else return 0
-  token = fields.at("resume").as_text() else return 0
-  resume_field_bytes + token.size
-}
-
-// Whether the start of a first line could have that field's name, which JSON may spell with
-// escapes.
-pub fn may_name_resume(start: [u8]) -> Bool { start.contains(`"resume"`) or start.contains(`\u`) }
-
 pub type Command = record(feed: Int, bytes: [u8]) | end(feed: Int) | keep_alive
 
 // Reads any line after the declaration.
