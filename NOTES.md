@@ -31,15 +31,11 @@ None.
     record's line in the file, even after a resume.
 
 ## Other rules
-- After a stop, `newest` may send a stale record, and `combine` a short sum, for a key that the
-  stopped feed had.
 - A checkpoint that's descended from a token from before fields were watched has seen them all, as
   that token has.
 - A record is a `bad_record` if an object in its first 100 levels repeats a name, if it begins with
   a byte-order mark, or if it has half of a surrogate pair anywhere.
 - A CR between a record's tokens is passed on, so a caller has to split the output at LF alone.
-- A number in quotes isn't a number, and a number isn't text. Either is a `bad_value` in a key or a
-  version of the other ordering.
 - Numbers are equal by value, so `1`, `1.0` and `1e0` are duplicates. So are two missing values.
 - A number that's compared may have an exponent of up to 999,999,999 either way. One that's summed
   may have up to 400 digits on each side of its point, once it's written out in full.

@@ -1,40 +1,68 @@
 # feedmerge
 
-A TCP server that merges many sorted feeds of JSON records into one, such as the exports of a dozen
-database shards. It asks for just the feed that it needs next, holds only a little of each, and
-streams the result back. Records with equal keys are kept, reduced to the newest, or combined. A merge
-that breaks can be resumed from a checkpoint.
+feedmerge is a TCP server that merges many sorted feeds of JSON records into one, such as the exports
+of a dozen database shards. It asks for just the feed that it needs next, holds only a little of each,
+and streams the result back. Records with equal keys are kept, reduced to the newest, or combined. A
+merge that breaks can be resumed from a checkpoint.
+
+## Merging sorted files
+Build the server, and start it:
 
     stet build
     tmp/main --listen 127.0.0.1:7400
 
 It saves nothing, and has no sign-in or encryption, so listen only where you trust the network.
 
-## Try it
-In another terminal, with bash:
+The server sends `need` whenever it wants more of a feed, and a caller answers with that feed's next
+records. This caller merges files of any length, with one JSON record on each line. Save it as
+merge.py:
+
+```python
+# Usage: python3 merge.py DECLARATION FILE...
+import itertools, json, socket, sys
+
+files = [open(path, "rb") for path in sys.argv[2:]]
+declaration = {**json.loads(sys.argv[1]), "feeds": len(files)}
+server = socket.create_connection(("127.0.0.1", 7400))
+server.sendall(b"merge %s\n" % json.dumps(declaration).encode())
+
+for line in server.makefile("rb"):
+    word, _, rest = line.partition(b" ")
+    if word == b"need":
+        feed, count = map(int, rest.split())
+        records = itertools.islice(files[feed], count)
+        batch = [b"record %d %s\n" % (feed, record.rstrip(b"\n")) for record in records]
+        if len(batch) < count:
+            batch.append(b"end %d\n" % feed)
+        server.sendall(b"".join(batch))
+    elif word == b"record":
+        sys.stdout.buffer.write(rest.partition(b" ")[2])
+    elif word != b"ready":
+        print(line.decode(), end="", file=sys.stderr)
+        if word == b"done":
+            sys.exit(0)
+
+sys.exit("the result isn't whole")
+```
+
+In another terminal, make two files that are sorted by `id`, and merge them:
 
 ```bash
-exec 3<>/dev/tcp/127.0.0.1/7400
-cat >&3 <<'END'
-merge {"feeds":2,"key":[{"field":"id","ordering":"number"}],"duplicates":"combine","rules":{"hits":"sum"}}
-record 0 {"id":1,"hits":2}
-record 0 {"id":10,"hits":1,"name":"ten"}
-end 0
-record 1 {"id":9,"hits":5}
-record 1 {"id":10,"hits":3}
-end 1
-END
-cat <&3
+seq 1 2 99999 | sed 's/.*/{"id":&}/' > odd.jsonl
+seq 2 2 100000 | sed 's/.*/{"id":&}/' > even.jsonl
+python3 merge.py '{"key":[{"field":"id","ordering":"number"}]}' odd.jsonl even.jsonl > merged.jsonl
+head -n 3 merged.jsonl
 ```
 ```text
-ready {"allowance":64}
-need 0 64
-need 1 64
-record 0 {"id":1,"hits":2}
-record 1 {"id":9,"hits":5}
-record 1 {"id":10,"hits":4,"name":"ten"}
-done {"accepted":4,"sent":3}
+done {"accepted":100000,"sent":100000}
+{"id":1}
+{"id":2}
+{"id":3}
 ```
+
+Use the result only if merge.py says `done`, and so exits with 0. Otherwise its records may be
+[wrong, and not only missing](#stops-and-errors). If your files or your output could stall for a
+minute, your caller also has to send empty lines, which this one doesn't.
 
 ## The protocol
 One connection carries one merge. Lines are UTF-8, and end with LF (the caller's may end with CR LF).
@@ -62,12 +90,17 @@ for F again until all N have arrived.
 | `incomplete {"accepted":…,"sent":…,"stopped":[F,…],"unseen":[NAME,…]}` | The last line, if any feed was stopped or any declared field is unseen. `stopped` may be empty, and `unseen` is left out if it would be. |
 | `error {"reason":…,"message":…}` | The last line, if the merge can't go on. |
 
+### Stops and errors
 **The result is whole only if its last line is `done`.**
 
 - A feed is stopped for `out_of_order`, `too_large`, `bad_record` (not a valid JSON object) or
   `bad_value` (a field doesn't suit the key, the version or its rule).
 - An error is `bad_declaration`, `bad_line`, `not_allowed` (a record beyond the allowance, or after
   `end`), `combined_too_large`, `busy`, `idle`, `shutting_down` or `closed`.
+
+**Records that follow a stop may be stale, or have short sums.** The other feeds carry on without the
+rest of the stopped one, which may have had a newer record for a key, or more to add to it. If you
+store records as they come, don't trust those after a `stopped` line.
 
 ### Blank records
 A record is blank if what follows `record F ` is empty, or only spaces, tabs and CRs. The server
@@ -106,6 +139,12 @@ the largest ones. It refuses a merge if not even 1 fits, so for over 512 feeds, 
 | `direction` | `"ascending"` | Or `"descending"`. |
 | `missing` | `"last"` | Or `"first"`: where an absent or null value goes, whichever the direction. |
 
+**Numbers and times in quotes compare as text,** in a key, in a version, and under `min` and `max`.
+So `"9.50"` is greater than `"10.00"`, and `"2027-01-06T10:00:00Z"` is greater than the later
+`"2027-01-06T10:00:00.5Z"`. Nothing warns of that. Export numbers without quotes, and times in one
+zone with a fixed number of digits. Under the `"number"` ordering, a number in quotes is a `bad_value`,
+and under `"text"`, so is one without them.
+
 ### Equal keys
 Ties go to the lower feed number, and within a feed, records stay as they came. The newest record is
 the one with the greatest version, and a missing version is the oldest. Between equal versions, or if
@@ -116,6 +155,22 @@ none is declared, the one that's later in that order is newer.
 - `combine` sends one record with all of their fields, under the newest one's feed number. A field's
   rule is `"newest"` (the default), `"oldest"`, `"min"`, `"max"` or `"sum"`. Every rule skips absent
   and null values. `min` and `max` take numbers or text, and sums are exact.
+
+This adds up the `hits` of each `id`:
+
+```bash
+printf '%s\n' '{"id":1,"hits":2}' '{"id":10,"hits":1,"name":"ten"}' > a.jsonl
+printf '%s\n' '{"id":9,"hits":5}' '{"id":10,"hits":3}' > b.jsonl
+python3 merge.py '{"key":[{"field":"id","ordering":"number"}],"duplicates":"combine","rules":{"hits":"sum"}}' \
+  a.jsonl b.jsonl > summed.jsonl
+cat summed.jsonl
+```
+```text
+done {"accepted":4,"sent":3}
+{"id":1,"hits":2}
+{"id":9,"hits":5}
+{"id":10,"hits":4,"name":"ten"}
+```
 
 ### Unseen fields
 A declared field is a part of the key, the version, or a field with a rule other than `newest`. It's
@@ -145,6 +200,10 @@ that had ended, so send each from its record U+1. Record numbers and counts go o
 U is the number of the feed's last merged record, so it counts the blanks before that one and none
 after it. If you send every line of a file, skip its first U lines.
 
+**A resume needs each shard under the same feed number as before.** A token doesn't know which shard
+a feed was. If you swap two, the wrong lines may be skipped, or a tie may go to a stale record, and
+the merge may still say `done`.
+
 Here feed 0 was stopped at its third record, after a checkpoint:
 
 ```text
@@ -167,7 +226,8 @@ Here feed 0 was stopped at its third record, after a checkpoint:
 < incomplete {"accepted":4,"sent":4,"stopped":[0]}
 ```
 
-Keep the first two records, mend the bad one, and send each feed from its second:
+Keep the first two records, mend the bad one, and send each feed from its second. These few fit
+in the first allowance, so this example doesn't wait for `need`:
 
 ```bash
 exec 3<>/dev/tcp/127.0.0.1/7400
