@@ -276,17 +276,16 @@ key, or start over.
 The warning judges only the offending record. The rest of its feed is never looked at, so a later
 record may be behind the checkpoint even if there's no warning.
 
-## What's proved, and what's tested
-The rules below are proved for any declaration and any lines from the caller, in any interleaving,
-until the merge finishes or an `error` ends it. Lines that come after that are never looked at.
-src/promises.stet has the main rules from the caller's side.
+## What's proved
+Every rule in this section is proved for any declaration and any lines from the caller, in any
+interleaving, until the merge finishes or an `error` ends it. Lines that come after that are never
+looked at. src/promises.stet has the main rules from the caller's side.
 
-They all rely on these jobs, which are only tested:
-- **On the way in:** reading the declaration, splitting the input into lines, cutting an oversized
-  line short, and handing each line to the merge once and in order.
-- **On the way out:** writing the JSON in the `ready`, `checkpoint`, `stopped`, `done`, `incomplete`
-  and `error` lines. So a proof about a count, a record number, a name or a warning covers working
-  it out, and not printing it.
+The proofs rely on reading the caller's lines and printing the JSON of replies, which are [only
+tested](#whats-only-tested). They also take a record's values from Stet's JSON parser, and rely on its
+libraries for big numbers and connections. They don't say that the server never panics, or how long it
+takes. Two things that they assume are checked on every call: that the parser's numbers are made of
+digits, and that a feed had permission for a record that's merged.
 
 **Order**
 - Records are merged in the declared order of their JSON values, with ties settled by feed number.
@@ -297,28 +296,25 @@ They all rely on these jobs, which are only tested:
 
 **Duplicates**
 - Under `keep`, the `record` lines are the merged records, as they were sent.
-- Under `newest` and `combine`, the result has each key once, in order, under the feed number of that
-  key's newest record. Under `newest`, the text is that record's, unchanged.
+- Under `newest` and `combine`, the result has one record for each key, in order, under the feed
+  number of that key's newest record. Under `newest`, the text is that record's, unchanged.
 - Under `combine`, a key's only record is unchanged, and otherwise all of its records are combined,
   in the merged order. Of the values that a field is given, it keeps the one that its rule picks, or
-  their exact sum. Going through a record's fields, and writing out the combined ones, are only
-  tested, and so is that a combined record's text still has its key.
+  their exact sum.
 - Combining ends the merge just when a duplicate takes its record over `max_record_bytes`.
 
 **Blanks and record numbers**
 - No blank is ever merged, or counted as accepted.
 - Of the records that a feed may send, only blanks that fit `max_record_bytes` are passed over, and
   they always are. Passing one over changes no other record, ends or stops no feed, and doesn't
-  affect whether the next record is in order. The server says nothing but perhaps `need`. That a
-  whole result is the same with and without its blanks is only tested.
+  affect whether the next record is in order. The server says nothing but perhaps `need`.
 - Until a feed is stopped, each of its `record` lines takes the next number, blank or not, and no
-  other line takes one. A `stopped` line has its record's number. The numbers inside the messages
-  of `out_of_order` and `combined_too_large` are only tested.
+  other line takes one. A `stopped` line's `record` is its record's number.
 
 **Stops and the last line**
 - Apart from those blanks, a record that a feed may send is accepted if it's valid and in order. It's
   in order unless it sorts before its feed's last accepted record, or at or before the key that the
-  merge resumed from. Which records are valid is only tested, apart from the limit on their size.
+  merge resumed from. It's `too_large` just if it's over `max_record_bytes`.
 - A record that's invalid or out of order stops its feed, and one `stopped` line names it. The reason
   is `out_of_order` just if the record was valid. Neither it nor a later record of that feed is merged.
 - `done` is said only when the caller has ended every feed, none was stopped, no declared field is
@@ -326,7 +322,7 @@ They all rely on these jobs, which are only tested:
   its end says `done`, or else `incomplete` with the stopped feeds and unseen fields, and the counts
   are right. After a resume, `done` doesn't show that you skipped the right records.
 - The unseen fields are just the declared ones that no accepted record has, and that any checkpoint
-  it resumed from hadn't seen. That they're listed once each, in order, is only tested.
+  it resumed from hadn't seen.
 
 **Checkpoints and resuming**
 - A checkpoint is sent just where [the protocol](#checkpoints-and-resuming) puts one.
@@ -335,52 +331,63 @@ They all rely on these jobs, which are only tested:
 - It covers exactly the accepted records that sort at or before its key, and a resume's `accepted`
   starts from their count. If a record that belongs among them arrives later, it stops its feed, and
   the checkpoint doesn't cover it.
-- It notes as unseen just the declared fields that no merged record has had. That a resumed merge
-  reads those as the same names is only tested.
+- It notes as unseen just the declared fields that no merged record has had.
 - A `stopped` line has `behind_checkpoint` just if its record is `out_of_order`, and sorts at or
   before a checkpoint that the merge sent or resumed from. Every checkpoint after an `out_of_order`
-  stop sorts strictly before that record. That you can sort a feed that got no warning, and
-  resume, is only tested, for one misplaced record.
+  stop sorts strictly before that record.
 - A resumed merge's `ready`, record numbers and counts go on from the checkpoint that it read from
   the token. Whatever the caller sends, it's sent no record at or before that checkpoint's key.
-- That a token gives its checkpoint back, and is refused if it's damaged or doesn't match, is only
-  tested. So is that the result up to a checkpoint, followed by the resumed one, equals an unbroken
-  merge's.
 
 **Writing to the connection**
-- The server writes its lines in order, and skips or repeats no byte, however slowly the caller
-  reads. That it goes on to write the last of them, once the merge is over, is only tested.
+- The server writes its lines in order, and skips or repeats no byte, however slowly the caller reads.
 - Nothing else is written while the merge runs, and none of its lines follows a write that failed.
-  The `error` for a timeout, a shutdown or closed input is written afterward. That it never comes
-  partway through a line is only tested.
 
 **Allowances**
 - An open feed may send exactly as many records as its `need` lines add up to. Whenever the merge is
   waiting on a feed, that feed has been asked for more than it has sent, and no other feed is asked.
 - The server never waits for the caller's next line until it has written all that it has to say,
   including every `need`.
-- The server's room for input fits a whole allowance and an `end` from every feed, even if the
-  records are oversized. Empty lines take some of that room too, and the proof doesn't count them.
-  That the server goes on reading while it waits to write is only tested.
+- If the caller sends no empty lines, the server's room for input fits a whole allowance and an `end`
+  from every feed, even if the records are oversized.
 - The merge never holds more than one allowance of a feed, apart from the latest key's duplicates
   and the connection's buffers. An accepted declaration fits the two limits on allowances.
 
-The proofs take a record's values from Stet's JSON parser, and rely on its libraries for big numbers
-and connections. They don't say that the server never panics, or how long it takes. Two things that
-they assume are checked on every call: that the parser's numbers are made of digits, and that a feed
-had permission for a record that's merged.
+## What's only tested
+Nothing in this section is proved.
 
-The rest, including errors, timeouts and shutdown, is only tested.
+- **Reading.** Tests cover reading the declaration, splitting the input into lines, cutting an
+  oversized line short, and handing each line to the merge once and in order. They also cover which
+  records are valid, apart from the limit on their size.
+- **Printing.** Tests cover the JSON in the `ready`, `checkpoint`, `stopped`, `done`, `incomplete` and
+  `error` lines, so a count, a record number, a name or a warning is only tested to be printed as it
+  was worked out. They also cover the numbers inside the messages of `out_of_order` and
+  `combined_too_large`, and that unseen fields are listed once each, in order.
+- **Combining.** Tests cover going through a record's fields and writing out the combined ones, and
+  that a combined record's text still has its key.
+- **Blanks.** Tests show that a whole result is the same with and without its blanks.
+- **Tokens.** Tests show that a token gives its checkpoint back, with the same names unseen, and that
+  it's refused if it's damaged or doesn't match.
+- **Resuming.** Tests show that the result up to a checkpoint, followed by the resumed one, equals an
+  unbroken merge's. For one misplaced record, they show that you can sort a feed that got no warning,
+  and resume.
+- **The connection.** Tests show that the server goes on reading while it waits to write, and that it
+  writes its last lines once the merge is over. The `error` for a timeout, a shutdown or closed input
+  is written afterward, and they show that it never comes partway through a line.
+- **Everything else,** including errors, timeouts and shutdown, is only tested too.
+
+`stet prove` checks the proofs, and `stet test --scripts` runs these tests:
 - src/model.tests compares drawn conversations with a plain model, including blank, bad and
   oversized records, and callers that send `end` unasked. It resumes from every checkpoint, and
   compares the joined result with the model's unbroken one.
-- src/blanks.tests has worked examples of blank records, src/unseen.tests of unseen fields, and
-  src/backward.tests of records that are out of order among checkpoints.
+- src/session.tests has worked examples of whole merges, src/blanks.tests of blank records,
+  src/unseen.tests of unseen fields, and src/backward.tests of records that are out of order among
+  checkpoints.
 - src/resuming.tests has worked examples of checkpoints, and src/checkpoint.tests damages tokens.
 - src/main.tests covers connections, timeouts and input that's split anywhere.
 - src/talk.tests draws callers that send and read at any pace while the output is backed up.
 - test/run.stet runs the built server at its largest sizes, and test/sharing.stet checks that long
-  combining lets another merge run. test/resume.stet resumes from the largest tokens after a restart.
+  combining lets another merge run. test/resume.stet resumes from the largest tokens after a restart,
+  and test/readme.stet runs this page's examples.
 
 On loopback, one merge of a dozen feeds moved about 700,000 records of 100 bytes a second. The worst
 input that was tried took 150 MB.
