@@ -314,7 +314,7 @@ digits, and that a feed had permission for a record that's merged.
 **Stops and the last line**
 - Apart from those blanks, a record that a feed may send is accepted if it's valid and in order. It's
   in order unless it sorts before its feed's last accepted record, or at or before the key that the
-  merge resumed from. It's `too_large` just if it's over `max_record_bytes`.
+  merge resumed from. One that's over `max_record_bytes` is never valid.
 - A record that's invalid or out of order stops its feed, and one `stopped` line names it. The reason
   is `out_of_order` just if the record was valid. Neither it nor a later record of that feed is merged.
 - `done` is said only when the caller has ended every feed, none was stopped, no declared field is
@@ -347,8 +347,8 @@ digits, and that a feed had permission for a record that's merged.
   waiting on a feed, that feed has been asked for more than it has sent, and no other feed is asked.
 - The server never waits for the caller's next line until it has written all that it has to say,
   including every `need`.
-- If the caller sends no empty lines, the server's room for input fits a whole allowance and an `end`
-  from every feed, even if the records are oversized.
+- The server's room for input fits a whole allowance and an `end` from every feed, even if the
+  records are oversized. That doesn't count empty lines, which take some of the room too.
 - The merge never holds more than one allowance of a feed, apart from the latest key's duplicates
   and the connection's buffers. An accepted declaration fits the two limits on allowances.
 
