@@ -330,7 +330,8 @@ inline fn Session.finish_key(edit self, edit output: Output) {
   if @resolver.finish_group() is some(entry) { @send(entry, edit output) }
 }
 
-// A feed may yet step back to the checkpoint's key, and its stop then warns of that.
+// Sends a checkpoint if one belongs here. A feed may yet step back to its key, and that stop then
+// warns of it.
 inline fn Session.send_due_checkpoint(edit self, edit output: Output) {
   proved require @has_told(output.lines)
   proved require not (@merge.is_between_keys() and @resolver.is_holding())
@@ -387,14 +388,13 @@ inline fn Session.merge_next(edit self, edit output: Output) {
   }
 
   prove if @checkpointer.next_key is some(key) { key <= step.entry.record.key }
+  prove @merge.sent.last() is some(last) and last.record.key == step.entry.record.key
+
   @watch.mark_seen(step.entry.record.new_fields)
   @checkpointer.note_merged(step.entry.record.key)
-  prove if @checkpointer.next_key is some(key) {
-    @merge.sent.last() is some(last) and last.record.key == key
-  }
-
   if @resolver.add(take step.entry, @plan) is some(kept) { @send(kept, edit output) }
-  prove @has_told_checkpoints(output.lines)
+
+  // Without this step, the search for the proof of the grants only just succeeds.
   prove every i in 0..@merge.feeds.size {
     asked_count(output.lines, i) == asked_count(old output.lines, i)
   }
